@@ -1,0 +1,15 @@
+# Notes
+
+## Open questions
+- **May the further tasters be added to a tasting that closed undecided?** Not today. A seller who looks at the score and then carries on gets two tries at a verdict, so her real risk of a wrong one is higher than the one she chose. Closing is final, and the number says how much larger the next tasting should be. So that she needn't close too early, she is shown the same number while the tasting is open. It doesn't depend on the score.
+- **Which verdict is given when both tests pass?** With many tasters, a difference can be real and still be noticed by few. Today that's `different`, and the result shows that the similarity test passed too.
+- **How is a taster known again?** By the name that the helper gives when serving them. Tasters have no accounts, so someone who comes back under another name is only stopped by the helper.
+
+## Rules that must always hold
+1. I'm told that my cheeses are different only if guessing would rarely do so well, by exact binomial probabilities.
+2. I'm never told that they're similar enough unless the separate similarity test passes.
+3. Every plate has two samples alike and one different, and each block of six plates uses all six serving orders once.
+4. Only a taster's first answer counts, and once it's accepted it's never lost or changed.
+5. Nobody sees a pick or a score until the tasting closes, and a taster isn't told which sample is odd.
+6. I can't move the goalposts: the risks are fixed before the first plate, and closing is final.
+7. Nobody else sees or changes my tastings, apart from my helper and my tasters doing their parts.
