@@ -1,0 +1,3 @@
+# Odd Cheese Out
+
+An HTTP service that runs three-sample blind tastings at a market stall, and decides whether customers can really tell two cheeses apart.

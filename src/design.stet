@@ -1,0 +1,13 @@
+// The choices that a seller makes before the first plate, which say how strong the evidence for a
+// verdict has to be.
+import json { Json }
+
+// The chance of a wrong verdict that the seller accepts.
+pub type Risk = Decimal(3) where 0.001 <= it <= 0.2
+
+// A share of her customers.
+pub type Share = Decimal(2) where 0.1 <= it <= 0.9
+
+// - `alpha` is the risk of "different" when nobody can tell the cheeses apart.
+// - `beta` is the risk of "similar enough" when `noticing_share` of customers, or more, can.
+pub data Design is Json { alpha: Risk = 0.05, beta: Risk = 0.05, noticing_share: Share = 0.3 }

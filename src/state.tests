@@ -1,0 +1,47 @@
+// These tests break each rule in `State.rules` on purpose. The routes never do, so nothing else
+// would notice if a rule were weakened or removed.
+
+fn tasting_of(seller: Str) -> Tasting {
+  Tasting { seller, cheese_a: "Aged", cheese_b: "Young", design: Design {} }
+}
+
+// Ann has the tasting "t".
+fn open_stall() -> State {
+  var state = State {}
+  state.tastings.insert("t", tasting_of("ann"))
+  state
+}
+
+fn is_allowed(before: State, user_id: Str, make_edit: fn(edit State)) -> Bool {
+  var after = copy before, tx = saved_state.fake_tx(user_id, Moment.epoch())
+  make_edit(edit after)
+  saved_state.run_rules(before, after, edit tx)
+  tx.broken_rule is none
+}
+
+fn may_edit_tasting(before: State, user_id: Str, make_edit: fn(edit Tasting)) -> Bool {
+  is_allowed(before, user_id, state => { _ = state.tastings.update("t", make_edit) })
+}
+
+test "only its seller changes a tasting" {
+  expect is_allowed(open_stall(), "ann", state => state.tastings.remove("t"))
+  expect not is_allowed(open_stall(), "bo", state => state.tastings.remove("t"))
+  expect not is_allowed(open_stall(), "bo", state => state.tastings.insert("u", tasting_of("ann")))
+  expect not may_edit_tasting(open_stall(), "ann", tasting => { tasting.seller = "bo" })
+}
+
+test "a tasting's cheeses and risks never change" {
+  expect not may_edit_tasting(open_stall(), "ann", tasting => { tasting.design.alpha = 0.2 })
+  expect not may_edit_tasting(open_stall(), "ann", tasting => { tasting.cheese_a = "Raw" })
+  expect not may_edit_tasting(open_stall(), "ann", tasting => { tasting.cheese_b = "Raw" })
+}
+
+fn may_have_tastings(count: Int) -> Bool {
+  is_allowed(State {}, "ann", state => {
+    for number in 0..count { state.tastings.insert("{number}", tasting_of("ann")) }
+  })
+}
+
+test "a seller has at most 1,000 tastings" {
+  expect may_have_tastings(1_000) and not may_have_tastings(1_001)
+}
