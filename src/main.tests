@@ -1,4 +1,5 @@
 // Tests that find every route by themselves, including any that's added later.
+import json
 import server/access_test { Customer }
 import server/request_search
 import server/scenarios
@@ -8,7 +9,9 @@ with scenarios
 
 fn set_up_seller(name: Str) -> Customer {
   (seller, spare) = (sign_up(name), log_in(name))
-  _ = seller.post("/tastings", "\{\"cheese_a\":\"{name} aged\",\"cheese_b\":\"{name} young\"}")
+  design = json.object().put("alpha", 0.2).put("beta", 0.2).put("noticing_share", 0.5)
+  cheeses = json.object().put("cheese_a", "{name} aged").put("cheese_b", "{name} young")
+  _ = seller.post("/tastings", cheeses.object("design", design).finish())
   Customer { people: [seller], leavers: [(spare, spare.new_request("POST", "/logout", ""))] }
 }
 

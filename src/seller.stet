@@ -4,12 +4,22 @@ import json { Json }
 import unicode
 import server/http { Created, Reply, Request, Response, SignedIn }
 import server/verbs { Verbs }
-import ./design { Design, Risk, Share }
+import ./access
+import ./design { Design }
+import ./paging { Page, Wanted }
 import ./state { database, Name, Tasting }
 
-pub fn add_routes(edit router: http.Router<Text>) { router.write("POST /tastings", create) }
+pub fn add_routes(edit router: http.Router<Text>) {
+  router.write("POST /tastings", create)
+  router.read("GET /tastings", list)
+  router.read("GET /tastings/:id", show)
+}
 
 data TastingView is Json { id: Text, cheese_a: Text, cheese_b: Text, design: Design }
+
+fn view_of(id: Str, tasting: Tasting) -> TastingView {
+  TastingView { id, cheese_a: tasting.cheese_a, cheese_b: tasting.cheese_b, design: tasting.design }
+}
 
 data NewTasting is Json { cheese_a: Name, cheese_b: Name, design: Design = Design {} }
 
@@ -21,7 +31,20 @@ fn create(caller: SignedIn<Text>, request: Request, new: NewTasting) -> Response
 
   database.write(request, caller, (state, tx) => {
     id = tx.new_id()
-    state.tastings.insert(id, Tasting { seller: tx.user_id, cheese_a, cheese_b, design })
-    Created(TastingView { id, cheese_a, cheese_b, design }).respond()
+    tasting = Tasting { seller: tx.user_id, cheese_a, cheese_b, design }
+    state.tastings.insert(id, tasting)
+    Created(view_of(id, tasting)).respond()
   })
+}
+
+fn list(caller: SignedIn<Text>, request: Request, wanted: Wanted) -> Page<TastingView> {
+  database.read(request, state => {
+    newest_first = state.tastings.all_with_key(it => it.seller, caller.id).reversed()
+    page = newest_first.page(wanted.from, wanted.limit, (id, tasting) => some(view_of(id, tasting)))
+    Page { items: page.items, next: page.next }
+  })
+}
+
+fn show(caller: SignedIn<Text>, request: Request, id: Str) -> TastingView {
+  database.read(request, state => view_of(id, access.own_tasting(state, caller.id, id)))
 }

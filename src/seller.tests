@@ -38,3 +38,19 @@ test "a tasting needs a seller, two cheeses and risks in range" {
     for body in refused { expect ann.post("/tastings", body).status() == 400 }
   })
 }
+
+test "a seller finds her own tastings, newest first, and nobody else does" {
+  with_server(() => {
+    (ann, bo) = (sign_up("ann"), sign_up("bo"))
+    ids = List.filled_by(3, _ => ann.post("/tastings", two_cheeses).text_at("id"))
+
+    first_page = ann.get("/tastings?limit=2")
+    expect first_page.int_at("items.size") == 2 and first_page.text_at("items.0.id") == ids[2]
+    last_page = ann.get("/tastings?limit=2&from={first_page.text_at("next")}")
+    expect last_page.text_at("items.0.id") == ids[0] and last_page.json_at("next") == "null"
+    expect ann.get("/tastings/{ids[0]}").text_at("cheese_b") == "Young"
+
+    expect bo.get("/tastings").int_at("items.size") == 0
+    expect bo.get("/tastings/{ids[0]}").status() == 404
+  })
+}
