@@ -1,0 +1,32 @@
+const one_in_three = Odds { right: 1, wrong: 2 }
+
+fn fraction(chance: Chance) -> Text { "{chance.ways}/{chance.out_of}" }
+
+// Writes out every way for the tasters to pick one of three samples, where sample 0 is the odd one.
+fn every_score(tasters: Size) -> List<Int> {
+  var scores: List<Int> = [0]
+  for _ in 0..tasters { scores = scores.flat_map(score => [score + 1, score, score]) }
+  scores
+}
+
+test "the chances are those found by listing every way to guess" {
+  for tasters in 0..=7 {
+    scores = every_score(tasters)
+    for score in 0..=tasters {
+      tail = Tail(one_in_three, tasters, score)
+      expect fraction(tail.at_most()) == "{scores.count(it => it <= score)}/{scores.size}"
+      expect fraction(tail.at_least()) == "{scores.count(it => it >= score)}/{scores.size}"
+    }
+  }
+}
+
+test "a chance is compared exactly, and a tie is within the limit" {
+  eighth = Tail(Odds { right: 1, wrong: 1 }, 3, 0).at_most()
+  expect eighth.is_at_most(125) and not eighth.is_at_most(124)
+  expect eighth.to_float() == 0.125
+}
+
+test "a chance that's too small for a float is still above zero" {
+  all_right = Tail(one_in_three, 1_000, 1_000).at_least()
+  expect all_right.to_float() == 0.0 and not all_right.is_at_most(0)
+}
