@@ -17,7 +17,7 @@ pub spec fn all_ways(odds: Odds, n: Int) -> Int {
 // In how many of those exactly `k` are right. The last taster is either right or wrong.
 pub spec fn ways_exactly(odds: Odds, n: Int, k: Int) -> Int {
   claim result >= 0
-  claim if k < 0 { result == 0 }
+  claim if k < 0 or k > max(n, 0) { result == 0 }
 
   if n <= 0 {
     return if k == 0 { 1 } else { 0 }
@@ -148,4 +148,15 @@ pub proof fn at_most_with_one_more(odds: Odds, n: Int, k: Int) {
       - odds.right * ways_exactly(odds, n - 1, k)
 
   if k >= 0 { at_most_with_one_more(odds, n, k - 1) }
+}
+
+// Every way to answer has some score from 0 to `n`.
+pub proof fn scores_add_up(odds: Odds, n: Int) {
+  require n >= 0
+  claim ways_at_most(odds, n, n) == all_ways(odds, n)
+
+  if n > 0 {
+    scores_add_up(odds, n - 1)
+    at_most_with_one_more(odds, n, n)
+  }
 }

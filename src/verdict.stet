@@ -1,0 +1,79 @@
+// The two tests that a tasting ends with, and the verdict that they give.
+import json { Json }
+import ./binomial { all_ways, Odds, Tail, ways_at_least, ways_at_most }
+import ./design { Design, Share }
+
+// Someone who can't tell the cheeses apart picks the odd sample one time in three.
+const guessing = Odds { right: 1, wrong: 2 }
+
+// A taster's odds when this share of customers always finds the odd sample, and the rest guess.
+fn noticing(share: Share) -> Odds {
+  // In hundredths, the chance of being right is share + (100 - share) / 3.
+  claim 300 * result.right
+    == (3 * share.units + (100 - share.units)) * (result.right + result.wrong)
+
+  Odds { right: 50 + share.units, wrong: 100 - share.units }
+}
+
+// The difference test: guessing does this well, or better, with a chance of at most alpha.
+pub spec fn shows_difference(design: Design, tasters: Int, correct: Int) -> Bool {
+  1_000 * ways_at_least(guessing, tasters, correct)
+    <= design.alpha.units * all_ways(guessing, tasters)
+}
+
+// The similarity test: if the design's share of customers could tell the cheeses apart, tasters
+// would do this badly, or worse, with a chance of at most beta.
+pub spec fn shows_similarity(design: Design, tasters: Int, correct: Int) -> Bool {
+  odds = noticing(design.noticing_share)
+  1_000 * ways_at_most(odds, tasters, correct) <= design.beta.units * all_ways(odds, tasters)
+}
+
+pub type Verdict = different | similar_enough | undecided
+
+// `passed` comes from the exact chance, of which `p_value` is the nearest float.
+pub data Test { p_value: F64, passed: Bool }
+
+pub data Outcome is Json {
+  verdict: Verdict,
+  tasters: Size,
+  correct: Size,
+  difference_test: Test,
+  similarity_test: Test,
+}
+
+pub fn judge(design: Design, tasters: Size, correct: Size) -> Outcome {
+  require correct <= tasters
+  claim result.tasters == tasters and result.correct == correct
+  claim result.difference_test.passed == shows_difference(design, tasters, correct)
+  claim result.similarity_test.passed == shows_similarity(design, tasters, correct)
+  claim (result.verdict is :different) == shows_difference(design, tasters, correct)
+  claim (result.verdict is :similar_enough)
+    == (shows_similarity(design, tasters, correct)
+      and not shows_difference(design, tasters, correct))
+
+  // Whatever the tests say, an empty stall decides nothing, cheeses that everyone told apart are
+  // never similar enough, and cheeses that nobody told apart are never different.
+  claim if tasters == 0 { result.verdict is :undecided }
+  claim if correct == tasters { result.verdict is not :similar_enough }
+  claim if correct == 0 { result.verdict is not :different }
+
+  proof binomial.scores_add_up(noticing(design.noticing_share), tasters)
+  by_guessing = Tail(guessing, tasters, correct).at_least()
+  by_noticing = Tail(noticing(design.noticing_share), tasters, correct).at_most()
+  is_different = by_guessing.is_at_most(design.alpha.units)
+  is_similar = by_noticing.is_at_most(design.beta.units)
+  Outcome {
+    verdict: verdict_of(is_different, is_similar),
+    tasters,
+    correct,
+    difference_test: Test { p_value: by_guessing.to_float(), passed: is_different },
+    similarity_test: Test { p_value: by_noticing.to_float(), passed: is_similar },
+  }
+}
+
+// Both tests pass when a difference is real but few notice it.
+table verdict_of(is_different: Bool, is_similar: Bool) -> Verdict {
+  true  | _     => :different
+  false | true  => :similar_enough
+  false | false => :undecided
+}
