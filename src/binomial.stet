@@ -89,6 +89,14 @@ pub fn Tail.at_least(self) -> Chance {
   Chance { ways: @all.sub(@up_to_score).add(@at_score), out_of: @all }
 }
 
+// The chance of a higher score than this one.
+pub fn Tail.above(self) -> Chance {
+  claim result.ways.value() == ways_at_least(@odds, @tasters, @score + 1)
+  claim result.out_of.value() == all_ways(@odds, @tasters)
+
+  Chance { ways: @all.sub(@up_to_score), out_of: @all }
+}
+
 pub fn Tail.add_taster(edit self) {
   claim @odds == old @odds and @tasters == old @tasters + 1 and @score == old @score
 
@@ -159,4 +167,11 @@ pub proof fn scores_add_up(odds: Odds, n: Int) {
     scores_add_up(odds, n - 1)
     at_most_with_one_more(odds, n, n)
   }
+}
+
+pub proof fn at_most_grows(odds: Odds, n: Int, low: Int, high: Int) {
+  claim if low <= high { ways_at_most(odds, n, low) <= ways_at_most(odds, n, high) }
+  decreases max(high - low, 0)
+
+  if low < high { at_most_grows(odds, n, low, high - 1) }
 }

@@ -16,6 +16,7 @@ test "the chances are those found by listing every way to guess" {
       tail = Tail(one_in_three, tasters, score)
       expect fraction(tail.at_most()) == "{scores.count(it => it <= score)}/{scores.size}"
       expect fraction(tail.at_least()) == "{scores.count(it => it >= score)}/{scores.size}"
+      expect fraction(tail.above()) == "{scores.count(it => it > score)}/{scores.size}"
     }
   }
 }

@@ -77,3 +77,57 @@ table verdict_of(is_different: Bool, is_similar: Bool) -> Verdict {
   false | true  => :similar_enough
   false | false => :undecided
 }
+
+// With this many tasters, every score passes at least one of the tests.
+pub spec fn always_decides(design: Design, tasters: Int) -> Bool {
+  every correct in 0..=tasters {
+    shows_difference(design, tasters, correct) or shows_similarity(design, tasters, correct)
+  }
+}
+
+// The fewest tasters to add so that the verdict can't be undecided, whatever they answer. It isn't
+// given the score, so it can be shown while a tasting is open.
+pub fn further_tasters(design: Design, tasters: Size) -> Size {
+  claim always_decides(design, tasters + result)
+  claim every size in tasters..tasters + result { not always_decides(design, size) }
+
+  // Both tails follow the highest score that fails the difference test. If that one passes the
+  // similarity test, so do all below it.
+  odds = noticing(design.noticing_share)
+  var by_guessing = Tail(guessing, tasters, 0), by_noticing = Tail(odds, tasters, 0)
+  loop {
+    invariant by_guessing.odds == guessing and by_noticing.odds == odds
+    invariant by_noticing.tasters == by_guessing.tasters and by_noticing.score == by_guessing.score
+    invariant by_guessing.tasters >= tasters
+    invariant not shows_difference(design, by_guessing.tasters, by_guessing.score)
+    invariant every size in tasters..by_guessing.tasters { not always_decides(design, size) }
+
+    (size, score) = (by_guessing.tasters, by_guessing.score)
+    proof binomial.scores_add_up(guessing, size)
+    if not by_guessing.above().is_at_most(design.alpha.units) {
+      by_guessing.raise_score()
+      by_noticing.raise_score()
+    } else if by_noticing.at_most().is_at_most(design.beta.units) {
+      proof no_score_is_left_between(design, size, score)
+      return size - tasters
+    } else {
+      prove not shows_similarity(design, size, score)
+      prove not always_decides(design, size)
+      proof binomial.at_most_with_one_more(guessing, size + 1, score - 1)
+      by_guessing.add_taster()
+      by_noticing.add_taster()
+    }
+  }
+}
+
+proof fn no_score_is_left_between(design: Design, tasters: Int, score: Int) {
+  require shows_similarity(design, tasters, score), shows_difference(design, tasters, score + 1)
+  claim always_decides(design, tasters)
+
+  prove every correct in 0..=tasters {
+    shows_difference(design, tasters, correct) or shows_similarity(design, tasters, correct)
+  } by {
+    binomial.at_most_grows(noticing(design.noticing_share), tasters, correct, score)
+    binomial.at_most_grows(guessing, tasters, score, correct - 1)
+  }
+}

@@ -73,3 +73,31 @@ test "a seller is misled no more often than she accepted" (design: Design, taste
     expect chance_of(:similar_enough, design, tasters, real_share) <= beta + rounding
   }
 }
+
+test "a new tasting needs the tasters that a triangle test's table gives" {
+  expect further_tasters(Design {}, 0) == 66
+  expect further_tasters(Design { beta: 0.1 }, 0) == 53
+  expect further_tasters(Design { noticing_share: 0.5 }, 0) == 23
+  expect further_tasters(Design { noticing_share: 0.2 }, 0) == 147
+  expect further_tasters(Design { alpha: 0.2, beta: 0.2, noticing_share: 0.9 }, 0) == 2
+}
+
+test "just past a size that always decides, there can be some that don't" {
+  expect [65, 66, 67, 71, 72, 73].map(size => further_tasters(Design {}, size))
+    == [1, 0, 4, 0, 1, 0]
+}
+
+test "after an undecided score, the further tasters decide it, and no fewer are sure to" {
+  design = Design { noticing_share: 0.5 }
+  for tasters in 0..=25 {
+    further = further_tasters(design, tasters)
+    for correct in 0..=tasters {
+      if judge(design, tasters, correct).verdict is not :undecided { continue }
+      for added in 0..=further {
+        verdicts =
+          List.filled_by(added + 1, i => judge(design, tasters + added, correct + i).verdict)
+        expect verdicts.has(:undecided) == (added < further)
+      }
+    }
+  }
+}
