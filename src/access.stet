@@ -1,6 +1,23 @@
 // Who may reach which tasting. Handlers find one only through these functions.
+import codec
 import error
-import ./state { State, Tasting }
+import server/auth
+import server/http
+import server/members
+import ./state { database, helper_prefix, State, Tasting }
+
+// A bearer token is a helper's key or a seller's session. Only the routes that list the kind
+// "helper" take a key, and those take nothing else.
+pub fn sign_in(request: http.SignInRequest) -> auth.SignIn<Text> {
+  helper = auth.by_hash(request.bearer(), hash => {
+    (id, _) =
+      database.state().tastings.find(it => it.helper_key_hash, codec.hex(hash)) else return :unknown
+    :found("{helper_prefix}{id}", 0)
+  })
+
+  if helper is :known(_) { return auth.restrict_to_routes_of_kind("helper", helper) }
+  members.identify_caller(request, database.members())
+}
 
 // Someone else's tasting gets 404, as if it didn't exist.
 pub fn own_tasting(state: State, seller: Str, id: Str) -> Tasting {
@@ -10,4 +27,10 @@ pub fn own_tasting(state: State, seller: Str, id: Str) -> Tasting {
   tasting = error.found(state.tastings.get(id))
   if tasting.seller != seller { fail error.not_found() }
   tasting
+}
+
+// The one tasting that a helper works at, and its id.
+pub fn helped_tasting(state: State, helper: Str) -> (Text, Tasting) {
+  id = helper.strip_prefix(helper_prefix) else panic("only helpers reach a helper's route")
+  (id, error.found(state.tastings.get(id)))
 }

@@ -5,23 +5,20 @@
 import cores
 import settings
 import system
-import server/auth
 import server/config
 import server/http
-import server/members
 import server/saved_state
+import ./access
 import ./accounts
+import ./helper
 import ./seller
 import ./state { database }
 
 fn add_routes(edit router: http.Router<Text>) {
   accounts.add_routes(edit router)
   seller.add_routes(edit router)
+  helper.add_routes(edit router)
   router.health("/healthz", () => true)
-}
-
-fn sign_in(request: http.SignInRequest) -> auth.SignIn<Text> {
-  members.identify_caller(request, database.members())
 }
 
 // HOSTS lists the names that the server answers to, and DATA is the folder for its data.
@@ -43,7 +40,7 @@ fn main() {
         host,
         port,
         http_config,
-        sign_in,
+        access.sign_in,
         http.coded_errors,
         add_routes,
         store: database.upkeep(),

@@ -3,7 +3,7 @@ import json
 import server/access_test { Customer }
 import server/request_search
 import server/scenarios
-import ./stall { log_in, sign_up, with_server }
+import ./stall { hire_helper, log_in, sign_up, with_server }
 
 with scenarios
 
@@ -11,8 +11,14 @@ fn set_up_seller(name: Str) -> Customer {
   (seller, spare) = (sign_up(name), log_in(name))
   design = json.object().put("alpha", 0.2).put("beta", 0.2).put("noticing_share", 0.5)
   cheeses = json.object().put("cheese_a", "{name} aged").put("cheese_b", "{name} young")
-  _ = seller.post("/tastings", cheeses.object("design", design).finish())
-  Customer { people: [seller], leavers: [(spare, spare.new_request("POST", "/logout", ""))] }
+  id = seller.post("/tastings", cheeses.object("design", design).finish()).text_at("id")
+  helper = hire_helper(seller, id)
+  _ = helper.get("/helper/tasting")
+  Customer {
+    people: [seller, helper],
+    refused: [(helper, "/tastings/*"), (seller, "/helper/*")],
+    leavers: [(spare, spare.new_request("POST", "/logout", ""))],
+  }
 }
 
 test "each route keeps sellers apart" {

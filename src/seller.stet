@@ -1,7 +1,9 @@
 // The seller's routes.
+import codec
 import error
 import json { Json }
 import unicode
+import server/auth
 import server/http { Created, Reply, Request, Response, SignedIn }
 import server/verbs { Verbs }
 import ./access
@@ -13,6 +15,8 @@ pub fn add_routes(edit router: http.Router<Text>) {
   router.write("POST /tastings", create)
   router.read("GET /tastings", list)
   router.read("GET /tastings/:id", show)
+  router.write("POST /tastings/:id/helper-key", issue_helper_key)
+  router.write("DELETE /tastings/:id/helper-key", revoke_helper_key)
 }
 
 data TastingView is Json { id: Text, cheese_a: Text, cheese_b: Text, design: Design }
@@ -47,4 +51,27 @@ fn list(caller: SignedIn<Text>, request: Request, wanted: Wanted) -> Page<Tastin
 
 fn show(caller: SignedIn<Text>, request: Request, id: Str) -> TastingView {
   database.read(request, state => view_of(id, access.own_tasting(state, caller.id, id)))
+}
+
+// The key is shown just this once. It doesn't replace an earlier one, or a repeated request would
+// lock the helper out in the middle of a market.
+fn issue_helper_key(caller: SignedIn<Text>, request: Request, id: Str) -> Response {
+  key = auth.new_token()
+  database.write(request, caller, (state, tx) => {
+    tasting = access.own_tasting(state, tx.user_id, id)
+    if tasting.helper_key_hash is not none {
+      fail error.conflict("Revoke the helper's key first.", code: "key_exists")
+    }
+
+    state.tastings.put(id, Tasting { ..tasting, helper_key_hash: codec.hex(key.hash) })
+    http.json(201, "\{}").with_token("key", key)
+  })
+}
+
+fn revoke_helper_key(caller: SignedIn<Text>, request: Request, id: Str) -> Response {
+  database.write(request, caller, (state, tx) => {
+    tasting = access.own_tasting(state, tx.user_id, id)
+    state.tastings.put(id, Tasting { ..tasting, helper_key_hash: none })
+    http.empty(204)
+  })
 }

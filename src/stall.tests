@@ -14,3 +14,17 @@ pub fn log_in(name: Str) -> TestClient {
 }
 
 pub const two_cheeses = `{"cheese_a":"Aged","cheese_b":"Young"}`
+
+pub fn hire_helper(seller: TestClient, id: Str) -> TestClient {
+  key = seller.post("/tastings/{id}/helper-key", "").text_at("key")
+  as_user("{seller.name}'s helper").with_header("authorization", "Bearer {key}")
+}
+
+// A seller with an open tasting, which is at `path`, and her helper.
+pub data Stall { seller: TestClient, helper: TestClient, id: Text, path: Text }
+
+pub fn open_stall(name: Str = "ann") -> Stall {
+  seller = sign_up(name)
+  id = seller.post("/tastings", two_cheeses).text_at("id")
+  Stall { seller, helper: hire_helper(seller, id), id, path: "/tastings/{id}" }
+}

@@ -1,16 +1,26 @@
 // The stored data, and the rules that every change to it has to pass.
+import error
 import server/saved_state { Tx }
 import server/store
 import ./design { Design }
 
 pub type Name = Text where 1 <= it.char_count() <= 100 and not it.is_blank()
 
-pub data Tasting { seller: Text, cheese_a: Name, cheese_b: Name, design: Design }
+pub data Tasting {
+  seller: Text,
+  cheese_a: Name,
+  cheese_b: Name,
+  design: Design,
+  helper_key_hash: Text? = none,
+}
 
-pub data TastingIndexes { seller: store.Index<Text> }
+pub data TastingIndexes { seller: store.Index<Text>, helper_key_hash: store.Index<Text> }
 
 TastingIndexes is store.Indexes<Text, Tasting> {
-  fn add_keys(edit self, _id: Text, tasting: Tasting) { @seller.add(tasting.seller) }
+  fn add_keys(edit self, _id: Text, tasting: Tasting) {
+    @seller.add(tasting.seller)
+    if tasting.helper_key_hash is some(hash) { @helper_key_hash.add_unique(hash) }
+  }
 }
 
 pub type State {
@@ -21,10 +31,21 @@ pub State is store.Tables
 
 pub const database = saved_state.Database<State>.new()
 
+// A helper is signed in as this prefix and the id of their tasting.
+pub const helper_prefix = "helper:"
+
 const max_tastings = 1_000
 
 pub State is saved_state.Stored {
   keeps_members = true
+
+  // A helper's key may have been revoked since their request began.
+  fn check_caller(self, user: saved_state.AppUser, _now: Moment) {
+    id = user.id.strip_prefix(helper_prefix) else return
+    if not (@tastings.get(id) is some(tasting) and tasting.helper_key_hash == user.key_hash) {
+      fail error.new(401, code: "key_revoked")
+    }
+  }
 
   fn rules(before: State, after: State, edit tx: Tx) {
     State { tastings } = after  // A new table won't compile until it's listed here.
