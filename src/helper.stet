@@ -1,13 +1,19 @@
 // The routes for the helper, who prepares the plates. Their key says which tasting they work at.
+import codec
+import error
 import json { Json }
-import server/http { Request, SignedIn }
+import server/http { Created, Reply, Request, Response, SignedIn }
 import server/verbs { Verbs }
 import ./access
-import ./state { database }
+import ./paging { Page, Wanted }
+import ./state { database, max_plates, Name, Plate, State, taster_key, Tasting }
+import ./triangle { block_size, Layout, Order, Position }
 
 pub fn add_routes(edit router: http.Router<Text>) {
   router.with(http.Options { caller_kinds: ["helper"] }, group => {
     group.read("GET /helper/tasting", show_tasting)
+    group.write("POST /helper/plates", serve)
+    group.read("GET /helper/plates", list_plates)
   })
 }
 
@@ -17,5 +23,65 @@ fn show_tasting(caller: SignedIn<Text>, request: Request) -> CheesesView {
   database.read(request, state => {
     (_, tasting) = access.helped_tasting(state, caller.id)
     CheesesView { cheese_a: tasting.cheese_a, cheese_b: tasting.cheese_b }
+  })
+}
+
+data SampleView { position: Position, code: Int, cheese: Text }
+
+data PlateView is Json {
+  number: Int,
+  taster: Text,
+  order: Order,
+  samples: List<SampleView>,
+  ticket: Text,
+}
+
+fn view_of(tasting: Tasting, number: Int, plate: Plate) -> PlateView {
+  Layout { order, codes } = plate.layout
+  samples = Position.all.map(position => SampleView {
+    position,
+    code: codes.at(position),
+    cheese: tasting.name_of(order.cheese_at(position)),
+  })
+
+  PlateView { number, taster: plate.taster, order, samples, ticket: plate.ticket }
+}
+
+data NewPlate is Json { taster: Name }
+
+// Someone who comes back is refused here, before any cheese is cut or a serving order is used up.
+fn serve(caller: SignedIn<Text>, request: Request, new: NewPlate) -> Response {
+  database.write(request, caller, (state, tx) => {
+    (id, tasting) = access.helped_tasting(state, tx.user_id)
+    if state.plates.find(it => it.taster, taster_key(id, new.taster)) is not none {
+      fail error.conflict("A taster of that name has had a plate.", code: "already_served")
+    }
+
+    served = state.plates.count_under(id)
+    if served >= max_plates {
+      fail error.conflict("A tasting has at most {max_plates} plates.", code: "tasting_full")
+    }
+
+    layout = triangle.deal(unfinished_block(state, id, served))
+    plate = Plate { taster: new.taster, layout, ticket: codec.hex(Random.bytes(16)) }
+    state.plates.insert((id, served + 1), plate)
+    Created(view_of(tasting, served + 1, plate)).respond()
+  })
+}
+
+fn unfinished_block(state: State, id: Str, served: Int) -> List<Layout> {
+  newest_first = state.plates.all().under(id).reversed()
+  newest_first.limit(served % block_size).values().map(plate => plate.layout)
+}
+
+fn list_plates(caller: SignedIn<Text>, request: Request, wanted: Wanted) -> Page<PlateView> {
+  database.read(request, state => {
+    (id, tasting) = access.helped_tasting(state, caller.id)
+    newest_first = state.plates.all().under(id).reversed()
+    page = newest_first.page(wanted.from, wanted.limit, ((_, number), plate) => {
+      some(view_of(tasting, number, plate))
+    })
+
+    Page { items: page.items, next: page.next }
   })
 }

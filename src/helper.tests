@@ -1,5 +1,6 @@
-import server/scenarios { anonymous }
-import ./stall { hire_helper, open_stall, sign_up, two_cheeses, with_server }
+import tasks
+import server/scenarios { anonymous, kill, start }
+import ./stall { hire_helper, open_stall, sign_up, Stall, two_cheeses, with_server }
 
 with scenarios
 
@@ -26,5 +27,88 @@ test "only the seller issues a key, and it works until she revokes it" {
     replacement = hire_helper(ann.seller, ann.id)
     expect ann.helper.get("/helper/tasting").status() == 401
     expect replacement.get("/helper/tasting").status() == 200
+  })
+}
+
+test "a plate tells the helper which cheese goes under each code" {
+  with_server(() => {
+    ann = open_stall()
+    for number in 1..=6 {
+      plate = ann.serve("taster {number}")
+      expect plate.status() == 201 and plate.int_at("number") == number
+      for at, position in ["left", "middle", "right"] {
+        cheese = if plate.text_at("order")[at] == 'a' { "Aged" } else { "Young" }
+        expect plate.text_at("samples.{at}.position") == position
+        expect plate.text_at("samples.{at}.cheese") == cheese
+      }
+
+      expect ann.helper.get("/helper/plates").json_at("items.0") == plate.body
+    }
+  })
+}
+
+// Expects plates 1 to `count`, with all six orders in each block.
+fn expect_whole_blocks(stall: Stall, count: Int) {
+  plates = stall.helper.get("/helper/plates")
+  expect plates.int_at("items.size") == count and plates.int_at("items.0.number") == count
+  for first in 0..count by 6 {
+    orders = List.filled_by(6, at => plates.text_at("items.{first + at}.order"))
+    expect orders.sorted() == ["aab", "aba", "abb", "baa", "bab", "bba"]
+  }
+}
+
+test "each block has all six orders, across a restart and beside another tasting" {
+  with_server(() => {
+    (ann, bo) = (open_stall("ann"), open_stall("bo"))
+    for number in 1..=18 {
+      expect ann.serve("taster {number}").status() == 201
+      expect bo.serve("taster {number}").status() == 201
+      if number == 8 {
+        kill()
+        start([])
+      }
+    }
+
+    expect_whole_blocks(ann, 18)
+    expect_whole_blocks(bo, 18)
+  })
+}
+
+test "plates that are asked for at the same time still make a whole block" {
+  with_server(() => {
+    ann = open_stall()
+    _ = simulate(only: [], () => tasks.map_index(6, i => ann.serve("taster {i}")))
+    expect_whole_blocks(ann, 6)
+  })
+}
+
+test "a taster gets one plate, however their name is typed" {
+  with_server(() => {
+    ann = open_stall()
+    expect ann.serve("Zoë").status() == 201
+    for name in ["Zoë", " ZOË ", "zoe\u{308}"] {
+      expect ann.serve(name).text_at("error") == "already_served"
+    }
+
+    expect ann.serve("\u{a0}").status() == 400
+    expect ann.serve("Zoë B").int_at("number") == 2
+  })
+}
+
+test "no plate is served once the key's revocation has been saved" {
+  with_server(() => {
+    ann = open_stall()
+    (plate, served_by_then) = simulate(
+      only: [],
+      () => tasks.all(
+        () => ann.serve("Zoë"),
+        () => {
+          _ = ann.seller.delete("{ann.path}/helper-key")
+          scenarios.stored_rows("plates").size
+        },
+      ),
+    )
+
+    expect plate.status() == if served_by_then == 1 { 201 } else { 401 }
   })
 }

@@ -13,7 +13,7 @@ fn set_up_seller(name: Str) -> Customer {
   cheeses = json.object().put("cheese_a", "{name} aged").put("cheese_b", "{name} young")
   id = seller.post("/tastings", cheeses.object("design", design).finish()).text_at("id")
   helper = hire_helper(seller, id)
-  _ = helper.get("/helper/tasting")
+  _ = helper.post("/helper/plates", json.object().put("taster", "{name} taster").finish())
   Customer {
     people: [seller, helper],
     refused: [(helper, "/tastings/*"), (seller, "/helper/*")],

@@ -1,5 +1,6 @@
 // Steps that the scenes share. They run the real server on a simulated network, disk and clock.
-import server/scenarios { TestClient, anonymous, as_user }
+import json
+import server/scenarios { Reply, TestClient, anonymous, as_user }
 import ./main
 
 pub fn with_server(scene: fn()) { scenarios.run(main.main, scene) }
@@ -27,4 +28,8 @@ pub fn open_stall(name: Str = "ann") -> Stall {
   seller = sign_up(name)
   id = seller.post("/tastings", two_cheeses).text_at("id")
   Stall { seller, helper: hire_helper(seller, id), id, path: "/tastings/{id}" }
+}
+
+pub fn Stall.serve(self, taster: Str) -> Reply {
+  @helper.post("/helper/plates", json.object().put("taster", taster).finish())
 }

@@ -1,10 +1,12 @@
 // The stored data, and the rules that every change to it has to pass.
 import error
+import unicode
 import server/saved_state { Tx }
 import server/store
 import ./design { Design }
+import ./triangle { block_size, Layout }
 
-pub type Name = Text where 1 <= it.char_count() <= 100 and not it.is_blank()
+pub type Name = Text where 1 <= it.char_count() <= 100 and not unicode.trim(it).is_empty()
 
 pub data Tasting {
   seller: Text,
@@ -12,6 +14,13 @@ pub data Tasting {
   cheese_b: Name,
   design: Design,
   helper_key_hash: Text? = none,
+}
+
+pub fn Tasting.name_of(self, cheese: triangle.Cheese) -> Str {
+  match cheese {
+    :a => @cheese_a
+    :b => @cheese_b
+  }
 }
 
 pub data TastingIndexes { seller: store.Index<Text>, helper_key_hash: store.Index<Text> }
@@ -23,8 +32,26 @@ TastingIndexes is store.Indexes<Text, Tasting> {
   }
 }
 
+// Whoever holds the ticket can answer for the plate.
+pub data Plate { taster: Name, layout: Layout, ticket: Text }
+
+// A tasting's id, and a plate's number in it, which starts at 1.
+pub type PlateKey = (Text, Int)
+
+pub data PlateIndexes { taster: store.Index<(Text, Text)>, ticket: store.Index<Text> }
+
+PlateIndexes is store.Indexes<PlateKey, Plate> {
+  fn add_keys(edit self, key: PlateKey, plate: Plate) {
+    @taster.add_unique(taster_key(key.0, plate.taster))
+    @ticket.add_unique(plate.ticket)
+  }
+}
+
+pub fn taster_key(id: Str, name: Str) -> (Text, Text) { (id, unicode.name_key(name)) }
+
 pub type State {
   pub tastings: store.Table<Text, Tasting, store.InMemory, TastingIndexes> = store.Table(),
+  pub plates: store.Table<PlateKey, Plate, store.InMemory, PlateIndexes> = store.Table(),
 }
 
 pub State is store.Tables
@@ -35,6 +62,9 @@ pub const database = saved_state.Database<State>.new()
 pub const helper_prefix = "helper:"
 
 const max_tastings = 1_000
+
+// This many answers always give a verdict, even with the strictest design.
+pub const max_plates = 3_000
 
 pub State is saved_state.Stored {
   keeps_members = true
@@ -48,7 +78,7 @@ pub State is saved_state.Stored {
   }
 
   fn rules(before: State, after: State, edit tx: Tx) {
-    State { tastings } = after  // A new table won't compile until it's listed here.
+    State { tastings, plates } = after  // A new table won't compile until it's listed here.
 
     by_its_seller = tastings.all_old_rows(before.tastings, row => row.seller == tx.user_id)
       and tastings.all_new_values(before.tastings, row => row.seller, id => id == tx.user_id)
@@ -61,10 +91,38 @@ pub State is saved_state.Stored {
 
     tx.guard_rule("a tasting's cheeses and risks never change", question_is_fixed)
 
+    plates_are_fixed = plates.all_old_rows(before.plates, _ => false)
+    tx.guard_rule("a plate never changes", plates_are_fixed)
+
+    served_by_helper = plates.all_changes(before.plates, ((id, _), old_row, _) => {
+      old_row is not none or (tastings.has(id) and tx.user_id == "{helper_prefix}{id}")
+    })
+
+    tx.guard_rule("only its helper serves a tasting's plates", served_by_helper)
+
+    blocks_are_balanced = plates.all_changes(before.plates, ((id, number), old_row, new_row) => {
+      (none, some(plate)) = (old_row, new_row) else return true
+      before.has_room_in_block(id, number, plate.layout.order)
+    })
+
+    tx.guard_rule("no block has a serving order twice", blocks_are_balanced)
+
     tx.guard_rule(
       "a seller has at most 1,000 tastings",
       tastings.count_by(it => it.seller, tx.user_id) <= max_tastings,
       message: "You have too many tastings.",
     )
   }
+}
+
+// Whether all the plates before this number in its block were served, in other orders than this.
+fn State.has_room_in_block(self, id: Str, number: Int, order: triangle.Order) -> Bool {
+  if number < 1 { return false }
+  for earlier in number - (number - 1) % block_size..number {
+    if not (@plates.get((id, earlier)) is some(plate) and plate.layout.order != order) {
+      return false
+    }
+  }
+
+  true
 }

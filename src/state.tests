@@ -5,10 +5,16 @@ fn tasting_of(seller: Str) -> Tasting {
   Tasting { seller, cheese_a: "Aged", cheese_b: "Young", design: Design {} }
 }
 
-// Ann has the tasting "t".
+fn add_plate(edit state: State, number: Int, order: triangle.Order) {
+  layout = Layout { order, codes: triangle.Codes { left: 101, middle: 202, right: 303 } }
+  state.plates.put(("t", number), Plate { taster: "taster {number}", layout, ticket: "{number}" })
+}
+
+// Ann has the tasting "t", which has had one plate.
 fn open_stall() -> State {
   var state = State {}
   state.tastings.insert("t", tasting_of("ann"))
+  add_plate(edit state, 1, :aab)
   state
 }
 
@@ -44,4 +50,25 @@ fn may_have_tastings(count: Int) -> Bool {
 
 test "a seller has at most 1,000 tastings" {
   expect may_have_tastings(1_000) and not may_have_tastings(1_001)
+}
+
+test "a plate never changes" {
+  expect not is_allowed(open_stall(), "helper:t", state => add_plate(edit state, 1, :bba))
+  expect not is_allowed(open_stall(), "ann", state => state.plates.remove(("t", 1)))
+}
+
+test "only its helper serves a tasting's plates" {
+  for user_id in ["helper:t", "helper:u", "ann", ""] {
+    is_served = is_allowed(open_stall(), user_id, state => add_plate(edit state, 2, :bba))
+    expect is_served == (user_id == "helper:t")
+  }
+}
+
+test "no block has a serving order twice" {
+  expect not is_allowed(open_stall(), "helper:t", state => add_plate(edit state, 2, :aab))
+  expect not is_allowed(open_stall(), "helper:t", state => add_plate(edit state, 3, :bba))
+
+  var whole_block = open_stall()
+  for at, order in triangle.Order.all { add_plate(edit whole_block, at + 1, order) }
+  expect is_allowed(whole_block, "helper:t", state => add_plate(edit state, 7, :abb))
 }

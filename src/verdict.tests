@@ -1,4 +1,5 @@
 // The expected numbers here were worked out separately, with Python's exact fractions.
+import ./state
 
 fn verdict_at(tasters: Size, correct: Size) -> Verdict {
   judge(Design {}, tasters, correct).verdict
@@ -100,4 +101,9 @@ test "after an undecided score, the further tasters decide it, and no fewer are 
       }
     }
   }
+}
+
+test "a full tasting always has a verdict, even with the strictest design" {
+  strictest = Design { alpha: 0.001, beta: 0.001, noticing_share: 0.1 }
+  expect further_tasters(strictest, state.max_plates) == 0
 }
