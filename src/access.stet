@@ -1,10 +1,10 @@
-// Who may reach which tasting. Handlers find one only through these functions.
+// Who may reach which tasting or plate. Handlers find one only through these functions.
 import codec
 import error
 import server/auth
 import server/http
 import server/members
-import ./state { database, helper_prefix, State, Tasting }
+import ./state { database, helper_prefix, Plate, PlateKey, State, Tasting }
 
 // A bearer token is a helper's key or a seller's session. Only the routes that list the kind
 // "helper" take a key, and those take nothing else.
@@ -33,4 +33,8 @@ pub fn own_tasting(state: State, seller: Str, id: Str) -> Tasting {
 pub fn helped_tasting(state: State, helper: Str) -> (Text, Tasting) {
   id = helper.strip_prefix(helper_prefix) else panic("only helpers reach a helper's route")
   (id, error.found(state.tastings.get(id)))
+}
+
+pub fn ticketed_plate(state: State, ticket: Str) -> (PlateKey, Plate) {
+  error.found(state.plates.find(it => it.ticket, ticket))
 }

@@ -34,9 +34,10 @@ data PlateView is Json {
   order: Order,
   samples: List<SampleView>,
   ticket: Text,
+  is_answered: Bool,
 }
 
-fn view_of(tasting: Tasting, number: Int, plate: Plate) -> PlateView {
+fn view_of(tasting: Tasting, number: Int, plate: Plate, is_answered: Bool) -> PlateView {
   Layout { order, codes } = plate.layout
   samples = Position.all.map(position => SampleView {
     position,
@@ -44,7 +45,7 @@ fn view_of(tasting: Tasting, number: Int, plate: Plate) -> PlateView {
     cheese: tasting.name_of(order.cheese_at(position)),
   })
 
-  PlateView { number, taster: plate.taster, order, samples, ticket: plate.ticket }
+  PlateView { number, taster: plate.taster, order, samples, ticket: plate.ticket, is_answered }
 }
 
 data NewPlate is Json { taster: Name }
@@ -65,7 +66,7 @@ fn serve(caller: SignedIn<Text>, request: Request, new: NewPlate) -> Response {
     layout = triangle.deal(unfinished_block(state, id, served))
     plate = Plate { taster: new.taster, layout, ticket: codec.hex(Random.bytes(16)) }
     state.plates.insert((id, served + 1), plate)
-    Created(view_of(tasting, served + 1, plate)).respond()
+    Created(view_of(tasting, served + 1, plate, is_answered: false)).respond()
   })
 }
 
@@ -78,8 +79,8 @@ fn list_plates(caller: SignedIn<Text>, request: Request, wanted: Wanted) -> Page
   database.read(request, state => {
     (id, tasting) = access.helped_tasting(state, caller.id)
     newest_first = state.plates.all().under(id).reversed()
-    page = newest_first.page(wanted.from, wanted.limit, ((_, number), plate) => {
-      some(view_of(tasting, number, plate))
+    page = newest_first.page(wanted.from, wanted.limit, (key, plate) => {
+      some(view_of(tasting, key.1, plate, state.is_answered(key)))
     })
 
     Page { items: page.items, next: page.next }

@@ -13,11 +13,13 @@ import ./accounts
 import ./helper
 import ./seller
 import ./state { database }
+import ./taster
 
 fn add_routes(edit router: http.Router<Text>) {
   accounts.add_routes(edit router)
   seller.add_routes(edit router)
   helper.add_routes(edit router)
+  taster.add_routes(edit router)
   router.health("/healthz", () => true)
 }
 

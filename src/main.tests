@@ -3,7 +3,7 @@ import json
 import server/access_test { Customer }
 import server/request_search
 import server/scenarios
-import ./stall { hire_helper, log_in, sign_up, with_server }
+import ./stall { answer, hire_helper, log_in, odd_code, sign_up, with_server }
 
 with scenarios
 
@@ -13,7 +13,8 @@ fn set_up_seller(name: Str) -> Customer {
   cheeses = json.object().put("cheese_a", "{name} aged").put("cheese_b", "{name} young")
   id = seller.post("/tastings", cheeses.object("design", design).finish()).text_at("id")
   helper = hire_helper(seller, id)
-  _ = helper.post("/helper/plates", json.object().put("taster", "{name} taster").finish())
+  plate = helper.post("/helper/plates", json.object().put("taster", "{name} taster").finish())
+  _ = answer(plate, odd_code(plate), "{name} nutty")
   Customer {
     people: [seller, helper],
     refused: [(helper, "/tastings/*"), (seller, "/helper/*")],
@@ -23,7 +24,7 @@ fn set_up_seller(name: Str) -> Customer {
 
 test "each route keeps sellers apart" {
   set_time_limit(5m)
-  access_test.run(with_server, set_up_seller)
+  access_test.run(with_server, set_up_seller, [:shared_input("/tickets/*", "ticket")])
 }
 
 test "no sequence of requests breaks a rule" (seed: request_search.Seed) {

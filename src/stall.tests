@@ -33,3 +33,22 @@ pub fn open_stall(name: Str = "ann") -> Stall {
 pub fn Stall.serve(self, taster: Str) -> Reply {
   @helper.post("/helper/plates", json.object().put("taster", taster).finish())
 }
+
+// These take the reply that served a plate, and find its odd sample from the cheeses' names alone.
+fn code_where(plate: Reply, copies: Int) -> Int {
+  cheeses = List.filled_by(3, at => plate.text_at("samples.{at}.cheese"))
+  at = cheeses.find_where(cheese => cheeses.count(other => other == cheese) == copies)
+    else panic("a plate has two samples alike and one different")
+  plate.int_at("samples.{at}.code")
+}
+
+pub fn odd_code(plate: Reply) -> Int { code_where(plate, copies: 1) }
+
+pub fn wrong_code(plate: Reply) -> Int { code_where(plate, copies: 2) }
+
+pub fn ticket_path(plate: Reply) -> Text { "/tickets/{plate.text_at("ticket")}" }
+
+pub fn answer(plate: Reply, code: Int, description: Str = "") -> Reply {
+  body = json.object().put("code", code).put("description", description).finish()
+  anonymous().post("{ticket_path(plate)}/answer", body)
+}

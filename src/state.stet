@@ -4,7 +4,7 @@ import unicode
 import server/saved_state { Tx }
 import server/store
 import ./design { Design }
-import ./triangle { block_size, Layout }
+import ./triangle { block_size, Layout, Position }
 
 pub type Name = Text where 1 <= it.char_count() <= 100 and not unicode.trim(it).is_empty()
 
@@ -49,14 +49,33 @@ PlateIndexes is store.Indexes<PlateKey, Plate> {
 
 pub fn taster_key(id: Str, name: Str) -> (Text, Text) { (id, unicode.name_key(name)) }
 
+pub type Description = Text where it.char_count() <= 500
+
+pub data Answer { pick: Position, description: Description }
+
 pub type State {
   pub tastings: store.Table<Text, Tasting, store.InMemory, TastingIndexes> = store.Table(),
   pub plates: store.Table<PlateKey, Plate, store.InMemory, PlateIndexes> = store.Table(),
+
+  // This is private, so that no route can show a running score.
+  answers: store.Table<PlateKey, Answer> = store.Table(),
 }
 
 pub State is store.Tables
 
 pub const database = saved_state.Database<State>.new()
+
+pub fn State.is_answered(self, key: PlateKey) -> Bool { @answers.has(key) }
+
+// Returns false, and changes nothing, if the plate already has an answer.
+pub fn State.record_answer(edit self, key: PlateKey, answer: Answer) -> Bool {
+  claim result == ((old self).answers.row(key) is none)
+  claim @answers.row(key) == some((old self).answers.row(key) else answer)
+
+  if @answers.has(key) { return false }
+  @answers.insert(key, answer)
+  true
+}
 
 // A helper is signed in as this prefix and the id of their tasting.
 pub const helper_prefix = "helper:"
@@ -78,7 +97,8 @@ pub State is saved_state.Stored {
   }
 
   fn rules(before: State, after: State, edit tx: Tx) {
-    State { tastings, plates } = after  // A new table won't compile until it's listed here.
+    // A new table won't compile until it's listed here.
+    State { tastings, plates, answers } = after
 
     by_its_seller = tastings.all_old_rows(before.tastings, row => row.seller == tx.user_id)
       and tastings.all_new_values(before.tastings, row => row.seller, id => id == tx.user_id)
@@ -106,6 +126,12 @@ pub State is saved_state.Stored {
     })
 
     tx.guard_rule("no block has a serving order twice", blocks_are_balanced)
+
+    first_answer_stands = answers.all_old_rows(before.answers, _ => false)
+    tx.guard_rule("an answer never changes", first_answer_stands)
+
+    answers_have_plates = answers.all_changes(before.answers, (key, _, _) => before.plates.has(key))
+    tx.guard_rule("an answer is for a plate that was served", answers_have_plates)
 
     tx.guard_rule(
       "a seller has at most 1,000 tastings",

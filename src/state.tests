@@ -72,3 +72,22 @@ test "no block has a serving order twice" {
   for at, order in triangle.Order.all { add_plate(edit whole_block, at + 1, order) }
   expect is_allowed(whole_block, "helper:t", state => add_plate(edit state, 7, :abb))
 }
+
+const first_answer = Answer { pick: :left, description: "nutty" }
+
+fn answered_stall() -> State {
+  var state = open_stall()
+  state.answers.insert(("t", 1), first_answer)
+  state
+}
+
+test "an answer never changes" {
+  second_answer = Answer { ..first_answer, pick: :right }
+  expect not is_allowed(answered_stall(), "", state => state.answers.put(("t", 1), second_answer))
+  expect not is_allowed(answered_stall(), "ann", state => state.answers.remove(("t", 1)))
+}
+
+test "an answer is for a plate that was served" {
+  expect is_allowed(open_stall(), "", state => state.answers.put(("t", 1), first_answer))
+  expect not is_allowed(open_stall(), "", state => state.answers.put(("t", 2), first_answer))
+}

@@ -1,0 +1,51 @@
+// The taster's routes. A taster has no account, only the ticket that came with their plate.
+//
+// The helper knows every ticket and every odd sample. So nothing here may show a pick, or say
+// whether it was right, even to the ticket's holder.
+import error
+import json { Json }
+import server/http { Anyone, Request, Response }
+import server/rate
+import server/rules
+import server/verbs { Verbs }
+import ./access
+import ./state { Answer, database, Description }
+import ./triangle { Position }
+
+pub fn add_routes(edit router: http.Router<Text>) {
+  router.read("GET /tickets/:ticket", show)
+  router.write("POST /tickets/:ticket/answer", take_answer)
+}
+
+// The codes are from left to right.
+data TicketView is Json { codes: List<Int>, is_answered: Bool }
+
+fn show(_: Anyone, request: Request, ticket: Str) -> TicketView {
+  database.read(request, state => {
+    (key, plate) = access.ticketed_plate(state, ticket)
+    TicketView {
+      codes: Position.all.map(position => Int(plate.layout.codes.at(position))),
+      is_answered: state.is_answered(key),
+    }
+  })
+}
+
+// A whole market may share one address.
+type Answers {}
+Answers is http.Limit { rate = rate.Rate { name: "answers", n: 10_000, per: 1h } }
+
+data NewAnswer is Json { code: Int, description: Description = "" }
+
+fn take_answer(_: Anyone<Answers>, request: Request, ticket: Str, new: NewAnswer) -> Response {
+  // Whether a request matches the one that's stored under its key would give the pick away.
+  database.write(request, rules.no_caller().ignore_idempotency_key(), (state, _) => {
+    (key, plate) = access.ticketed_plate(state, ticket)
+    pick = plate.layout.codes.position_of(new.code)
+      else fail error.bad_request("That code isn't on your plate.", code: "unknown_code")
+    if not state.record_answer(key, Answer { pick, description: new.description }) {
+      fail error.conflict("Only your first answer counts.", code: "already_answered")
+    }
+
+    http.empty(204)
+  })
+}

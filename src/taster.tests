@@ -1,0 +1,85 @@
+import tasks
+import server/scenarios { anonymous, checkpoint, power_loss, start, stored_rows }
+import ./stall { answer, odd_code, open_stall, ticket_path, with_server, wrong_code }
+
+with scenarios
+
+test "a ticket shows the three codes, and nothing about the cheeses" {
+  with_server(() => {
+    plate = open_stall().serve("Zoë")
+    codes = List.filled_by(3, at => plate.json_at("samples.{at}.code")).join(",")
+    expect anonymous().get(ticket_path(plate)).body
+      == "\{\"codes\":[{codes}],\"is_answered\":false}"
+    expect anonymous().get("/tickets/{"0".repeat(32)}").status() == 404
+  })
+}
+
+test "a second answer is refused in the same words, whatever it picks" {
+  with_server(() => {
+    ann = open_stall()
+    plate = ann.serve("Zoë")
+    expect answer(plate, wrong_code(plate)).status() == 204
+    expect anonymous().get(ticket_path(plate)).json_at("is_answered") == "true"
+    expect ann.helper.get("/helper/plates").json_at("items.0.is_answered") == "true"
+
+    first = stored_rows("answers")
+    (same, other) = (answer(plate, wrong_code(plate)), answer(plate, odd_code(plate)))
+    expect same.text_at("error") == "already_answered" and same.body == other.body
+    expect first.size == 1 and stored_rows("answers") == first
+  })
+}
+
+test "an idempotency key can't be used to find out what was picked" {
+  with_server(() => {
+    plate = open_stall().serve("Zoë")
+    client = anonymous().with_header("idempotency-key", "1")
+    replies = [odd_code(plate), odd_code(plate), wrong_code(plate)].map(
+      code => client.post("{ticket_path(plate)}/answer", "\{\"code\":{code}}")
+    )
+    expect replies[0].status() == 204 and replies[1].body == replies[2].body
+  })
+}
+
+test "a mistyped code or too long a description doesn't use up the answer" {
+  with_server(() => {
+    plate = open_stall().serve("Zoë")
+    expect answer(plate, 42).text_at("error") == "unknown_code"
+    expect answer(plate, odd_code(plate), "é".repeat(501)).status() == 400
+    expect answer(plate, odd_code(plate), "é".repeat(500)).status() == 204
+  })
+}
+
+test "of two answers at the same time, one is accepted" {
+  with_server(() => {
+    plate = open_stall().serve("Zoë")
+    codes = [odd_code(plate), wrong_code(plate)]
+    statuses = simulate(only: [], () => tasks.map_index(2, i => answer(plate, codes[i]).status()))
+    expect statuses.sorted() == [204, 409]
+  })
+}
+
+test "whatever fails, an accepted answer is kept, and a retry doesn't count twice" {
+  with_server(() => {
+    plate = open_stall().serve("Zoë")
+    first = simulate(() => answer(plate, odd_code(plate)))
+    retry = answer(plate, odd_code(plate))
+    if first.end is :status(204) { expect retry.status() == 409 }
+
+    power_loss()
+    start([])
+    expect stored_rows("answers").size == 1
+  })
+}
+
+test "the log has no taster's name, ticket or description" {
+  with_server(() => {
+    ann = open_stall()
+    since = checkpoint()
+    plate = ann.serve("Wilhelmina")
+    for _ in 0..2 { _ = answer(plate, odd_code(plate), "like a barnyard") }
+    expect since.was_logged("/helper/plates")
+    for secret in ["Wilhelmina", plate.text_at("ticket"), "barnyard"] {
+      expect not since.was_logged(secret)
+    }
+  })
+}
