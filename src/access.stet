@@ -38,3 +38,9 @@ pub fn helped_tasting(state: State, helper: Str) -> (Text, Tasting) {
 pub fn ticketed_plate(state: State, ticket: Str) -> (PlateKey, Plate) {
   error.found(state.plates.find(it => it.ticket, ticket))
 }
+
+pub fn check_open(state: State, id: Str) {
+  if state.is_closed(id) {
+    fail error.conflict("This tasting has closed.", code: "closed")
+  }
+}

@@ -54,6 +54,7 @@ data NewPlate is Json { taster: Name }
 fn serve(caller: SignedIn<Text>, request: Request, new: NewPlate) -> Response {
   database.write(request, caller, (state, tx) => {
     (id, tasting) = access.helped_tasting(state, tx.user_id)
+    access.check_open(state, id)
     if state.plates.find(it => it.taster, taster_key(id, new.taster)) is not none {
       fail error.conflict("A taster of that name has had a plate.", code: "already_served")
     }

@@ -9,7 +9,8 @@ import server/verbs { Verbs }
 import ./access
 import ./design { Design }
 import ./paging { Page, Wanted }
-import ./state { database, Name, Tasting }
+import ./state { database, Name, State, Tasting }
+import ./verdict { Outcome }
 
 pub fn add_routes(edit router: http.Router<Text>) {
   router.write("POST /tastings", create)
@@ -17,12 +18,32 @@ pub fn add_routes(edit router: http.Router<Text>) {
   router.read("GET /tastings/:id", show)
   router.write("POST /tastings/:id/helper-key", issue_helper_key)
   router.write("DELETE /tastings/:id/helper-key", revoke_helper_key)
+  router.write("POST /tastings/:id/close", close)
 }
 
-data TastingView is Json { id: Text, cheese_a: Text, cheese_b: Text, design: Design }
+// The result is null until the tasting closes.
+data TastingView {
+  id: Text,
+  cheese_a: Text,
+  cheese_b: Text,
+  design: Design,
+  plates: Int,
+  answers: Int,
+  result: Outcome?,
+}
 
-fn view_of(id: Str, tasting: Tasting) -> TastingView {
-  TastingView { id, cheese_a: tasting.cheese_a, cheese_b: tasting.cheese_b, design: tasting.design }
+TastingView is Json { writes_null = true }
+
+fn view_of(state: State, id: Str, tasting: Tasting) -> TastingView {
+  TastingView {
+    id,
+    cheese_a: tasting.cheese_a,
+    cheese_b: tasting.cheese_b,
+    design: tasting.design,
+    plates: state.plates.count_under(id),
+    answers: state.answer_count(id),
+    result: state.outcome(id),
+  }
 }
 
 data NewTasting is Json { cheese_a: Name, cheese_b: Name, design: Design = Design {} }
@@ -37,20 +58,24 @@ fn create(caller: SignedIn<Text>, request: Request, new: NewTasting) -> Response
     id = tx.new_id()
     tasting = Tasting { seller: tx.user_id, cheese_a, cheese_b, design }
     state.tastings.insert(id, tasting)
-    Created(view_of(id, tasting)).respond()
+    Created(view_of(state, id, tasting)).respond()
   })
 }
 
 fn list(caller: SignedIn<Text>, request: Request, wanted: Wanted) -> Page<TastingView> {
   database.read(request, state => {
     newest_first = state.tastings.all_with_key(it => it.seller, caller.id).reversed()
-    page = newest_first.page(wanted.from, wanted.limit, (id, tasting) => some(view_of(id, tasting)))
+    page = newest_first.page(
+      wanted.from,
+      wanted.limit,
+      (id, tasting) => some(view_of(state, id, tasting)),
+    )
     Page { items: page.items, next: page.next }
   })
 }
 
 fn show(caller: SignedIn<Text>, request: Request, id: Str) -> TastingView {
-  database.read(request, state => view_of(id, access.own_tasting(state, caller.id, id)))
+  database.read(request, state => view_of(state, id, access.own_tasting(state, caller.id, id)))
 }
 
 // The key is shown just this once. It doesn't replace an earlier one, or a repeated request would
@@ -73,5 +98,14 @@ fn revoke_helper_key(caller: SignedIn<Text>, request: Request, id: Str) -> Respo
     tasting = access.own_tasting(state, tx.user_id, id)
     state.tastings.put(id, Tasting { ..tasting, helper_key_hash: none })
     http.empty(204)
+  })
+}
+
+fn close(caller: SignedIn<Text>, request: Request, id: Str) -> Response {
+  database.write(request, caller, (state, tx) => {
+    tasting = access.own_tasting(state, tx.user_id, id)
+    access.check_open(state, id)
+    state.close(id)
+    http.json_of(200, view_of(state, id, tasting))
   })
 }

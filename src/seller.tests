@@ -1,5 +1,6 @@
-import server/scenarios { anonymous }
-import ./stall { sign_up, two_cheeses, with_server }
+import tasks
+import server/scenarios { anonymous, power_loss, start }
+import ./stall { answer, odd_code, open_stall, sign_up, ticket_path, two_cheeses, with_server }
 
 with scenarios
 
@@ -52,5 +53,66 @@ test "a seller finds her own tastings, newest first, and nobody else does" {
 
     expect bo.get("/tastings").int_at("items.size") == 0
     expect bo.get("/tastings/{ids[0]}").status() == 404
+  })
+}
+
+test "closing gives the verdict for the answers that came" {
+  (right, expected) =
+    each((13, "different"), (12, "undecided"), (9, "undecided"), (8, "similar_enough"))
+  with_server(() => {
+    ann = open_stall()
+    ann.taste(right, wrong: 24 - right)
+    _ = ann.serve("someone who walked away")
+    open_stall("bo").taste(right: 3, wrong: 0)
+    expect ann.seller.get(ann.path).json_at("result") == "null"
+
+    closed = ann.close()
+    expect closed.text_at("result.verdict") == expected
+    expect closed.int_at("result.tasters") == 24 and closed.int_at("result.correct") == right
+    expect closed.int_at("plates") == 25 and closed.int_at("answers") == 24
+
+    power_loss()
+    start([])
+    expect ann.seller.get(ann.path).body == closed.body
+  })
+}
+
+test "a tasting is judged by its own design" {
+  with_server(() => {
+    ann = open_stall(tasting: with_design(`{"alpha":0.01,"beta":0.2}`))
+    ann.taste(right: 5, wrong: 1)  // At the usual alpha, this is different.
+    expect ann.close().text_at("result.verdict") == "undecided"
+  })
+}
+
+test "a tasting that nobody came to is undecided" {
+  with_server(() => {
+    expect open_stall().close().text_at("result.verdict") == "undecided"
+  })
+}
+
+test "only the seller closes a tasting, and then nothing more is taken" {
+  with_server(() => {
+    ann = open_stall()
+    plate = ann.serve("Zoë")
+    expect sign_up("bo").post("{ann.path}/close", "").status() == 404
+    closed = ann.close()
+
+    for refused in [ann.serve("Yann"), answer(plate, odd_code(plate)), ann.close()] {
+      expect refused.status() == 409 and refused.text_at("error") == "closed"
+    }
+
+    expect anonymous().get(ticket_path(plate)).json_at("is_closed") == "true"
+    expect ann.seller.get(ann.path).body == closed.body
+  })
+}
+
+test "an answer that races with closing is counted if, and only if, it's accepted" {
+  with_server(() => {
+    ann = open_stall()
+    plate = ann.serve("Zoë")
+    (answered, closed) =
+      simulate(only: [], () => tasks.all(() => answer(plate, odd_code(plate)), () => ann.close()))
+    expect (answered.status(), closed.int_at("result.correct")) is (204, 1) | (409, 0)
   })
 }

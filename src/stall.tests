@@ -24,9 +24,9 @@ pub fn hire_helper(seller: TestClient, id: Str) -> TestClient {
 // A seller with an open tasting, which is at `path`, and her helper.
 pub data Stall { seller: TestClient, helper: TestClient, id: Text, path: Text }
 
-pub fn open_stall(name: Str = "ann") -> Stall {
+pub fn open_stall(name: Str = "ann", tasting: Str = two_cheeses) -> Stall {
   seller = sign_up(name)
-  id = seller.post("/tastings", two_cheeses).text_at("id")
+  id = seller.post("/tastings", tasting).text_at("id")
   Stall { seller, helper: hire_helper(seller, id), id, path: "/tastings/{id}" }
 }
 
@@ -52,3 +52,15 @@ pub fn answer(plate: Reply, code: Int, description: Str = "") -> Reply {
   body = json.object().put("code", code).put("description", description).finish()
   anonymous().post("{ticket_path(plate)}/answer", body)
 }
+
+// Serves new tasters, who pick rightly or wrongly in these numbers.
+pub fn Stall.taste(self, right: Int, wrong: Int) {
+  served = @seller.get(@path).int_at("plates")
+  for at in 0..right + wrong {
+    plate = @serve("taster {served + at}")
+    expect answer(plate, if at < right { odd_code(plate) } else { wrong_code(plate) }).status()
+      == 204
+  }
+}
+
+pub fn Stall.close(self) -> Reply { @seller.post("{@path}/close", "") }

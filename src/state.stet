@@ -5,6 +5,7 @@ import server/saved_state { Tx }
 import server/store
 import ./design { Design }
 import ./triangle { block_size, Layout, Position }
+import ./verdict { Outcome }
 
 pub type Name = Text where 1 <= it.char_count() <= 100 and not unicode.trim(it).is_empty()
 
@@ -59,11 +60,20 @@ pub type State {
 
   // This is private, so that no route can show a running score.
   answers: store.Table<PlateKey, Answer> = store.Table(),
+
+  // A tasting is closed if it has a row here.
+  outcomes: store.Table<Text, Outcome> = store.Table(),
 }
 
 pub State is store.Tables
 
 pub const database = saved_state.Database<State>.new()
+
+pub fn State.is_closed(self, id: Str) -> Bool { @outcomes.has(id) }
+
+pub fn State.outcome(self, id: Str) -> Outcome? { @outcomes.get(id) }
+
+pub fn State.answer_count(self, id: Str) -> Size { @answers.count_under(id) }
 
 pub fn State.is_answered(self, key: PlateKey) -> Bool { @answers.has(key) }
 
@@ -75,6 +85,18 @@ pub fn State.record_answer(edit self, key: PlateKey, answer: Answer) -> Bool {
   if @answers.has(key) { return false }
   @answers.insert(key, answer)
   true
+}
+
+// Counts the right picks, and saves the verdict. A plate that got no answer isn't counted.
+pub fn State.close(edit self, id: Str) {
+  tasting = @tastings.get(id) else panic("the caller found this tasting")
+  answers = @answers.all().under(id).to_list()
+  correct = answers.count(((key, answer)) => {
+    plate = @plates.get(key) else panic("an answer is for a plate that was served")
+    plate.layout.order.is_odd(answer.pick)
+  })
+
+  @outcomes.insert(id, verdict.judge(tasting.design, answers.size, correct))
 }
 
 // A helper is signed in as this prefix and the id of their tasting.
@@ -98,7 +120,7 @@ pub State is saved_state.Stored {
 
   fn rules(before: State, after: State, edit tx: Tx) {
     // A new table won't compile until it's listed here.
-    State { tastings, plates, answers } = after
+    State { tastings, plates, answers, outcomes } = after
 
     by_its_seller = tastings.all_old_rows(before.tastings, row => row.seller == tx.user_id)
       and tastings.all_new_values(before.tastings, row => row.seller, id => id == tx.user_id)
@@ -132,6 +154,17 @@ pub State is saved_state.Stored {
 
     answers_have_plates = answers.all_changes(before.answers, (key, _, _) => before.plates.has(key))
     tx.guard_rule("an answer is for a plate that was served", answers_have_plates)
+
+    closed_by_seller = outcomes.all_changes(before.outcomes, (id, _, _) => {
+      before.tastings.get(id) is some(tasting) and tasting.seller == tx.user_id
+    })
+
+    tx.guard_rule("only its seller closes a tasting", closed_by_seller)
+
+    closing_is_final = outcomes.all_old_rows(before.outcomes, _ => false)
+      and plates.all_changes(before.plates, ((id, _), _, _) => not outcomes.has(id))
+      and answers.all_changes(before.answers, ((id, _), _, _) => not outcomes.has(id))
+    tx.guard_rule("closing is final", closing_is_final)
 
     tx.guard_rule(
       "a seller has at most 1,000 tastings",

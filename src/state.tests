@@ -91,3 +91,23 @@ test "an answer is for a plate that was served" {
   expect is_allowed(open_stall(), "", state => state.answers.put(("t", 1), first_answer))
   expect not is_allowed(open_stall(), "", state => state.answers.put(("t", 2), first_answer))
 }
+
+fn closed_stall() -> State {
+  var state = open_stall()
+  state.close("t")
+  state
+}
+
+test "only its seller closes a tasting" {
+  for user_id in ["ann", "bo", "helper:t", ""] {
+    expect is_allowed(open_stall(), user_id, state => state.close("t")) == (user_id == "ann")
+  }
+}
+
+test "closing is final" {
+  other_outcome = verdict.judge(Design {}, 6, 6)
+  expect not is_allowed(closed_stall(), "ann", state => state.outcomes.remove("t"))
+  expect not is_allowed(closed_stall(), "ann", state => state.outcomes.put("t", other_outcome))
+  expect not is_allowed(closed_stall(), "helper:t", state => add_plate(edit state, 2, :bba))
+  expect not is_allowed(closed_stall(), "", state => state.answers.put(("t", 1), first_answer))
+}

@@ -18,7 +18,7 @@ pub fn add_routes(edit router: http.Router<Text>) {
 }
 
 // The codes are from left to right.
-data TicketView is Json { codes: List<Int>, is_answered: Bool }
+data TicketView is Json { codes: List<Int>, is_answered: Bool, is_closed: Bool }
 
 fn show(_: Anyone, request: Request, ticket: Str) -> TicketView {
   database.read(request, state => {
@@ -26,6 +26,7 @@ fn show(_: Anyone, request: Request, ticket: Str) -> TicketView {
     TicketView {
       codes: Position.all.map(position => Int(plate.layout.codes.at(position))),
       is_answered: state.is_answered(key),
+      is_closed: state.is_closed(key.0),
     }
   })
 }
@@ -40,6 +41,7 @@ fn take_answer(_: Anyone<Answers>, request: Request, ticket: Str, new: NewAnswer
   // Whether a request matches the one that's stored under its key would give the pick away.
   database.write(request, rules.no_caller().ignore_idempotency_key(), (state, _) => {
     (key, plate) = access.ticketed_plate(state, ticket)
+    access.check_open(state, key.0)
     pick = plate.layout.codes.position_of(new.code)
       else fail error.bad_request("That code isn't on your plate.", code: "unknown_code")
     if not state.record_answer(key, Answer { pick, description: new.description }) {
