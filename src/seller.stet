@@ -10,7 +10,7 @@ import ./access
 import ./design { Design }
 import ./paging { Page, Wanted }
 import ./state { database, Name, State, Tasting }
-import ./verdict { Outcome }
+import ./verdict { Outcome, Verdict }
 
 pub fn add_routes(edit router: http.Router<Text>) {
   router.write("POST /tastings", create)
@@ -29,20 +29,24 @@ data TastingView {
   design: Design,
   plates: Int,
   answers: Int,
+  further_tasters: Int,
   result: Outcome?,
 }
 
 TastingView is Json { writes_null = true }
 
 fn view_of(state: State, id: Str, tasting: Tasting) -> TastingView {
+  (answers, outcome) = (state.answer_count(id), state.outcome(id))
+  is_decided = outcome is some(known) and known.verdict is not :undecided
   TastingView {
     id,
     cheese_a: tasting.cheese_a,
     cheese_b: tasting.cheese_b,
     design: tasting.design,
     plates: state.plates.count_under(id),
-    answers: state.answer_count(id),
-    result: state.outcome(id),
+    answers,
+    further_tasters: if is_decided { 0 } else { verdict.further_tasters(tasting.design, answers) },
+    result: outcome,
   }
 }
 
@@ -62,14 +66,18 @@ fn create(caller: SignedIn<Text>, request: Request, new: NewTasting) -> Response
   })
 }
 
-fn list(caller: SignedIn<Text>, request: Request, wanted: Wanted) -> Page<TastingView> {
+// A list leaves out `further_tasters`, which takes a search to find.
+data TastingSummary { id: Text, cheese_a: Text, cheese_b: Text, verdict: Verdict? }
+TastingSummary is Json { writes_null = true }
+
+fn list(caller: SignedIn<Text>, request: Request, wanted: Wanted) -> Page<TastingSummary> {
   database.read(request, state => {
     newest_first = state.tastings.all_with_key(it => it.seller, caller.id).reversed()
-    page = newest_first.page(
-      wanted.from,
-      wanted.limit,
-      (id, tasting) => some(view_of(state, id, tasting)),
-    )
+    page = newest_first.page(wanted.from, wanted.limit, (id, tasting) => {
+      Tasting { cheese_a, cheese_b, .. } = tasting
+      some(TastingSummary { id, cheese_a, cheese_b, verdict: state.outcome(id)?.verdict })
+    })
+
     Page { items: page.items, next: page.next }
   })
 }

@@ -69,6 +69,8 @@ test "closing gives the verdict for the answers that came" {
     closed = ann.close()
     expect closed.text_at("result.verdict") == expected
     expect closed.int_at("result.tasters") == 24 and closed.int_at("result.correct") == right
+    expect closed.int_at("further_tasters") == if expected == "undecided" { 42 } else { 0 }
+    expect ann.seller.get("/tastings").text_at("items.0.verdict") == expected
     expect closed.int_at("plates") == 25 and closed.int_at("answers") == 24
 
     power_loss()
@@ -114,5 +116,19 @@ test "an answer that races with closing is counted if, and only if, it's accepte
     (answered, closed) =
       simulate(only: [], () => tasks.all(() => answer(plate, odd_code(plate)), () => ann.close()))
     expect (answered.status(), closed.int_at("result.correct")) is (204, 1) | (409, 0)
+  })
+}
+
+test "an open tasting counts down the tasters that it needs, whatever the score" {
+  right = each(0, 8, 22)
+  with_server(() => {
+    ann = open_stall(tasting: with_design(`{"noticing_share":0.5}`))
+    expect ann.seller.get(ann.path).int_at("further_tasters") == 23
+    ann.taste(right, wrong: 22 - right)
+    _ = ann.serve("someone who walked away")
+    expect ann.seller.get(ann.path).int_at("further_tasters") == 1
+    ann.taste(right: 1, wrong: 0)
+    expect ann.seller.get(ann.path).int_at("further_tasters") == 0
+    expect ann.close().text_at("result.verdict") != "undecided"
   })
 }
