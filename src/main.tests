@@ -2,8 +2,11 @@
 import json
 import server/access_test { Customer }
 import server/request_search
-import server/scenarios
-import ./stall { answer, hire_helper, log_in, odd_code, sign_up, with_server }
+import server/scenarios { Reply, TestClient, anonymous }
+import server/two_worlds
+import ./stall {
+  answer, hire_helper, log_in, odd_code, open_stall, wrong_code, sign_up, with_server,
+}
 
 with scenarios
 
@@ -11,10 +14,19 @@ fn set_up_seller(name: Str) -> Customer {
   (seller, spare) = (sign_up(name), log_in(name))
   design = json.object().put("alpha", 0.2).put("beta", 0.2).put("noticing_share", 0.5)
   cheeses = json.object().put("cheese_a", "{name} aged").put("cheese_b", "{name} young")
-  id = seller.post("/tastings", cheeses.object("design", design).finish()).text_at("id")
+  tasting = cheeses.object("design", design).finish()
+  taster = json.object().put("taster", "{name} taster").finish()
+
+  id = seller.post("/tastings", tasting).text_at("id")
   helper = hire_helper(seller, id)
-  plate = helper.post("/helper/plates", json.object().put("taster", "{name} taster").finish())
+  plate = helper.post("/helper/plates", taster)
   _ = answer(plate, odd_code(plate), "{name} nutty")
+
+  finished = seller.post("/tastings", tasting).text_at("id")
+  earlier_plate = hire_helper(seller, finished).post("/helper/plates", taster)
+  _ = answer(earlier_plate, odd_code(earlier_plate), "{name} sharp")
+  _ = seller.post("/tastings/{finished}/close", "")
+  _ = seller.get("/tastings/{finished}/answers")
   Customer {
     people: [seller, helper],
     refused: [(helper, "/tastings/*"), (seller, "/helper/*")],
@@ -29,4 +41,31 @@ test "each route keeps sellers apart" {
 
 test "no sequence of requests breaks a rule" (seed: request_search.Seed) {
   request_search.run(with_server, seed, set_up_seller)
+}
+
+// The harness needs an owner who can tell the worlds apart, and no reply lets even the taster do
+// that. So she jots down what she wrote, as a cheese's name in an account of her own.
+fn answer_and_jot(taster: TestClient, plate: Reply, code: Int, description: Str) -> Reply {
+  note = json.object().put("cheese_a", description).put("cheese_b", "none").finish()
+  _ = taster.post("/tastings", note)
+  answer(plate, code, description)
+}
+
+// Zoe is right in one world and wrong in the other. Then the others try every route but closing,
+// and have to be sent the same in both.
+test "nobody can learn a pick or a score while the tasting is open" {
+  two_worlds.run(
+    with_server,
+    worlds => {
+      (ann, zoe) = (open_stall(), sign_up("zoe"))
+      plate = ann.serve("Zoe")
+      _ = worlds.secretly_either(
+        owner: zoe,
+        outsiders: [ann.seller, ann.helper, anonymous()],
+        () => answer_and_jot(zoe, plate, odd_code(plate), "nuttier"),
+        () => answer_and_jot(zoe, plate, wrong_code(plate), "saltier"),
+      )
+    },
+    except: ["POST /tastings/:id/close"],
+  )
 }

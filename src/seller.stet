@@ -10,6 +10,7 @@ import ./access
 import ./design { Design }
 import ./paging { Page, Wanted }
 import ./state { database, Name, State, Tasting }
+import ./triangle { Order, Position }
 import ./verdict { Outcome, Verdict }
 
 pub fn add_routes(edit router: http.Router<Text>) {
@@ -19,6 +20,7 @@ pub fn add_routes(edit router: http.Router<Text>) {
   router.write("POST /tastings/:id/helper-key", issue_helper_key)
   router.write("DELETE /tastings/:id/helper-key", revoke_helper_key)
   router.write("POST /tastings/:id/close", close)
+  router.read("GET /tastings/:id/answers", list_answers)
 }
 
 // The result is null until the tasting closes.
@@ -115,5 +117,43 @@ fn close(caller: SignedIn<Text>, request: Request, id: Str) -> Response {
     access.check_open(state, id)
     state.close(id)
     http.json_of(200, view_of(state, id, tasting))
+  })
+}
+
+data AnswerView is Json {
+  plate: Int,
+  order: Order,
+  pick: Position,
+  picked_cheese: Text,
+  is_correct: Bool,
+  description: Text,
+}
+
+fn list_answers(
+  caller: SignedIn<Text>,
+  request: Request,
+  id: Str,
+  wanted: Wanted,
+) -> Page<AnswerView> {
+  database.read(request, state => {
+    tasting = access.own_tasting(state, caller.id, id)
+    if not state.is_closed(id) {
+      fail error.conflict("The answers are sealed until the tasting closes.", code: "still_open")
+    }
+
+    page = state.plates.all().under(id).page(wanted.from, wanted.limit, (key, plate) => {
+      answer = try state.unsealed_answer(key)
+      order = plate.layout.order
+      AnswerView {
+        plate: key.1,
+        order,
+        pick: answer.pick,
+        picked_cheese: tasting.name_of(order.cheese_at(answer.pick)),
+        is_correct: order.is_odd(answer.pick),
+        description: answer.description,
+      }
+    })
+
+    Page { items: page.items, next: page.next }
   })
 }

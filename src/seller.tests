@@ -1,6 +1,8 @@
 import tasks
 import server/scenarios { anonymous, power_loss, start }
-import ./stall { answer, odd_code, open_stall, sign_up, ticket_path, two_cheeses, with_server }
+import ./stall {
+  answer, odd_code, open_stall, sign_up, ticket_path, two_cheeses, with_server, wrong_code,
+}
 
 with scenarios
 
@@ -130,5 +132,37 @@ test "an open tasting counts down the tasters that it needs, whatever the score"
     ann.taste(right: 1, wrong: 0)
     expect ann.seller.get(ann.path).int_at("further_tasters") == 0
     expect ann.close().text_at("result.verdict") != "undecided"
+  })
+}
+
+test "the first answers and their descriptions are shown once the tasting has closed" {
+  with_server(() => {
+    ann = open_stall()
+    plates = ["Zoë", "Yann", "Xia"].map(name => ann.serve(name))
+    _ = answer(plates[2], wrong_code(plates[2]), "saltier")
+    _ = answer(plates[2], odd_code(plates[2]), "no, this one")
+    _ = answer(plates[0], odd_code(plates[0]), "nuttier")
+    expect ann.seller.get("{ann.path}/answers").text_at("error") == "still_open"
+
+    expect ann.close().int_at("result.correct") == 1
+    answers = ann.seller.get("{ann.path}/answers")
+    expect answers.int_at("items.size") == 2
+    for (item, number, is_correct, description) in [
+      (0, 1, true, "nuttier"),
+      (1, 3, false, "saltier"),
+    ] {
+      expect answers.int_at("items.{item}.plate") == number
+      expect answers.json_at("items.{item}.is_correct") == "{is_correct}"
+      expect answers.text_at("items.{item}.description") == description
+
+      plate = plates[number - 1]
+      at = ["left", "middle", "right"].find(answers.text_at("items.{item}.pick"))
+        else panic("no such position")
+      expect plate.int_at("samples.{at}.code")
+        == if is_correct { odd_code(plate) } else { wrong_code(plate) }
+      expect plate.text_at("samples.{at}.cheese") == answers.text_at("items.{item}.picked_cheese")
+    }
+
+    expect sign_up("bo").get("{ann.path}/answers").status() == 404
   })
 }

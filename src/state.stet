@@ -87,6 +87,13 @@ pub fn State.record_answer(edit self, key: PlateKey, answer: Answer) -> Bool {
   true
 }
 
+// The only way for another module to read an answer.
+pub fn State.unsealed_answer(self, key: PlateKey) -> Answer? {
+  claim result == if @outcomes.row(key.0) is none { none } else { @answers.row(key) }
+
+  if @is_closed(key.0) { @answers.get(key) } else { none }
+}
+
 // Counts the right picks, and saves the verdict. A plate that got no answer isn't counted.
 pub fn State.close(edit self, id: Str) {
   tasting = @tastings.get(id) else panic("the caller found this tasting")
