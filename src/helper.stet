@@ -71,9 +71,20 @@ fn serve(caller: SignedIn<Text>, request: Request, new: NewPlate) -> Response {
   })
 }
 
-fn unfinished_block(state: State, id: Str, served: Int) -> List<Layout> {
-  newest_first = state.plates.all().under(id).reversed()
-  newest_first.limit(served % block_size).values().map(plate => plate.layout)
+fn unfinished_block(state: State, id: Str, served: Size) -> List<Layout> {
+  spec first = served + 1 - served % block_size
+  claim result.size == served % block_size
+  claim every number in first..served + 1 {
+    state.plates.row((id, number)) is some(plate) and plate.layout == result[number - first]
+  }
+
+  var block = List<Layout>()
+  for number in served + 1 - served % block_size..served + 1 {
+    plate = state.plates.get((id, number)) else panic("plates are numbered without gaps")
+    block.push(plate.layout)
+  }
+
+  block
 }
 
 fn list_plates(caller: SignedIn<Text>, request: Request, wanted: Wanted) -> Page<PlateView> {

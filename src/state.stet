@@ -96,6 +96,11 @@ pub fn State.unsealed_answer(self, key: PlateKey) -> Answer? {
 
 // Counts the right picks, and saves the verdict. A plate that got no answer isn't counted.
 pub fn State.close(edit self, id: Str) {
+  claim @outcomes.row(id) is some(outcome)
+    and @tastings.row(id) is some(tasting)
+    and outcome.tasters == @answers.count_under(id)
+    and verdict.is_fair(tasting.design, outcome)
+
   tasting = @tastings.get(id) else panic("the caller found this tasting")
   answers = @answers.all().under(id).to_list()
   correct = answers.count(((key, answer)) => {
@@ -131,47 +136,60 @@ pub State is saved_state.Stored {
 
     by_its_seller = tastings.all_old_rows(before.tastings, row => row.seller == tx.user_id)
       and tastings.all_new_values(before.tastings, row => row.seller, id => id == tx.user_id)
-    tx.guard_rule("only its seller changes a tasting", by_its_seller)
+    kept_by_its_seller = tx.keeps_rule("only its seller changes a tasting", by_its_seller)
+    proved require kept_by_its_seller
 
     question_is_fixed = tastings.all_changes(before.tastings, (_, old_row, new_row) => {
       (some(was), some(now)) = (old_row, new_row) else return true
       was.cheese_a == now.cheese_a and was.cheese_b == now.cheese_b and was.design == now.design
     })
 
-    tx.guard_rule("a tasting's cheeses and risks never change", question_is_fixed)
+    kept_question_is_fixed =
+      tx.keeps_rule("a tasting's cheeses and risks never change", question_is_fixed)
+    proved require kept_question_is_fixed
 
     plates_are_fixed = plates.all_old_rows(before.plates, _ => false)
-    tx.guard_rule("a plate never changes", plates_are_fixed)
+    kept_plates_are_fixed = tx.keeps_rule("a plate never changes", plates_are_fixed)
+    proved require kept_plates_are_fixed
 
     served_by_helper = plates.all_changes(before.plates, ((id, _), old_row, _) => {
       old_row is not none or (tastings.has(id) and tx.user_id == "{helper_prefix}{id}")
     })
 
-    tx.guard_rule("only its helper serves a tasting's plates", served_by_helper)
+    kept_served_by_helper =
+      tx.keeps_rule("only its helper serves a tasting's plates", served_by_helper)
+    proved require kept_served_by_helper
 
     blocks_are_balanced = plates.all_changes(before.plates, ((id, number), old_row, new_row) => {
       (none, some(plate)) = (old_row, new_row) else return true
       before.has_room_in_block(id, number, plate.layout.order)
     })
 
-    tx.guard_rule("no block has a serving order twice", blocks_are_balanced)
+    kept_blocks_are_balanced =
+      tx.keeps_rule("no block has a serving order twice", blocks_are_balanced)
+    proved require kept_blocks_are_balanced
 
     first_answer_stands = answers.all_old_rows(before.answers, _ => false)
-    tx.guard_rule("an answer never changes", first_answer_stands)
+    kept_first_answer_stands = tx.keeps_rule("an answer never changes", first_answer_stands)
+    proved require kept_first_answer_stands
 
     answers_have_plates = answers.all_changes(before.answers, (key, _, _) => before.plates.has(key))
-    tx.guard_rule("an answer is for a plate that was served", answers_have_plates)
+    kept_answers_have_plates =
+      tx.keeps_rule("an answer is for a plate that was served", answers_have_plates)
+    proved require kept_answers_have_plates
 
     closed_by_seller = outcomes.all_changes(before.outcomes, (id, _, _) => {
       before.tastings.get(id) is some(tasting) and tasting.seller == tx.user_id
     })
 
-    tx.guard_rule("only its seller closes a tasting", closed_by_seller)
+    kept_closed_by_seller = tx.keeps_rule("only its seller closes a tasting", closed_by_seller)
+    proved require kept_closed_by_seller
 
     closing_is_final = outcomes.all_old_rows(before.outcomes, _ => false)
       and plates.all_changes(before.plates, ((id, _), _, _) => not outcomes.has(id))
       and answers.all_changes(before.answers, ((id, _), _, _) => not outcomes.has(id))
-    tx.guard_rule("closing is final", closing_is_final)
+    kept_closing_is_final = tx.keeps_rule("closing is final", closing_is_final)
+    proved require kept_closing_is_final
 
     tx.guard_rule(
       "a seller has at most 1,000 tastings",
@@ -183,12 +201,7 @@ pub State is saved_state.Stored {
 
 // Whether all the plates before this number in its block were served, in other orders than this.
 fn State.has_room_in_block(self, id: Str, number: Int, order: triangle.Order) -> Bool {
-  if number < 1 { return false }
-  for earlier in number - (number - 1) % block_size..number {
-    if not (@plates.get((id, earlier)) is some(plate) and plate.layout.order != order) {
-      return false
-    }
+  number >= 1 and every earlier in number - (number - 1) % block_size..number {
+    @plates.get((id, earlier)) is some(plate) and plate.layout.order != order
   }
-
-  true
 }

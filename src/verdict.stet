@@ -41,15 +41,20 @@ pub data Outcome is Json {
   similarity_test: Test,
 }
 
+// The outcome says what the two tests say of its score.
+pub spec fn is_fair(design: Design, outcome: Outcome) -> Bool {
+  is_different = shows_difference(design, outcome.tasters, outcome.correct)
+  is_similar = shows_similarity(design, outcome.tasters, outcome.correct)
+  outcome.difference_test.passed == is_different
+    and outcome.similarity_test.passed == is_similar
+    and (outcome.verdict is :different) == is_different
+    and (outcome.verdict is :similar_enough) == (is_similar and not is_different)
+}
+
 pub fn judge(design: Design, tasters: Size, correct: Size) -> Outcome {
   require correct <= tasters
   claim result.tasters == tasters and result.correct == correct
-  claim result.difference_test.passed == shows_difference(design, tasters, correct)
-  claim result.similarity_test.passed == shows_similarity(design, tasters, correct)
-  claim (result.verdict is :different) == shows_difference(design, tasters, correct)
-  claim (result.verdict is :similar_enough)
-    == (shows_similarity(design, tasters, correct)
-      and not shows_difference(design, tasters, correct))
+  claim is_fair(design, result)
 
   // Whatever the tests say, an empty stall decides nothing, cheeses that everyone told apart are
   // never similar enough, and cheeses that nobody told apart are never different.
