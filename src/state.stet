@@ -99,6 +99,9 @@ pub fn State.close(edit self, id: Str) {
   claim @outcomes.row(id) is some(outcome)
     and @tastings.row(id) is some(tasting)
     and outcome.tasters == @answers.count_under(id)
+    and outcome.correct == @answers.all().under(id).to_list().count(((key, answer)) => {
+      @plates.row(key) is some(plate) and plate.layout.order.is_odd(answer.pick)
+    })
     and verdict.is_fair(tasting.design, outcome)
 
   tasting = @tastings.get(id) else panic("the caller found this tasting")
