@@ -13,3 +13,14 @@
 5. Nobody sees a pick or a score until the tasting closes, and a taster isn't told which sample is odd.
 6. I can't move the goalposts: the risks are fixed before the first plate, and closing is final.
 7. Nobody else sees or changes my tastings, apart from my helper and my tasters doing their parts.
+
+## Other rules
+- Anyone who can reach the server may sign up as a seller. A tasting has one helper's key at a time, which is shown once.
+- A tasting's two cheeses need different names. Names of cheeses and tasters have 1 to 100 characters, and are compared without regard to case or the spaces around them.
+- A taster must pick a code, even as a guess. The description is optional, and has up to 500 characters. An answer that's refused for its code or its length doesn't use up the ticket.
+- A plate that gets no answer keeps its place in its block, and isn't counted in the verdict. Nor is it replaced, so the answers may be less evenly spread over the orders than the plates are.
+- A taster is never told whether they were right. Sending an answer again gets 409 `already_answered`, even under the same idempotency key.
+- Whoever holds a ticket can answer with it, and the helper sees them all. Revoking the helper's key doesn't cancel the tickets.
+- After closing, the seller sees each answer with its plate's number. The helper's list gives the name for that number, so answers aren't anonymous from then on.
+- A tasting has at most 3,000 plates, and one address may send 10,000 answers an hour.
+- Nothing is ever deleted, including tasters' names.
