@@ -5,6 +5,7 @@ import ./design { Design, Share }
 
 // Someone who can't tell the cheeses apart picks the odd sample one time in three.
 const guessing = Odds { right: 1, wrong: 2 }
+claim 3 * guessing.right == guessing.right + guessing.wrong
 
 // A taster's odds when this share of customers always finds the odd sample, and the rest guess.
 fn noticing(share: Share) -> Odds {
