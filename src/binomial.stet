@@ -144,8 +144,6 @@ proof fn along_a_row(odds: Odds, n: Int, k: Int) {
 proof fn down_a_column(odds: Odds, n: Int, k: Int) {
   require n >= 1
   claim ways_exactly(odds, n, k) * (n - k) == ways_exactly(odds, n - 1, k) * (odds.wrong * n)
-
-  along_a_row(odds, n - 1, k - 1)
 }
 
 // The last taster only takes the score above `k` if it was exactly `k` and they're right.

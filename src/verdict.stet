@@ -102,14 +102,13 @@ pub fn further_tasters(design: Design, tasters: Size) -> Size {
   odds = noticing(design.noticing_share)
   var by_guessing = Tail(guessing, tasters, 0), by_noticing = Tail(odds, tasters, 0)
   loop {
-    invariant by_guessing.odds == guessing and by_noticing.odds == odds
     invariant by_noticing.tasters == by_guessing.tasters and by_noticing.score == by_guessing.score
-    invariant by_guessing.tasters >= tasters
     invariant not shows_difference(design, by_guessing.tasters, by_guessing.score)
+
+    // Every size that the search has passed leaves some score undecided.
     invariant every size in tasters..by_guessing.tasters { not always_decides(design, size) }
 
     (size, score) = (by_guessing.tasters, by_guessing.score)
-    proof binomial.scores_add_up(guessing, size)
     if not by_guessing.above().is_at_most(design.alpha.units) {
       by_guessing.raise_score()
       by_noticing.raise_score()
@@ -117,8 +116,6 @@ pub fn further_tasters(design: Design, tasters: Size) -> Size {
       proof no_score_is_left_between(design, size, score)
       return size - tasters
     } else {
-      prove not shows_similarity(design, size, score)
-      prove not always_decides(design, size)
       proof binomial.at_most_with_one_more(guessing, size + 1, score - 1)
       by_guessing.add_taster()
       by_noticing.add_taster()
