@@ -142,6 +142,10 @@ pub State is saved_state.Stored {
     kept_by_its_seller = tx.keeps_rule("only its seller changes a tasting", by_its_seller)
     proved require kept_by_its_seller
 
+    none_is_removed = tastings.all_changes(before.tastings, (_, _, new_row) => new_row is not none)
+    kept_none_is_removed = tx.keeps_rule("a tasting is never removed", none_is_removed)
+    proved require kept_none_is_removed
+
     question_is_fixed = tastings.all_changes(before.tastings, (_, old_row, new_row) => {
       (some(was), some(now)) = (old_row, new_row) else return true
       was.cheese_a == now.cheese_a and was.cheese_b == now.cheese_b and was.design == now.design

@@ -30,14 +30,28 @@ fn may_edit_tasting(before: State, user_id: Str, make_edit: fn(edit Tasting)) ->
 }
 
 test "only its seller changes a tasting" {
-  expect is_allowed(open_stall(), "ann", state => state.tastings.remove("t"))
-  expect not is_allowed(open_stall(), "bo", state => state.tastings.remove("t"))
+  for user_id in ["ann", "bo", "helper:t", ""] {
+    is_edited = may_edit_tasting(open_stall(), user_id, it => { it.helper_key_hash = "00" })
+    expect is_edited == (user_id == "ann")
+  }
+
   expect not is_allowed(open_stall(), "bo", state => state.tastings.insert("u", tasting_of("ann")))
   expect not may_edit_tasting(open_stall(), "ann", tasting => { tasting.seller = "bo" })
 }
 
+// Otherwise a seller could remove one, and put it back with other risks over the same answers.
+test "a tasting is never removed" {
+  for before in [open_stall(), closed_stall()] {
+    for user_id in ["ann", "bo"] {
+      expect not is_allowed(before, user_id, state => state.tastings.remove("t"))
+    }
+  }
+}
+
 test "a tasting's cheeses and risks never change" {
   expect not may_edit_tasting(open_stall(), "ann", tasting => { tasting.design.alpha = 0.2 })
+  expect not may_edit_tasting(open_stall(), "ann", tasting => { tasting.design.beta = 0.2 })
+  expect not may_edit_tasting(open_stall(), "ann", it => { it.design.noticing_share = 0.9 })
   expect not may_edit_tasting(open_stall(), "ann", tasting => { tasting.cheese_a = "Raw" })
   expect not may_edit_tasting(open_stall(), "ann", tasting => { tasting.cheese_b = "Raw" })
 }
