@@ -6,7 +6,7 @@ import server/http { Created, Reply, Request, Response, SignedIn }
 import server/verbs { Verbs }
 import ./access
 import ./paging { Page, Wanted }
-import ./state { database, max_plates, Name, Plate, State, taster_key, Tasting }
+import ./state { database, helper_prefix, max_plates, Name, Plate, State, taster_key, Tasting }
 import ./triangle { block_size, Layout, Order, Position }
 
 pub fn add_routes(edit router: http.Router<Text>) {
@@ -26,15 +26,42 @@ fn show_tasting(caller: SignedIn<Text>, request: Request) -> CheesesView {
   })
 }
 
-data SampleView { position: Position, code: Int, cheese: Text }
+pub data SampleView { position: Position, code: Int, cheese: Text }
 
-data PlateView is Json {
+pub data PlateView is Json {
   number: Int,
   taster: Text,
   order: Order,
   samples: List<SampleView>,
   ticket: Text,
   is_answered: Bool,
+}
+
+// The view is of the tasting's saved plate of that number. From left to right, it has the saved
+// code of each position, and the name of the cheese that the saved order puts there.
+pub spec fn PlateView.is_as_saved(self, state: State, id: Str) -> Bool {
+  state.tastings.row(id) is some(tasting)
+    and state.plates.row((id, @number)) is some(plate)
+    and @taster == plate.taster
+    and @ticket == plate.ticket
+    and @order == plate.layout.order
+    and @is_answered == state.is_answered((id, @number))
+    and @samples.size == 3
+    and @samples[0].is_of(tasting, @order, :left, plate.layout.codes.left)
+    and @samples[1].is_of(tasting, @order, :middle, plate.layout.codes.middle)
+    and @samples[2].is_of(tasting, @order, :right, plate.layout.codes.right)
+}
+
+spec fn SampleView.is_of(
+  self,
+  tasting: Tasting,
+  order: Order,
+  position: Position,
+  code: Int,
+) -> Bool {
+  @position == position
+    and @code == code
+    and @cheese == if order.cheese_at(position) is :a { tasting.cheese_a } else { tasting.cheese_b }
 }
 
 fn view_of(tasting: Tasting, number: Int, plate: Plate, is_answered: Bool) -> PlateView {
@@ -50,25 +77,44 @@ fn view_of(tasting: Tasting, number: Int, plate: Plate, is_answered: Bool) -> Pl
 
 data NewPlate is Json { taster: Name }
 
-// Someone who comes back is refused here, before any cheese is cut or a serving order is used up.
 fn serve(caller: SignedIn<Text>, request: Request, new: NewPlate) -> Response {
   database.write(request, caller, (state, tx) => {
-    (id, tasting) = access.helped_tasting(state, tx.user_id)
-    access.check_open(state, id)
-    if state.plates.find(it => it.taster, taster_key(id, new.taster)) is not none {
-      fail error.conflict("A taster of that name has had a plate.", code: "already_served")
-    }
-
-    served = state.plates.count_under(id)
-    if served >= max_plates {
-      fail error.conflict("A tasting has at most {max_plates} plates.", code: "tasting_full")
-    }
-
-    layout = triangle.deal(unfinished_block(state, id, served))
+    layout = triangle.deal(block_to_join(state, tx.user_id, new.taster))
     plate = Plate { taster: new.taster, layout, ticket: codec.hex(Random.bytes(16)) }
-    state.plates.insert((id, served + 1), plate)
-    Created(view_of(tasting, served + 1, plate, is_answered: false)).respond()
+    Created(add_plate(edit state, tx.user_id, plate)).respond()
   })
+}
+
+// The plates so far in the block that this taster's will be in. Someone who comes back is refused
+// here, before any cheese is cut or a serving order is used up.
+pub fn block_to_join(state: State, helper: Str, taster: Str) -> List<Layout> {
+  (id, _) = access.helped_tasting(state, helper)
+  access.check_open(state, id)
+  if state.plates.find(it => it.taster, taster_key(id, taster)) is not none {
+    fail error.conflict("A taster of that name has had a plate.", code: "already_served")
+  }
+
+  served = state.plates.count_under(id)
+  if served >= max_plates {
+    fail error.conflict("A tasting has at most {max_plates} plates.", code: "tasting_full")
+  }
+
+  unfinished_block(state, id, served)
+}
+
+// Saves the plate as the next of the helper's tasting.
+pub fn add_plate(edit state: State, helper: Str, plate: Plate) -> PlateView {
+  claim if succeeds {
+    helper.strip_prefix(helper_prefix) is some(id)
+      and (old state).plates.row((id, result.number)) is none
+      and state.plates.row((id, result.number)) == some(plate)
+      and result.is_as_saved(state, id)
+  }
+
+  (id, tasting) = access.helped_tasting(state, helper)
+  key = (id, state.plates.count_under(id) + 1)
+  state.plates.insert(key, plate)
+  view_of(tasting, key.1, plate, state.is_answered(key))
 }
 
 fn unfinished_block(state: State, id: Str, served: Size) -> List<Layout> {
@@ -88,13 +134,20 @@ fn unfinished_block(state: State, id: Str, served: Size) -> List<Layout> {
 }
 
 fn list_plates(caller: SignedIn<Text>, request: Request, wanted: Wanted) -> Page<PlateView> {
-  database.read(request, state => {
-    (id, tasting) = access.helped_tasting(state, caller.id)
-    newest_first = state.plates.all().under(id).reversed()
-    page = newest_first.page(wanted.from, wanted.limit, (key, plate) => {
-      some(view_of(tasting, key.1, plate, state.is_answered(key)))
-    })
+  database.read(request, state => plates_page(state, caller.id, wanted))
+}
 
-    Page { items: page.items, next: page.next }
+pub fn plates_page(state: State, helper: Str, wanted: Wanted) -> Page<PlateView> {
+  claim if succeeds {
+    helper.strip_prefix(helper_prefix) is some(id)
+      and every view in result.items { view.is_as_saved(state, id) }
+  }
+
+  (id, tasting) = access.helped_tasting(state, helper)
+  newest_first = state.plates.all().under(id).reversed()
+  page = newest_first.page(wanted.from, wanted.limit, (key, plate) => {
+    some(view_of(tasting, key.1, plate, state.is_answered(key)))
   })
+
+  Page { items: page.items, next: page.next }
 }
