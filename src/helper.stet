@@ -45,7 +45,7 @@ pub spec fn PlateView.is_as_saved(self, state: State, id: Str) -> Bool {
     and @taster == plate.taster
     and @ticket == plate.ticket
     and @order == plate.layout.order
-    and @is_answered == state.is_answered((id, @number))
+    and @is_answered == (state.saved_answer((id, @number)) is not none)
     and @samples.size == 3
     and @samples[0].is_of(tasting, @order, :left, plate.layout.codes.left)
     and @samples[1].is_of(tasting, @order, :middle, plate.layout.codes.middle)

@@ -15,6 +15,9 @@ import ./seller
 import ./state { database }
 import ./taster
 
+// No other route can save a pick, and so get round this function's claims.
+claim never uses state.State.record_answer except [taster.save_answer]
+
 fn add_routes(edit router: http.Router<Text>) {
   accounts.add_routes(edit router)
   seller.add_routes(edit router)

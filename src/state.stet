@@ -69,6 +69,9 @@ pub State is store.Tables
 
 pub const database = saved_state.Database<State>.new()
 
+// This is for other modules' claims. Code can't call it.
+pub spec fn State.saved_answer(self, key: PlateKey) -> Answer? { @answers.row(key) }
+
 pub fn State.is_closed(self, id: Str) -> Bool { @outcomes.has(id) }
 
 pub fn State.outcome(self, id: Str) -> Outcome? { @outcomes.get(id) }

@@ -9,8 +9,8 @@ import server/rate
 import server/rules
 import server/verbs { Verbs }
 import ./access
-import ./state { Answer, database, Description }
-import ./triangle { Position }
+import ./state { Answer, database, Description, PlateKey, State }
+import ./triangle { Codes, Position }
 
 pub fn add_routes(edit router: http.Router<Text>) {
   router.read("GET /tickets/:ticket", show)
@@ -18,36 +18,74 @@ pub fn add_routes(edit router: http.Router<Text>) {
 }
 
 // The codes are from left to right.
-data TicketView is Json { codes: List<Int>, is_answered: Bool, is_closed: Bool }
+pub data TicketView is Json { codes: List<Int>, is_answered: Bool, is_closed: Bool }
 
 fn show(_: Anyone, request: Request, ticket: Str) -> TicketView {
-  database.read(request, state => {
-    (key, plate) = access.ticketed_plate(state, ticket)
-    TicketView {
-      codes: Position.all.map(position => Int(plate.layout.codes.at(position))),
-      is_answered: state.is_answered(key),
-      is_closed: state.is_closed(key.0),
+  database.read(request, state => ticket_view(state, ticket))
+}
+
+pub fn ticket_view(state: State, ticket: Str) -> TicketView {
+  claim succeeds == any key: PlateKey {
+    state.plates.row(key) is some(plate) and plate.ticket == ticket
+  }
+
+  claim every key: PlateKey {
+    if succeeds and state.plates.row(key) is some(plate) and plate.ticket == ticket {
+      Codes { left, middle, right } = plate.layout.codes
+      result.codes == [left, middle, right]
+        and result.is_answered == (state.saved_answer(key) is not none)
+        and result.is_closed == state.is_closed(key.0)
     }
-  })
+  }
+
+  (key, plate) = access.ticketed_plate(state, ticket)
+  TicketView {
+    codes: Position.all.map(position => Int(plate.layout.codes.at(position))),
+    is_answered: state.is_answered(key),
+    is_closed: state.is_closed(key.0),
+  }
 }
 
 // A whole market may share one address.
 type Answers {}
 Answers is http.Limit { rate = rate.Rate { name: "answers", n: 10_000, per: 1h } }
 
-data NewAnswer is Json { code: Int, description: Description = "" }
+pub data NewAnswer is Json { code: Int, description: Description = "" }
 
 fn take_answer(_: Anyone<Answers>, request: Request, ticket: Str, new: NewAnswer) -> Response {
   // Whether a request matches the one that's stored under its key would give the pick away.
   database.write(request, rules.no_caller().ignore_idempotency_key(), (state, _) => {
-    (key, plate) = access.ticketed_plate(state, ticket)
-    access.check_open(state, key.0)
-    pick = plate.layout.codes.position_of(new.code)
-      else fail error.bad_request("That code isn't on your plate.", code: "unknown_code")
-    if not state.record_answer(key, Answer { pick, description: new.description }) {
-      fail error.conflict("Only your first answer counts.", code: "already_answered")
-    }
-
+    save_answer(edit state, ticket, new)
     http.empty(204)
   })
+}
+
+pub fn save_answer(edit state: State, ticket: Str, new: NewAnswer) {
+  // It takes the first answer for a ticket of an open tasting, if the code is on the plate.
+  claim succeeds == any key: PlateKey {
+    (old state).plates.row(key) is some(plate)
+      and plate.ticket == ticket
+      and not (old state).is_closed(key.0)
+      and (old state).saved_answer(key) is none
+      and any position: Position { plate.layout.codes.at(position) == new.code }
+  }
+
+  // That plate's pick is then the position of the code, and no other plate's answer changes.
+  claim every key: PlateKey {
+    if succeeds and state.plates.row(key) is some(plate) and plate.ticket == ticket {
+      state.saved_answer(key) is some(answer)
+        and plate.layout.codes.at(answer.pick) == new.code
+        and answer.description == new.description
+    } else {
+      state.saved_answer(key) == (old state).saved_answer(key)
+    }
+  }
+
+  (key, plate) = access.ticketed_plate(state, ticket)
+  access.check_open(state, key.0)
+  pick = plate.layout.codes.position_of(new.code)
+    else fail error.bad_request("That code isn't on your plate.", code: "unknown_code")
+  if not state.record_answer(key, Answer { pick, description: new.description }) {
+    fail error.conflict("Only your first answer counts.", code: "already_answered")
+  }
 }
