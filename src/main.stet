@@ -11,6 +11,7 @@ import server/saved_state
 import ./access
 import ./accounts
 import ./helper
+import ./scoring
 import ./seller
 import ./state { database }
 import ./taster

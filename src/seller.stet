@@ -55,12 +55,12 @@ fn view_of(state: State, id: Str, tasting: Tasting) -> TastingView {
 data NewTasting is Json { cheese_a: Name, cheese_b: Name, design: Design = Design {} }
 
 fn create(caller: SignedIn<Text>, request: Request, new: NewTasting) -> Response {
-  NewTasting { cheese_a, cheese_b, design } = new
-  if unicode.name_key(cheese_a) == unicode.name_key(cheese_b) {
-    fail error.bad_request("Give the two cheeses different names.", code: "same_cheese")
-  }
-
   database.write(request, caller, (state, tx) => {
+    NewTasting { cheese_a, cheese_b, design } = new
+    if unicode.name_key(cheese_a) == unicode.name_key(cheese_b) {
+      fail error.bad_request("Give the two cheeses different names.", code: "same_cheese")
+    }
+
     id = tx.new_id()
     tasting = Tasting { seller: tx.user_id, cheese_a, cheese_b, design }
     state.tastings.insert(id, tasting)

@@ -97,14 +97,17 @@ pub fn State.unsealed_answer(self, key: PlateKey) -> Answer? {
   if @is_closed(key.0) { @answers.get(key) } else { none }
 }
 
+pub spec fn State.is_right(self, key: PlateKey, answer: Answer) -> Bool {
+  @plates.row(key) is some(plate) and plate.layout.order.is_odd(answer.pick)
+}
+
 // Counts the right picks, and saves the verdict. A plate that got no answer isn't counted.
 pub fn State.close(edit self, id: Str) {
   claim @outcomes.row(id) is some(outcome)
     and @tastings.row(id) is some(tasting)
     and outcome.tasters == @answers.count_under(id)
-    and outcome.correct == @answers.all().under(id).to_list().count(((key, answer)) => {
-      @plates.row(key) is some(plate) and plate.layout.order.is_odd(answer.pick)
-    })
+    and outcome.correct
+      == @answers.all().under(id).to_list().count(((key, answer)) => @is_right(key, answer))
     and verdict.is_fair(tasting.design, outcome)
 
   tasting = @tastings.get(id) else panic("the caller found this tasting")
@@ -157,6 +160,15 @@ pub State is saved_state.Stored {
     kept_question_is_fixed =
       tx.keeps_rule("a tasting's cheeses and risks never change", question_is_fixed)
     proved require kept_question_is_fixed
+
+    // The helper is told the cheeses by name.
+    cheeses_differ = tastings.all_changes(before.tastings, (_, old_row, new_row) => {
+      (none, some(tasting)) = (old_row, new_row) else return true
+      tasting.cheese_a != tasting.cheese_b
+    })
+
+    kept_cheeses_differ = tx.keeps_rule("a tasting's cheeses have different names", cheeses_differ)
+    proved require kept_cheeses_differ
 
     plates_are_fixed = plates.all_old_rows(before.plates, _ => false)
     kept_plates_are_fixed = tx.keeps_rule("a plate never changes", plates_are_fixed)

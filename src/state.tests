@@ -56,6 +56,11 @@ test "a tasting's cheeses and risks never change" {
   expect not may_edit_tasting(open_stall(), "ann", tasting => { tasting.cheese_b = "Raw" })
 }
 
+test "a tasting's cheeses have different names" {
+  alike = Tasting { ..tasting_of("ann"), cheese_b: "Aged" }
+  expect not is_allowed(State {}, "ann", state => state.tastings.insert("t", alike))
+}
+
 fn may_have_tastings(count: Int) -> Bool {
   is_allowed(State {}, "ann", state => {
     for number in 0..count { state.tastings.insert("{number}", tasting_of("ann")) }

@@ -1,0 +1,33 @@
+// Ties the score to real cheese, from what the helper is shown to what closing counts. Nothing
+// calls this code, and `stet prove` proves it.
+import ./helper { PlateView }
+import ./state { Description, State }
+import ./taster { NewAnswer }
+
+pub type SampleIndex = Int where 0 <= it < 3
+
+// A taster who sends a sample's code is counted as right if, and only if, the helper was told to
+// put that cheese on the plate just once.
+pub fn only_the_odd_cheese_scores(
+  edit state: State,
+  id: Str,
+  shown: PlateView,
+  chosen: SampleIndex,
+  description: Description,
+) -> ProofOnly<Bool> fails nothing {
+  proved require shown.is_as_saved(state, id)
+  proved require state.tastings.row(id) is some(tasting) and tasting.cheese_a != tasting.cheese_b
+  claim result
+
+  sample = shown.samples[chosen]
+  taster.save_answer(edit state, shown.ticket, NewAnswer {
+    code: sample.code,
+    description,
+  }) catch _ {
+    return proof_only(state.is_closed(id) or shown.is_answered)
+  }
+
+  key = (id, shown.number)
+  is_alone = shown.samples.count(other => other.cheese == sample.cheese) == 1
+  proof_only(state.saved_answer(key) is some(answer) and state.is_right(key, answer) == is_alone)
+}
