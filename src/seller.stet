@@ -24,7 +24,7 @@ pub fn add_routes(edit router: http.Router<Text>) {
 }
 
 // The result is null until the tasting closes.
-data TastingView {
+pub data TastingView {
   id: Text,
   cheese_a: Text,
   cheese_b: Text,
@@ -35,9 +35,33 @@ data TastingView {
   result: Outcome?,
 }
 
-TastingView is Json { writes_null = true }
+pub TastingView is Json { writes_null = true }
+
+// The view has what's saved. Unless there's a verdict, `further_tasters` is the fewest more answers
+// after which no score is undecided.
+spec fn TastingView.is_as_saved(self, state: State, id: Str) -> Bool {
+  state.tastings.row(id) is some(tasting)
+    and @id == id
+    and @cheese_a == tasting.cheese_a
+    and @cheese_b == tasting.cheese_b
+    and @design == tasting.design
+    and @plates == state.plates.count_in(:under(id))
+    and @answers == state.saved_answer_count(id)
+    and identical(@result, state.outcome(id))
+    and if @result?.verdict is some(:different | :similar_enough) {
+      @further_tasters == 0
+    } else {
+      @further_tasters >= 0
+        and verdict.always_decides(@design, @answers + @further_tasters)
+        and every size in @answers..@answers + @further_tasters {
+          not verdict.always_decides(@design, size)
+        }
+    }
+}
 
 fn view_of(state: State, id: Str, tasting: Tasting) -> TastingView {
+  claim if state.tastings.row(id) == some(tasting) { result.is_as_saved(state, id) }
+
   (answers, outcome) = (state.answer_count(id), state.outcome(id))
   is_decided = outcome is some(known) and known.verdict is not :undecided
   TastingView {
@@ -52,20 +76,31 @@ fn view_of(state: State, id: Str, tasting: Tasting) -> TastingView {
   }
 }
 
-data NewTasting is Json { cheese_a: Name, cheese_b: Name, design: Design = Design {} }
+pub data NewTasting is Json { cheese_a: Name, cheese_b: Name, design: Design = Design {} }
 
 fn create(caller: SignedIn<Text>, request: Request, new: NewTasting) -> Response {
   database.write(request, caller, (state, tx) => {
-    NewTasting { cheese_a, cheese_b, design } = new
-    if unicode.name_key(cheese_a) == unicode.name_key(cheese_b) {
-      fail error.bad_request("Give the two cheeses different names.", code: "same_cheese")
-    }
-
     id = tx.new_id()
-    tasting = Tasting { seller: tx.user_id, cheese_a, cheese_b, design }
-    state.tastings.insert(id, tasting)
-    Created(view_of(state, id, tasting)).respond()
+    Created(start_tasting(edit state, tx.user_id, id, new)).respond()
   })
+}
+
+pub fn start_tasting(edit state: State, seller: Str, id: Str, new: NewTasting) -> TastingView {
+  claim succeeds == (unicode.name_key(new.cheese_a) != unicode.name_key(new.cheese_b))
+  claim if succeeds {
+    result.is_as_saved(state, id)
+      and (result.cheese_a, result.cheese_b, result.design)
+        == (new.cheese_a, new.cheese_b, new.design)
+  }
+
+  NewTasting { cheese_a, cheese_b, design } = new
+  if unicode.name_key(cheese_a) == unicode.name_key(cheese_b) {
+    fail error.bad_request("Give the two cheeses different names.", code: "same_cheese")
+  }
+
+  tasting = Tasting { seller, cheese_a, cheese_b, design }
+  state.tastings.insert(id, tasting)
+  view_of(state, id, tasting)
 }
 
 // A list leaves out `further_tasters`, which takes a search to find.
@@ -85,7 +120,14 @@ fn list(caller: SignedIn<Text>, request: Request, wanted: Wanted) -> Page<Tastin
 }
 
 fn show(caller: SignedIn<Text>, request: Request, id: Str) -> TastingView {
-  database.read(request, state => view_of(state, id, access.own_tasting(state, caller.id, id)))
+  database.read(request, state => tasting_view(state, caller.id, id))
+}
+
+pub fn tasting_view(state: State, seller: Str, id: Str) -> TastingView {
+  claim succeeds == state.is_seller_of(seller, id)
+  claim if succeeds { result.is_as_saved(state, id) }
+
+  view_of(state, id, access.own_tasting(state, seller, id))
 }
 
 // The key is shown just this once. It doesn't replace an earlier one, or a repeated request would
@@ -113,11 +155,18 @@ fn revoke_helper_key(caller: SignedIn<Text>, request: Request, id: Str) -> Respo
 
 fn close(caller: SignedIn<Text>, request: Request, id: Str) -> Response {
   database.write(request, caller, (state, tx) => {
-    tasting = access.own_tasting(state, tx.user_id, id)
-    access.check_open(state, id)
-    state.close(id)
-    http.json_of(200, view_of(state, id, tasting))
+    http.json_of(200, close_tasting(edit state, tx.user_id, id))
   })
+}
+
+pub fn close_tasting(edit state: State, seller: Str, id: Str) -> TastingView {
+  claim succeeds == ((old state).is_seller_of(seller, id) and not (old state).is_closed(id))
+  claim if succeeds { state.is_fairly_judged(id) and result.is_as_saved(state, id) }
+
+  tasting = access.own_tasting(state, seller, id)
+  access.check_open(state, id)
+  state.close(id)
+  view_of(state, id, tasting)
 }
 
 data AnswerView is Json {

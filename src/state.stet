@@ -69,12 +69,26 @@ pub State is store.Tables
 
 pub const database = saved_state.Database<State>.new()
 
-// This is for other modules' claims. Code can't call it.
+pub spec fn State.is_seller_of(self, seller: Str, id: Str) -> Bool {
+  @tastings.row(id) is some(tasting) and tasting.seller == seller
+}
+
+// These two are for other modules' claims. Code can't call them.
 pub spec fn State.saved_answer(self, key: PlateKey) -> Answer? { @answers.row(key) }
 
-pub fn State.is_closed(self, id: Str) -> Bool { @outcomes.has(id) }
+pub spec fn State.saved_answer_count(self, id: Str) -> Int { @answers.count_in(:under(id)) }
 
-pub fn State.outcome(self, id: Str) -> Outcome? { @outcomes.get(id) }
+pub fn State.is_closed(self, id: Str) -> Bool {
+  claim result == (@outcomes.row(id) is not none)
+
+  @outcomes.has(id)
+}
+
+pub fn State.outcome(self, id: Str) -> Outcome? {
+  claim identical(result, @outcomes.row(id))
+
+  @outcomes.get(id)
+}
 
 pub fn State.answer_count(self, id: Str) -> Size { @answers.count_under(id) }
 
@@ -101,14 +115,19 @@ pub spec fn State.is_right(self, key: PlateKey, answer: Answer) -> Bool {
   @plates.row(key) is some(plate) and plate.layout.order.is_odd(answer.pick)
 }
 
-// Counts the right picks, and saves the verdict. A plate that got no answer isn't counted.
-pub fn State.close(edit self, id: Str) {
-  claim @outcomes.row(id) is some(outcome)
+// The saved outcome is what the tasting's design makes of its saved answers.
+pub spec fn State.is_fairly_judged(self, id: Str) -> Bool {
+  @outcomes.row(id) is some(outcome)
     and @tastings.row(id) is some(tasting)
-    and outcome.tasters == @answers.count_under(id)
+    and outcome.tasters == @saved_answer_count(id)
     and outcome.correct
       == @answers.all().under(id).to_list().count(((key, answer)) => @is_right(key, answer))
     and verdict.is_fair(tasting.design, outcome)
+}
+
+// Counts the right picks, and saves the verdict. A plate that got no answer isn't counted.
+pub fn State.close(edit self, id: Str) {
+  claim @is_fairly_judged(id)
 
   tasting = @tastings.get(id) else panic("the caller found this tasting")
   answers = @answers.all().under(id).to_list()
@@ -212,6 +231,13 @@ pub State is saved_state.Stored {
       and answers.all_changes(before.answers, ((id, _), _, _) => not outcomes.has(id))
     kept_closing_is_final = tx.keeps_rule("closing is final", closing_is_final)
     proved require kept_closing_is_final
+
+    // This is only proved, since testing it would work the verdict out a second time.
+    if not tx.skips_proof {
+      proved require every id: Text {
+        if after.is_closed(id) and not before.is_closed(id) { after.is_fairly_judged(id) }
+      }
+    }
 
     tx.guard_rule(
       "a seller has at most 1,000 tastings",
