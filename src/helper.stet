@@ -3,10 +3,13 @@ import codec
 import error
 import json { Json }
 import server/http { Created, Reply, Request, Response, SignedIn }
+import server/store
 import server/verbs { Verbs }
 import ./access
 import ./paging { Page, Wanted }
-import ./state { database, helper_prefix, max_plates, Name, Plate, State, taster_key, Tasting }
+import ./state {
+  database, helper_prefix, max_plates, Name, Plate, PlateKey, State, taster_key, Tasting,
+}
 import ./triangle { block_size, Layout, Order, Position }
 
 pub fn add_routes(edit router: http.Router<Text>) {
@@ -144,10 +147,13 @@ pub fn plates_page(state: State, helper: Str, wanted: Wanted) -> Page<PlateView>
   }
 
   (id, tasting) = access.helped_tasting(state, helper)
-  newest_first = state.plates.all().under(id).reversed()
-  page = newest_first.page(wanted.from, wanted.limit, (key, plate) => {
-    some(view_of(tasting, key.1, plate, state.is_answered(key)))
-  })
+  page = newest_plates(state, id, wanted)
+  items = page.items.map(((key, plate)) => view_of(tasting, key.1, plate, state.is_answered(key)))
+  Page { items, next: page.next }
+}
 
-  Page { items: page.items, next: page.next }
+// This reads no answer, so that src/secrecy.stet can prove that none decides what's on a page.
+fn newest_plates(state: State, id: Str, wanted: Wanted) -> store.Page<(PlateKey, Plate)> {
+  newest_first = state.plates.all().under(id).reversed()
+  newest_first.page(wanted.from, wanted.limit, (key, plate) => some((key, plate)))
 }

@@ -12,12 +12,33 @@ import ./access
 import ./accounts
 import ./helper
 import ./scoring
+import ./secrecy
 import ./seller
 import ./state { database }
 import ./taster
 
 // No other route can save a pick, and so get round this function's claims.
 claim never uses state.State.record_answer except [taster.save_answer]
+
+// Routes reach the answers only through the functions that src/secrecy.stet covers.
+claim never uses state.State.answer_count except [
+  seller.start_tasting,
+  seller.tasting_view,
+  seller.close_tasting,
+]
+
+claim never uses state.State.is_answered except [
+  helper.add_plate,
+  helper.plates_page,
+  taster.ticket_view,
+]
+
+claim never uses state.State.unsealed_answer except [seller.answers_page]
+
+// No other route can learn the score, by closing a copy of the State or in a write that it gives
+// up.
+claim never uses state.State.close except [seller.close_tasting]
+claim never uses seller.close_tasting except [seller.close]
 
 fn add_routes(edit router: http.Router<Text>) {
   accounts.add_routes(edit router)

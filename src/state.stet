@@ -1,4 +1,6 @@
 // The stored data, and the rules that every change to it has to pass.
+part proofs/seal
+
 import error
 import unicode
 import server/saved_state { Tx }

@@ -32,9 +32,10 @@ pub fn ticket_view(state: State, ticket: Str) -> TicketView {
   claim every key: PlateKey {
     if succeeds and state.plates.row(key) is some(plate) and plate.ticket == ticket {
       Codes { left, middle, right } = plate.layout.codes
-      result.codes == [left, middle, right]
-        and result.is_answered == (state.saved_answer(key) is not none)
-        and result.is_closed == state.is_closed(key.0)
+      TicketView { codes, is_answered, is_closed } = result  // so that a new field has to be listed
+      codes == [left, middle, right]
+        and is_answered == (state.saved_answer(key) is not none)
+        and is_closed == state.is_closed(key.0)
     }
   }
 
@@ -67,7 +68,7 @@ pub fn save_answer(edit state: State, ticket: Str, new: NewAnswer) {
       and plate.ticket == ticket
       and not (old state).is_closed(key.0)
       and (old state).saved_answer(key) is none
-      and any position: Position { plate.layout.codes.at(position) == new.code }
+      and plate.layout.codes.has(new.code)
   }
 
   // That plate's pick is then the position of the code, and no other plate's answer changes.

@@ -42,6 +42,10 @@ pub fn Codes.at(self, position: Position) -> Code {
   }
 }
 
+pub spec fn Codes.has(self, code: Int) -> Bool {
+  code == @left or code == @middle or code == @right
+}
+
 pub fn Codes.position_of(self, code: Int) -> Position? {
   claim every position: Position { (result == some(position)) == (@at(position) == code) }
 

@@ -1,0 +1,159 @@
+// Proves that no reply gives away a pick, a description or a score of a tasting that's open.
+// Nothing calls this code, and `stet prove` proves it.
+//
+// Each function makes one route's call, with any arguments and as any user, on two States that
+// differ only under the seal. src/main.stet keeps the other routes away from the answers.
+import error
+import ./helper
+import ./paging { Wanted }
+import ./seller { NewTasting }
+import ./state { Plate, PlateKey, State }
+import ./taster { NewAnswer }
+
+type Reply<T> = sent(T) | refused(error.Error)
+
+inline fn reply_to<T>(edit state: State, call: fn(edit State) -> T fails error.Error) -> Reply<T> {
+  :sent(call(edit state) catch refusal { return :refused(refusal) })
+}
+
+// Both get the same reply or the same refusal. Afterward they still differ only under the seal, so
+// no write has copied a secret to where a later request could find it.
+inline fn are_alike<T>(
+  edit a: State,
+  edit b: State,
+  call: fn(edit State) -> T fails error.Error,
+) -> ProofOnly<Bool> {
+  in_a = reply_to(edit a, call)
+  in_b = reply_to(edit b, call)
+  proof_only(identical(in_a, in_b) and a.differs_only_under_seal(b))
+}
+
+pub fn starting_tells_nothing(
+  edit a: State,
+  edit b: State,
+  user: Str,
+  id: Str,
+  new: NewTasting,
+) -> ProofOnly<Bool> fails nothing {
+  proved require a.differs_only_under_seal(b)
+  claim result
+
+  are_alike(edit a, edit b, (edit state) => seller.start_tasting(edit state, user, id, new))
+}
+
+pub fn listing_tastings_tells_nothing(
+  edit a: State,
+  edit b: State,
+  user: Str,
+  wanted: Wanted,
+) -> ProofOnly<Bool> fails nothing {
+  proved require a.differs_only_under_seal(b)
+  claim result
+
+  are_alike(edit a, edit b, (edit state) => seller.tastings_page(state, user, wanted))
+}
+
+pub fn showing_a_tasting_tells_nothing(
+  edit a: State,
+  edit b: State,
+  user: Str,
+  id: Str,
+) -> ProofOnly<Bool> fails nothing {
+  proved require a.differs_only_under_seal(b)
+  claim result
+
+  are_alike(edit a, edit b, (edit state) => seller.tasting_view(state, user, id))
+}
+
+// Its seller learns that tasting's score, and nothing about any other.
+pub fn closing_tells_nothing_more(
+  edit a: State,
+  edit b: State,
+  user: Str,
+  id: Str,
+) -> ProofOnly<Bool> fails nothing {
+  proved require a.differs_only_under_seal(b)
+  proved require a.has_same_answers(b, id) or not a.is_seller_of(user, id)
+  claim result
+
+  proof if a.has_same_answers(b, id) { state.same_answers_are_listed_alike(a, b, id) }
+  in_a = reply_to(edit a, (edit state) => seller.close_tasting(edit state, user, id))
+  in_b = reply_to(edit b, (edit state) => seller.close_tasting(edit state, user, id))
+  prove (in_a is :sent(_)) == (in_b is :sent(_))
+  prove a.outcome(id)?.tasters == b.outcome(id)?.tasters
+  prove a.outcome(id)?.correct == b.outcome(id)?.correct
+  prove identical(a.outcome(id), b.outcome(id))
+  prove a.differs_only_under_seal(b)
+  proof_only(identical(in_a, in_b) and a.differs_only_under_seal(b))
+}
+
+// This leaves out a closed tasting's own seller. `answers_page` claims that she's shown only that
+// tasting's answers.
+pub fn listing_answers_tells_nothing(
+  edit a: State,
+  edit b: State,
+  user: Str,
+  id: Str,
+  wanted: Wanted,
+) -> ProofOnly<Bool> fails nothing {
+  proved require a.differs_only_under_seal(b)
+  proved require not (a.is_closed(id) and a.is_seller_of(user, id))
+  claim result
+
+  are_alike(edit a, edit b, (edit state) => seller.answers_page(state, user, id, wanted))
+}
+
+pub fn serving_tells_nothing(
+  edit a: State,
+  edit b: State,
+  user: Str,
+  plate: Plate,
+) -> ProofOnly<Bool> fails nothing {
+  proved require a.differs_only_under_seal(b)
+  claim result
+
+  are_alike(edit a, edit b, (edit state) => helper.add_plate(edit state, user, plate))
+}
+
+pub fn listing_plates_tells_nothing(
+  edit a: State,
+  edit b: State,
+  user: Str,
+  wanted: Wanted,
+) -> ProofOnly<Bool> fails nothing {
+  proved require a.differs_only_under_seal(b)
+  claim result
+
+  are_alike(edit a, edit b, (edit state) => helper.plates_page(state, user, wanted))
+}
+
+pub fn showing_a_ticket_tells_nothing(edit a: State, edit b: State, ticket: Str) -> ProofOnly<Bool>
+    fails nothing {
+  proved require a.differs_only_under_seal(b)
+  claim result
+
+  are_alike(edit a, edit b, (edit state) => taster.ticket_view(state, ticket))
+}
+
+// The taster may also send a right pick to one State and a wrong pick to the other, with any two
+// descriptions. So the reply doesn't say which was right, and what's sent is only saved under seal.
+pub fn answering_tells_nothing(
+  edit a: State,
+  edit b: State,
+  ticket: Str,
+  sent_to_a: NewAnswer,
+  sent_to_b: NewAnswer,
+) -> ProofOnly<Bool> fails nothing {
+  proved require a.differs_only_under_seal(b)
+  proved require every key: PlateKey {
+    if a.plates.row(key) is some(plate) and plate.ticket == ticket {
+      plate.layout.codes.has(sent_to_a.code) == plate.layout.codes.has(sent_to_b.code)
+    }
+  }
+
+  claim result
+
+  in_a = reply_to(edit a, (edit state) => taster.save_answer(edit state, ticket, sent_to_a))
+  in_b = reply_to(edit b, (edit state) => taster.save_answer(edit state, ticket, sent_to_b))
+  proof_only(identical(in_a, in_b) and a.differs_only_under_seal(b))
+}
