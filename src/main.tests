@@ -5,7 +5,8 @@ import server/request_search
 import server/scenarios { Reply, TestClient, anonymous }
 import server/two_worlds
 import ./stall {
-  answer, hire_helper, log_in, odd_code, open_stall, wrong_code, sign_up, with_server,
+  answer, hire_helper, log_in, odd_code, open_stall, wrong_code, sign_up, stall_of, ticket_path,
+  with_server,
 }
 
 with scenarios
@@ -65,6 +66,42 @@ test "nobody can learn a pick or a score while the tasting is open" {
         () => answer_and_jot(zoe, plate, odd_code(plate), "nuttier"),
         () => answer_and_jot(zoe, plate, wrong_code(plate), "saltier"),
       )
+    },
+    except: ["POST /tastings/:id/close"],
+  )
+}
+
+// Everyone is right in one world and wrong in the other, so one would be different and the other
+// similar enough. The others look after each answer, and try every route at the end, which is on a
+// full block or just past two. Meanwhile Ann closes another tasting, and pages through its answers.
+test "nor can they after many answers, on a full block, or through another tasting" {
+  set_time_limit(5m)
+  tasters = each(6, 13)
+  two_worlds.run(
+    with_server,
+    worlds => {
+      (ann, zoe) = (open_stall(), sign_up("zoe"))
+      other = stall_of(ann.seller)
+      other.taste(right: 2, wrong: 1)
+      for number in 1..=tasters {
+        plate = ann.serve("taster {number}")
+        _ = worlds.secretly_either(
+          owner: zoe,
+          outsiders: [ann.seller, ann.helper, other.helper, anonymous()],
+          () => answer_and_jot(zoe, plate, odd_code(plate), "nuttier"),
+          () => answer_and_jot(zoe, plate, wrong_code(plate), "far too salty"),
+        )
+
+        expect ann.seller.get(ann.path).int_at("answers") == number
+        expect ann.seller.get("/tastings").status() == 200
+        expect ann.seller.get("{ann.path}/answers").status() == 409
+        expect ann.helper.get("/helper/plates").status() == 200
+        expect anonymous().get(ticket_path(plate)).status() == 200
+        expect answer(plate, odd_code(plate)).status() == 409
+      }
+
+      expect other.close().status() == 200
+      worlds.also_get(["{other.path}/answers?limit=2", "/helper/plates?limit=6"])
     },
     except: ["POST /tastings/:id/close"],
   )

@@ -121,6 +121,20 @@ test "an answer that races with closing is counted if, and only if, it's accepte
   })
 }
 
+// Otherwise a seller could see the score, and then carry on.
+test "whatever fails, a score is shown only if the closing was saved" {
+  with_server(() => {
+    ann = open_stall()
+    ann.taste(right: 2, wrong: 1)
+    closed = simulate(() => ann.close())
+
+    power_loss()
+    start([])
+    is_shown = closed.end is :status(_) and closed.contains("correct")  // A crash sends no reply.
+    if is_shown { expect ann.seller.get(ann.path).body == closed.body }
+  })
+}
+
 test "an open tasting counts down the tasters that it needs, whatever the score" {
   right = each(0, 8, 22)
   with_server(() => {

@@ -25,7 +25,10 @@ pub fn hire_helper(seller: TestClient, id: Str) -> TestClient {
 pub data Stall { seller: TestClient, helper: TestClient, id: Text, path: Text }
 
 pub fn open_stall(name: Str = "ann", tasting: Str = two_cheeses) -> Stall {
-  seller = sign_up(name)
+  stall_of(sign_up(name), tasting)
+}
+
+pub fn stall_of(seller: TestClient, tasting: Str = two_cheeses) -> Stall {
   id = seller.post("/tastings", tasting).text_at("id")
   Stall { seller, helper: hire_helper(seller, id), id, path: "/tastings/{id}" }
 }
