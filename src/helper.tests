@@ -1,13 +1,15 @@
 import tasks
 import server/scenarios { anonymous, kill, start }
-import ./stall { hire_helper, open_stall, sign_up, Stall, two_cheeses, with_server }
+import ./stall {
+  answer, hire_helper, odd_code, open_stall, sign_up, Stall, two_cheeses, with_server,
+}
 
 with scenarios
 
 test "a helper's key opens the helper's routes, and no others" {
   with_server(() => {
     ann = open_stall()
-    expect ann.helper.get("/helper/tasting").text_at("cheese_a") == "Aged"
+    expect ann.helper.get("/helper/tasting").body == two_cheeses
     expect ann.helper.get(ann.path).status() == 401
     expect ann.helper.post("/tastings", two_cheeses).status() == 401
     expect ann.seller.get("/helper/tasting").status() == 401
@@ -27,6 +29,27 @@ test "only the seller issues a key, and it works until she revokes it" {
     replacement = hire_helper(ann.seller, ann.id)
     expect ann.helper.get("/helper/tasting").status() == 401
     expect replacement.get("/helper/tasting").status() == 200
+  })
+}
+
+test "a key is shown once, even to a repeat of the request" {
+  with_server(() => {
+    ann = sign_up("ann")
+    key_path = "/tastings/{ann.post("/tastings", two_cheeses).text_at("id")}/helper-key"
+    repeater = ann.with_header("idempotency-key", "1")
+    key = repeater.post(key_path, "").text_at("key")
+    repeat = repeater.post(key_path, "")
+    expect repeat.status() == 409 and not repeat.contains(key)
+  })
+}
+
+test "revoking a key doesn't cancel the tickets" {
+  with_server(() => {
+    ann = open_stall()
+    plate = ann.serve("Zoë")
+    expect ann.seller.delete("{ann.path}/helper-key").status() == 204
+    expect answer(plate, odd_code(plate)).status() == 204
+    expect ann.close().int_at("result.correct") == 1
   })
 }
 
@@ -91,6 +114,7 @@ test "a taster gets one plate, however their name is typed" {
     }
 
     expect ann.serve("\u{a0}").status() == 400
+    expect ann.serve("é".repeat(101)).status() == 400
     expect ann.serve("Zoë B").int_at("number") == 2
   })
 }

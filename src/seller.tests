@@ -180,3 +180,29 @@ test "the first answers and their descriptions are shown once the tasting has cl
     expect sign_up("bo").get("{ann.path}/answers").status() == 404
   })
 }
+
+// The claims say that each item on a page is right, but not that none is left out.
+test "pages of answers leave out just the plates that got none" {
+  limit = each(1, 2, 4)
+  with_server(() => {
+    (ann, bo) = (open_stall(), open_stall("bo"))
+    bo.taste(right: 2, wrong: 0)
+    answered = [2, 3, 6, 7]
+    for number in 1..=9 {
+      plate = ann.serve("taster {number}")
+      if answered.has(number) { expect answer(plate, odd_code(plate)).status() == 204 }
+    }
+
+    expect ann.close().status() == 200
+    var listed = List<Int>(), from = ""
+    loop {
+      page = ann.seller.get("{ann.path}/answers?limit={limit}&from={from}")
+      expect page.int_at("items.size") == limit
+      for at in 0..limit { listed.push(page.int_at("items.{at}.plate")) }
+      if page.json_at("next") == "null" { break }
+      from = page.text_at("next")
+    }
+
+    expect listed == answered
+  })
+}

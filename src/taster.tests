@@ -49,6 +49,17 @@ test "a mistyped code or too long a description doesn't use up the answer" {
   })
 }
 
+test "one address may send 10,000 answers an hour" {
+  set_time_limit(120s)
+  with_server(() => {
+    plate = open_stall().serve("Zoë")
+    for _ in 0..10_000 { expect answer(plate, 42).status() == 400 }
+    expect answer(plate, odd_code(plate)).status() == 429
+    scenarios.wait(1h)
+    expect answer(plate, odd_code(plate)).status() == 204
+  })
+}
+
 test "of two answers at the same time, one is accepted" {
   with_server(() => {
     plate = open_stall().serve("Zoë")
