@@ -79,6 +79,8 @@ pub fn closing_tells_nothing_more(
   proof if a.has_same_answers(b, id) { state.same_answers_are_listed_alike(a, b, id) }
   in_a = reply_to(edit a, (edit state) => seller.close_tasting(edit state, user, id))
   in_b = reply_to(edit b, (edit state) => seller.close_tasting(edit state, user, id))
+
+  // Both count the same score, so they save the same outcome.
   prove (in_a is :sent(_)) == (in_b is :sent(_))
   prove a.outcome(id)?.tasters == b.outcome(id)?.tasters
   prove a.outcome(id)?.correct == b.outcome(id)?.correct

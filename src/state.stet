@@ -60,7 +60,8 @@ pub type State {
   pub tastings: store.Table<Text, Tasting, store.InMemory, TastingIndexes> = store.Table(),
   pub plates: store.Table<PlateKey, Plate, store.InMemory, PlateIndexes> = store.Table(),
 
-  // This is private, so that no route can show a running score.
+  // This is private, so that no route can show a running score. A new method that reads it needs a
+  // `never uses` claim in src/main.stet, and its callers a proof in src/secrecy.stet.
   answers: store.Table<PlateKey, Answer> = store.Table(),
 
   // A tasting is closed if it has a row here.

@@ -20,6 +20,7 @@ pub spec fn State.has_same_answers(self, other: State, id: Str) -> Bool {
   every key: PlateKey { key.0 != id or @answers.row(key) == other.answers.row(key) }
 }
 
+// The prover can't tell by itself that a walk finds the same rows in two tables.
 pub proof fn same_answers_are_listed_alike(a: State, b: State, id: Str) {
   require a.has_same_answers(b, id)
   claim identical(a.answers.all().under(id).to_list(), b.answers.all().under(id).to_list())
@@ -51,5 +52,6 @@ proof fn lists_agree(
   require a.has_same_answers(b, id), lists_answers(in_a, a, id), lists_answers(in_b, b, id)
   claim in_a == in_b
 
+  // Both have the same rows, in the order of their plates.
   same_members_sorted(in_a, in_b, (first, second) => first.0.1 < second.0.1)
 }
