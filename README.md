@@ -55,22 +55,39 @@ A new tasting may have a `design`, as in `"design": {"alpha": 0.01, "noticing_sh
 
 ## What's proved, and what isn't
 
-**Proved,** for calls that return, and trusting Stet's store:
-- The verdict that closing saves is the one described above, by exact binomial probabilities, for that tasting's design and the right picks among its saved answers. So `similar_enough` is never given unless the similarity test passes.
-- No answers give `undecided`, a perfect score is never `similar_enough`, and a score of zero is never `different`.
-- The search for further tasters finds the fewest after which no score is undecided.
-- Every serving order has just one right pick, which is the sample unlike the other two. No block of six plates has an order twice, so a full one has all six.
-- A saved plate, answer or verdict is never changed or removed, and nor are a tasting's cheeses and design changed. No plate or answer is added after closing.
-- Only its seller changes or closes a tasting, and only a caller who is signed in as its helper adds plates.
-- The function that gives routes an answer gives none while its tasting is open. The compiler keeps other modules out of that table.
+The proofs cover calls that return, and trust Stet's store. Those about replies are about the function that works each reply out from the saved data. That a route passes it the real caller and request, and sends its result as JSON, is only tested. A request can also be refused for a rate limit or a failing disk.
 
-**Checked on every write:** a taster's name has one plate in a tasting, a plate's three codes differ, and a seller has at most 1,000 tastings.
+**Proved of the verdict:**
+- Any verdict that a route saves is the one described above, by exact binomial probabilities, for that tasting's design and the right picks among its saved answers. So `similar_enough` is never given unless the similarity test passes.
+- A tasting without answers is `undecided`, a perfect score is never `similar_enough`, and a score of zero is never `different`.
+- A seller who starts, looks at or closes a tasting is shown its saved cheeses, design, counts and result. Her `further_tasters` is the fewest more answers after which no score is undecided, or 0 after either of the other verdicts. She can always look at her own tasting, and close it if it's open.
+
+**Proved of plates and picks:**
+- Every serving order has just one right pick, which is the sample unlike the other two. No block of six plates has an order twice, so a full one has all six.
+- The helper is shown the saved cheese under each code, both on serving a plate and in the list. A ticket shows its own plate's codes, whether it's answered and whether the tasting has closed, and nothing else.
+- A well-formed answer is accepted if, and only if, it's the first for its ticket, the tasting is open and the code is on the plate. The saved pick is the position of that code, and no other plate's answer changes.
+- So a taster is counted as right if, and only if, they send the code of the cheese that the helper was told to put on the plate once (src/scoring.stet). Nothing can check that the helper did so.
+
+**Proved of secrecy** (src/secrecy.stet):
+- No reply or refusal, to anyone, depends on the picks or descriptions in an open tasting, however many there are, until its seller closes it. No route copies them to another table, and a taster gets the same reply for a right pick as for a wrong one.
+- This leaves out a seller's pages of a closed tasting's answers. It's proved that each item there is a saved answer of that tasting, but only tested that other tastings' picks don't decide which items are on a page.
+- It covers the routes that reach the answers, and the compiler keeps all others from the methods that read them. A new such method has to be added to those claims, in src/main.stet.
+- It says nothing of timing, panics, the log, the store's own refusals, or someone who can read the data folder.
+
+**Proved of who may do what:**
+- A saved tasting, plate, answer or verdict is never removed. Plates, answers and verdicts never change, and nor do a tasting's seller, design and cheeses, which have different names. No plate or answer is added after closing.
+- Only its seller changes or closes a tasting, and only a caller who is signed in as its helper adds plates.
+- The seller's routes show a tasting and its answers to no other seller, and a helper's list has only that tasting's plates. Each item in a list is as it was saved.
+
+**Checked on every write:** a taster's name has one plate in a tasting, no two plates have one ticket, a plate's three codes differ, and a seller has at most 1,000 tastings.
 
 **Only tested:**
-- That no reply gives away a pick or a score before closing, or tells a taster which sample is odd. Whoever can read the data folder can see them.
-- Signing in, revoking a key, finding a plate by its ticket, and keeping sellers from reading each other's tastings.
-- That replies show what was saved, including the cheese under each code, the rounded p-values and the number of further tasters.
-- That orders and codes are random, and that a block repeats no code.
+- That the whole server sends the same replies on every route but closing, whether 1, 6 or 13 tasters are all right or all wrong, and that a closing which isn't saved shows no score.
+- That the log has no name, ticket or description of a taster's.
+- Signing in, and issuing and revoking a key.
+- That a list leaves nothing out, that a new taster is served, and the names in `GET /helper/tasting`.
+- That the p-values are the nearest floats to the exact chances.
+- That orders and codes are random, so that a taster can't tell the odd sample from them, and that a block repeats no code.
 - That wrong verdicts are no more frequent than `alpha` and `beta`, and that a full tasting always has a verdict.
 - That an accepted answer survives a crash, a power loss or a failing disk, and that races count nothing twice.
 
