@@ -43,13 +43,13 @@ test "a key is shown once, even to a repeat of the request" {
   })
 }
 
-test "revoking a key doesn't cancel the tickets" {
+test "a dismissed helper can't make up a verdict with the tickets that they kept" {
   with_server(() => {
     ann = open_stall()
-    plate = ann.serve("Zoë")
+    kept = List.filled_by(6, at => ann.serve("nobody {at}"))
     expect ann.seller.delete("{ann.path}/helper-key").status() == 204
-    expect answer(plate, odd_code(plate)).status() == 204
-    expect ann.close().int_at("result.correct") == 1
+    for plate in kept { _ = answer(plate, odd_code(plate)) }
+    expect ann.close().text_at("result.verdict") == "undecided"
   })
 }
 
