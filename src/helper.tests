@@ -53,6 +53,46 @@ test "a dismissed helper can't make up a verdict with the tickets that they kept
   })
 }
 
+type Step = serve | revoke | replace_key | try_every_ticket | restart
+type Steps = List<Step> where it.size <= 12
+
+// `waiting` has the plates of the helper who is at work, until they're answered.
+test "a first answer counts if, and only if, its plate's key is still in force" (steps: Steps) {
+  with_server(() => {
+    var ann = open_stall(), has_key = true, counted = 0
+    var plates: List<scenarios.Reply> = [ann.serve("Zoë")], waiting = Set.of([1])
+    for step in steps + [:try_every_ticket] {
+      match step {
+        :serve => if has_key {
+          plates.push(ann.serve("taster {plates.size}"))
+          waiting.add(plates.size)
+        }
+        :revoke | :replace_key => {
+          expect ann.seller.delete("{ann.path}/helper-key").status() == 204
+          waiting.clear()
+          has_key = step is :replace_key
+          if has_key { ann.helper = hire_helper(ann.seller, ann.id) }
+        }
+        :try_every_ticket => {
+          for plate in plates {
+            expect answer(plate, odd_code(plate)).status()
+              == if waiting.has(plate.int_at("number")) { 204 } else { 409 }
+          }
+
+          counted += waiting.size
+          waiting.clear()
+        }
+        :restart => {
+          kill()
+          start([])
+        }
+      }
+    }
+
+    expect ann.close().int_at("result.correct") == counted
+  })
+}
+
 test "a plate tells the helper which cheese goes under each code" {
   with_server(() => {
     ann = open_stall()
