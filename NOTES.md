@@ -20,7 +20,7 @@
 - A taster must pick a code, even as a guess. The description is optional, and has up to 500 characters. An answer that's refused for its code or its length doesn't use up the ticket.
 - A plate that gets no answer keeps its place in its block, and isn't counted in the verdict. Nor is it replaced, so the answers may be less evenly spread over the orders than the plates are.
 - A taster is never told whether they were right. Sending an answer again gets 409 `already_answered`, even under the same idempotency key.
-- Whoever holds a ticket can answer with it, and the helper sees them all. Revoking the helper's key doesn't cancel the tickets.
+- Whoever holds a ticket can answer with it, and the helper sees them all. So revoking the helper's key cancels the unanswered tickets for good, and an answer to one gets 409 `ticket_canceled`. That taster needs a new plate, under another name.
 - After closing, the seller sees each answer with its plate's number. The helper's list gives the name for that number, so answers aren't anonymous from then on.
 - A tasting has at most 3,000 plates, and one address may send 10,000 answers an hour.
 - Nothing is ever deleted, including tasters' names.

@@ -31,7 +31,7 @@ The seller sees how many have answered, but no score. It's best to close when `f
 
 | Who | Other routes |
 |-|-|
-| Seller | `POST /login`, `POST /logout`, `GET /tastings`, and `DELETE /tastings/ID/helper-key` to revoke the key |
+| Seller | `POST /login`, `POST /logout`, `GET /tastings`, and `DELETE /tastings/ID/helper-key` to revoke the key and its unanswered tickets |
 | Helper | `GET /helper/tasting` for the cheeses, and `GET /helper/plates` for the plates so far |
 | Anyone | `GET /healthz` |
 
@@ -65,7 +65,7 @@ The proofs cover calls that return, and trust Stet's store. Those about replies 
 **Proved of plates and picks:**
 - Every serving order has just one right pick, which is the sample unlike the other two. No block of six plates has an order twice, so a full one has all six.
 - The helper is shown the saved cheese under each code, both on serving a plate and in the list. A ticket shows its own plate's codes, whether it's answered and whether the tasting has closed, and nothing else.
-- A well-formed answer is accepted if, and only if, it's the first for its ticket, the tasting is open and the code is on the plate. The saved pick is the position of that code, and no other plate's answer changes.
+- A well-formed answer is accepted if, and only if, it's the first for its ticket, the tasting is open, the code is on the plate, and the plate was served under the helper's key that's now in force. The saved pick is the position of that code, and no other plate's answer changes.
 - So a taster is counted as right if, and only if, they send the code of the cheese that the helper was told to put on the plate once (src/scoring.stet). Nothing can check that the helper did so.
 
 **Proved of secrecy** (src/secrecy.stet):

@@ -30,6 +30,7 @@ claim never uses state.State.answer_count except [
 claim never uses state.State.is_answered except [
   helper.add_plate,
   helper.plates_page,
+  taster.save_answer,
   taster.ticket_view,
 ]
 

@@ -16,7 +16,9 @@ pub fn only_the_odd_cheese_scores(
   description: Description,
 ) -> ProofOnly<Bool> fails nothing {
   proved require shown.is_as_saved(state, id)
-  proved require state.tastings.row(id) is some(tasting) and tasting.cheese_a != tasting.cheese_b
+  proved require state.tastings.row(id) is some(tasting)
+    and tasting.cheese_a != tasting.cheese_b
+    and tasting.is_ticket_in_force(shown.number)
   claim result
 
   sample = shown.samples[chosen]

@@ -149,7 +149,8 @@ fn issue_helper_key(caller: SignedIn<Text>, request: Request, id: Str) -> Respon
       fail error.conflict("Revoke the helper's key first.", code: "key_exists")
     }
 
-    state.tastings.put(id, Tasting { ..tasting, helper_key_hash: codec.hex(key.hash) })
+    (helper_key_hash, plates_before_key) = (codec.hex(key.hash), state.plates.count_under(id))
+    state.tastings.put(id, Tasting { ..tasting, helper_key_hash, plates_before_key })
     http.json(201, "\{}").with_token("key", key)
   })
 }

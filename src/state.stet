@@ -17,6 +17,12 @@ pub data Tasting {
   cheese_b: Name,
   design: Design,
   helper_key_hash: Text? = none,
+  plates_before_key: Size = 0,  // How many had been served when the latest key was issued.
+}
+
+// A helper knows every ticket and every odd sample, so a ticket mustn't outlast their key.
+pub fn Tasting.is_ticket_in_force(self, plate_number: Int) -> Bool {
+  @helper_key_hash is not none and plate_number > @plates_before_key
 }
 
 pub fn Tasting.name_of(self, cheese: triangle.Cheese) -> Str {
@@ -221,6 +227,26 @@ pub State is saved_state.Stored {
     kept_answers_have_plates =
       tx.keeps_rule("an answer is for a plate that was served", answers_have_plates)
     proved require kept_answers_have_plates
+
+    tickets_are_in_force = answers.all_changes(before.answers, ((id, number), _, _) => {
+      before.tastings.get(id) is some(tasting)
+        and tasting.helper_key_hash is not none
+        and number > tasting.plates_before_key
+    })
+
+    kept_tickets_are_in_force =
+      tx.keeps_rule("an answer's plate was served under the key in force", tickets_are_in_force)
+    proved require kept_tickets_are_in_force
+
+    none_is_revived = tastings.all_changes(before.tastings, (id, old_row, new_row) => {
+      (some(was), some(now)) = (old_row, new_row) else return true
+      has_new_key = now.helper_key_hash is not none and now.helper_key_hash != was.helper_key_hash
+      now.plates_before_key
+        == if has_new_key { before.plates.count_under(id) } else { was.plates_before_key }
+    })
+
+    kept_none_is_revived = tx.keeps_rule("a key covers just the plates after it", none_is_revived)
+    proved require kept_none_is_revived
 
     closed_by_seller = outcomes.all_changes(before.outcomes, (id, _, _) => {
       before.tastings.get(id) is some(tasting) and tasting.seller == tx.user_id

@@ -2,7 +2,7 @@
 // would notice if a rule were weakened or removed.
 
 fn tasting_of(seller: Str) -> Tasting {
-  Tasting { seller, cheese_a: "Aged", cheese_b: "Young", design: Design {} }
+  Tasting { seller, cheese_a: "Aged", cheese_b: "Young", design: Design {}, helper_key_hash: "key" }
 }
 
 fn add_plate(edit state: State, number: Int, order: triangle.Order) {
@@ -31,7 +31,7 @@ fn may_edit_tasting(before: State, user_id: Str, make_edit: fn(edit Tasting)) ->
 
 test "only its seller changes a tasting" {
   for user_id in ["ann", "bo", "helper:t", ""] {
-    is_edited = may_edit_tasting(open_stall(), user_id, it => { it.helper_key_hash = "00" })
+    is_edited = may_edit_tasting(open_stall(), user_id, it => { it.helper_key_hash = none })
     expect is_edited == (user_id == "ann")
   }
 
@@ -109,6 +109,22 @@ test "an answer never changes" {
 test "an answer is for a plate that was served" {
   expect is_allowed(open_stall(), "", state => state.answers.put(("t", 1), first_answer))
   expect not is_allowed(open_stall(), "", state => state.answers.put(("t", 2), first_answer))
+}
+
+test "an answer's plate was served under the key in force" {
+  revoked = Tasting { ..tasting_of("ann"), helper_key_hash: none }
+  for tasting in [revoked, Tasting { ..revoked, helper_key_hash: "new", plates_before_key: 1 }] {
+    var before = open_stall()
+    before.tastings.put("t", tasting)
+    expect not is_allowed(before, "", state => state.answers.put(("t", 1), first_answer))
+  }
+}
+
+test "a key covers just the plates after it" {
+  (hash, plates_before_key) = (each("key", "new"), each(0, 1, 2))
+  edited = Tasting { ..tasting_of("ann"), helper_key_hash: hash, plates_before_key }
+  expect is_allowed(open_stall(), "ann", state => state.tastings.put("t", edited))
+    == ((hash, plates_before_key) is ("key", 0) | ("new", 1))
 }
 
 fn closed_stall() -> State {

@@ -62,11 +62,13 @@ fn take_answer(_: Anyone<Answers>, request: Request, ticket: Str, new: NewAnswer
 }
 
 pub fn save_answer(edit state: State, ticket: Str, new: NewAnswer) {
-  // It takes the first answer for a ticket of an open tasting, if the code is on the plate.
+  // In an open tasting, it takes the first answer for a ticket in force, with a code on its plate.
   claim succeeds == any key: PlateKey {
     (old state).plates.row(key) is some(plate)
       and plate.ticket == ticket
       and not (old state).is_closed(key.0)
+      and (old state).tastings.row(key.0) is some(tasting)
+      and tasting.is_ticket_in_force(key.1)
       and (old state).saved_answer(key) is none
       and plate.layout.codes.has(new.code)
   }
@@ -84,6 +86,13 @@ pub fn save_answer(edit state: State, ticket: Str, new: NewAnswer) {
 
   (key, plate) = access.ticketed_plate(state, ticket)
   access.check_open(state, key.0)
+
+  // A taster whose answer was saved isn't sent for another plate, or they'd be counted twice.
+  is_in_force = state.tastings.get(key.0) is some(tasting) and tasting.is_ticket_in_force(key.1)
+  if not is_in_force and not state.is_answered(key) {
+    fail error.conflict("This ticket was canceled. Ask for a new plate.", code: "ticket_canceled")
+  }
+
   pick = plate.layout.codes.position_of(new.code)
     else fail error.bad_request("That code isn't on your plate.", code: "unknown_code")
   if not state.record_answer(key, Answer { pick, description: new.description }) {

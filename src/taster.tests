@@ -29,6 +29,17 @@ test "a second answer is refused in the same words, whatever it picks" {
   })
 }
 
+test "after a revocation, only a taster who hadn't answered is sent for a new plate" {
+  with_server(() => {
+    ann = open_stall()
+    (early, late) = (ann.serve("Zoë"), ann.serve("Yann"))
+    expect answer(early, odd_code(early)).status() == 204
+    expect ann.seller.delete("{ann.path}/helper-key").status() == 204
+    expect answer(early, odd_code(early)).text_at("error") == "already_answered"
+    expect answer(late, odd_code(late)).text_at("error") == "ticket_canceled"
+  })
+}
+
 test "an idempotency key can't be used to find out what was picked" {
   with_server(() => {
     plate = open_stall().serve("Zoë")
