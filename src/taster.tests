@@ -60,13 +60,14 @@ test "a mistyped code or too long a description doesn't use up the answer" {
   })
 }
 
-test "one address may send 10,000 answers an hour" {
+test "a stranger at the same address can't lock the tasters out" {
   set_time_limit(120s)
   with_server(() => {
     plate = open_stall().serve("Zoë")
-    for _ in 0..10_000 { expect answer(plate, 42).status() == 400 }
-    expect answer(plate, odd_code(plate)).status() == 429
-    scenarios.wait(1h)
+    for _ in 0..10_000 {
+      _ = anonymous().post("/tickets/made-up/answer", `{"code":123}`)
+    }
+
     expect answer(plate, odd_code(plate)).status() == 204
   })
 }
