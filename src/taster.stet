@@ -13,6 +13,9 @@ import ./state { Answer, database, Description, PlateKey, State }
 import ./triangle { Codes, Position }
 
 pub fn add_routes(edit router: http.Router<Text>) {
+  // A whole market may share one address, so one stranger could use up every taster's allowance.
+  claim never uses rate.Rates
+
   router.read("GET /tickets/:ticket", show)
   router.write("POST /tickets/:ticket/answer", take_answer)
 }
