@@ -4,7 +4,7 @@
 // whether it was right, even to the ticket's holder.
 import error
 import json { Json }
-import server/http { Anyone, Request, Response }
+import server/http { Anyone, NoLimit, Request, Response }
 import server/rate
 import server/rules
 import server/verbs { Verbs }
@@ -50,13 +50,10 @@ pub fn ticket_view(state: State, ticket: Str) -> TicketView {
   }
 }
 
-// A whole market may share one address.
-type Answers {}
-Answers is http.Limit { rate = rate.Rate { name: "answers", n: 10_000, per: 1h } }
-
 pub data NewAnswer is Json { code: Int, description: Description = "" }
 
-fn take_answer(_: Anyone<Answers>, request: Request, ticket: Str, new: NewAnswer) -> Response {
+// The ticket is the limit, since it saves just one answer.
+fn take_answer(_: Anyone<NoLimit>, request: Request, ticket: Str, new: NewAnswer) -> Response {
   // Whether a request matches the one that's stored under its key would give the pick away.
   database.write(request, rules.no_caller().ignore_idempotency_key(), (state, _) => {
     save_answer(edit state, ticket, new)
