@@ -1,44 +1,17 @@
 #!/usr/bin/env python3
 """Runs the largest tasting through the built server, with the strictest design and the longest
 texts, kills the server, and checks the verdict against Python's exact fractions."""
-import json
-import os
-import subprocess
 import time
-import urllib.error
-import urllib.request
 from concurrent.futures import ThreadPoolExecutor
 from fractions import Fraction
 from math import comb
+
+from served import call, start
 
 PLATES, RIGHT = 3000, 1090
 DESIGN = {"alpha": 0.001, "beta": 0.001, "noticing_share": 0.1}
 ORDERS = ["aab", "aba", "abb", "baa", "bab", "bba"]
 DESCRIPTION = "🧀" * 500
-
-opener = urllib.request.build_opener(urllib.request.ProxyHandler({}))
-
-
-def start():
-    server = subprocess.Popen([os.environ["PROGRAM"]], stdout=subprocess.PIPE, stderr=log)
-    assert server.stdout.readline(), "the server didn't start"
-    return server
-
-
-def call(method, path, token=None, body=None, status=200):
-    headers = {"content-type": "application/json"}
-    if token:
-        headers["authorization"] = f"Bearer {token}"
-    data = None if body is None else json.dumps(body).encode()
-    request = urllib.request.Request(os.environ["URL"] + path, data, headers, method=method)
-    try:
-        reply = opener.open(request, timeout=60)
-    except urllib.error.HTTPError as refusal:
-        reply = refusal
-    with reply:
-        text = reply.read()
-    assert reply.status == status, (method, path, reply.status, text)
-    return json.loads(text) if text else None
 
 
 def timed(label, *args, **options):
@@ -72,7 +45,6 @@ def taste(helper, number):
     call("POST", f"/tickets/{plate['ticket']}/answer", body=answer, status=204)
 
 
-log = open("server.log", "w")
 server = start()
 try:
     seller = call("POST", "/join", body={"name": "ann", "password": "a long password"})["token"]
