@@ -15,10 +15,12 @@ def start():
     return server
 
 
-def call(method, path, token=None, body=None, status=200):
+def send(method, path, token=None, body=None, idempotency_key=None):
     headers = {"content-type": "application/json"}
     if token:
         headers["authorization"] = f"Bearer {token}"
+    if idempotency_key:
+        headers["idempotency-key"] = idempotency_key
     data = None if body is None else json.dumps(body).encode()
     request = urllib.request.Request(os.environ["URL"] + path, data, headers, method=method)
     try:
@@ -27,5 +29,10 @@ def call(method, path, token=None, body=None, status=200):
         reply = refusal
     with reply:
         text = reply.read()
-    assert reply.status == status, (method, path, reply.status, text)
-    return json.loads(text) if text else None
+    return reply.status, json.loads(text) if text else None
+
+
+def call(method, path, token=None, body=None, status=200):
+    received, reply = send(method, path, token, body)
+    assert received == status, (method, path, received, reply)
+    return reply

@@ -1,0 +1,48 @@
+#!/usr/bin/env python3
+"""One seller stores all that she's allowed to on a small server, with the longest texts and with
+every reply kept under an idempotency key. Another seller's tasting still has to work."""
+import os
+from concurrent.futures import ThreadPoolExecutor
+
+from served import call, send, start
+
+TASTINGS, PLATES = 20, 3000
+
+
+def open_stall(seller):
+    new = {"cheese_a": "🐄" * 100, "cheese_b": "🐐" * 100}
+    path = "/tastings/" + call("POST", "/tastings", seller, new, 201)["id"]
+    return path, call("POST", f"{path}/helper-key", seller, status=201)["key"]
+
+
+def taste(helper, plates):
+    """Returns how many plates were served and answered before one was refused."""
+    for number in range(plates):
+        new = {"taster": f"{number:🧀>100}"}
+        status, plate = send("POST", "/helper/plates", helper, new, idempotency_key=str(number))
+        if status != 201:
+            return number
+        answer = {"code": plate["samples"][0]["code"], "description": "🧀" * 500}
+        if send("POST", f"/tickets/{plate['ticket']}/answer", body=answer)[0] != 204:
+            return number
+    return plates
+
+
+def sign_up(name):
+    return call("POST", "/join", body={"name": name, "password": "a long password"})["token"]
+
+
+os.environ["STET_MEMORY"] = "256M"
+server = start()
+try:
+    ann, greedy = sign_up("ann"), sign_up("greedy")
+    path, helper = open_stall(ann)
+
+    helpers = [open_stall(greedy)[1] for _ in range(TASTINGS)]
+    with ThreadPoolExecutor(8) as pool:
+        stored = sum(pool.map(lambda key: taste(key, PLATES), helpers))
+
+    assert taste(helper, 66) == 66, f"Ann's tasting stopped after another seller's {stored} plates"
+    assert call("POST", f"{path}/close", ann)["result"]["tasters"] == 66
+finally:
+    server.kill()
