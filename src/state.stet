@@ -156,6 +156,13 @@ const max_tastings = 1_000
 // This many answers always give a verdict, even with the strictest design.
 pub const max_plates = 3_000
 
+// Every row stays in memory, where a plate and its answer take up to 3 KB.
+pub const max_plates_per_seller = 20_000
+
+pub fn State.plate_count_of(self, seller: Str) -> Int {
+  @tastings.all_with_key(it => it.seller, seller).keys().sum(id => Int(@plates.count_under(id)))
+}
+
 pub State is saved_state.Stored {
   keeps_members = true
 
@@ -218,6 +225,14 @@ pub State is saved_state.Stored {
     kept_blocks_are_balanced =
       tx.keeps_rule("no block has a serving order twice", blocks_are_balanced)
     proved require kept_blocks_are_balanced
+
+    within_quota = plates.all_changes(before.plates, ((id, _), old_row, _) => {
+      (none, some(tasting)) = (old_row, before.tastings.get(id)) else return true
+      before.plate_count_of(tasting.seller) < max_plates_per_seller
+    })
+
+    kept_within_quota = tx.keeps_rule("a seller at her quota gets no more plates", within_quota)
+    proved require kept_within_quota
 
     first_answer_stands = answers.all_old_rows(before.answers, _ => false)
     kept_first_answer_stands = tx.keeps_rule("an answer never changes", first_answer_stands)

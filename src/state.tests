@@ -92,6 +92,23 @@ test "no block has a serving order twice" {
   expect is_allowed(whole_block, "helper:t", state => add_plate(edit state, 7, :abb))
 }
 
+test "a seller at her quota gets no more plates, however they're spread over her tastings" {
+  (per_tasting, owner) = (each(21, max_plates), each("ann", "bo"))
+  var before = open_stall()
+  plate = before.plates.get(("t", 1)) else panic("the stall has had a plate")
+  for at in 0..19_999 {
+    if at == 19_998 {
+      expect is_allowed(before, "helper:t", state => add_plate(edit state, 2, :bba))
+    }
+
+    (id, number) = ("{at / per_tasting}", at % per_tasting + 1)
+    if number == 1 { before.tastings.insert(id, tasting_of(owner)) }
+    before.plates.insert((id, number), Plate { ..plate, taster: "{at}", ticket: "other {at}" })
+  }
+
+  expect is_allowed(before, "helper:t", state => add_plate(edit state, 2, :bba)) == (owner == "bo")
+}
+
 const first_answer = Answer { pick: :left, description: "nutty" }
 
 fn answered_stall() -> State {
