@@ -22,5 +22,5 @@
 - A taster is never told whether they were right. Sending an answer again gets 409 `already_answered`, even under the same idempotency key.
 - Whoever holds a ticket can answer with it, and the helper sees them all. So revoking the helper's key cancels the unanswered tickets for good, and an answer to one gets 409 `ticket_canceled`. That taster needs a new plate, under another name.
 - After closing, the seller sees each answer with its plate's number. The helper's list gives the name for that number, so answers aren't anonymous from then on.
-- A tasting has at most 3,000 plates.
+- A tasting has at most 3,000 plates. A seller has at most 20,000 in all her tastings, open or closed, and after that her helpers get 409 `seller_full`.
 - Nothing is ever deleted, including tasters' names.

@@ -8,7 +8,8 @@ import server/verbs { Verbs }
 import ./access
 import ./paging { Page, Wanted }
 import ./state {
-  database, helper_prefix, max_plates, Name, Plate, PlateKey, State, taster_key, Tasting,
+  database, helper_prefix, max_plates, max_plates_per_seller, Name, Plate, PlateKey, State,
+  taster_key, Tasting,
 }
 import ./triangle { block_size, Layout, Order, Position }
 
@@ -91,7 +92,7 @@ fn serve(caller: SignedIn<Text>, request: Request, new: NewPlate) -> Response {
 // The plates so far in the block that this taster's will be in. Someone who comes back is refused
 // here, before any cheese is cut or a serving order is used up.
 pub fn block_to_join(state: State, helper: Str, taster: Str) -> List<Layout> {
-  (id, _) = access.helped_tasting(state, helper)
+  (id, tasting) = access.helped_tasting(state, helper)
   access.check_open(state, id)
   if state.plates.find(it => it.taster, taster_key(id, taster)) is not none {
     fail error.conflict("A taster of that name has had a plate.", code: "already_served")
@@ -100,6 +101,10 @@ pub fn block_to_join(state: State, helper: Str, taster: Str) -> List<Layout> {
   served = state.plates.count_under(id)
   if served >= max_plates {
     fail error.conflict("A tasting has at most {max_plates} plates.", code: "tasting_full")
+  }
+
+  if state.plate_count_of(tasting.seller) >= max_plates_per_seller {
+    fail error.conflict("A seller has at most {max_plates_per_seller} plates.", code: "seller_full")
   }
 
   unfinished_block(state, id, served)

@@ -44,5 +44,9 @@ try:
 
     assert taste(helper, 66) == 66, f"Ann's tasting stopped after another seller's {stored} plates"
     assert call("POST", f"{path}/close", ann)["result"]["tasters"] == 66
+
+    assert stored == 20_000
+    one_more = call("POST", "/helper/plates", open_stall(greedy)[1], {"taster": "late"}, 409)
+    assert one_more["error"] == "seller_full"
 finally:
     server.kill()
