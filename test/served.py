@@ -36,3 +36,26 @@ def call(method, path, token=None, body=None, status=200):
     received, reply = send(method, path, token, body)
     assert received == status, (method, path, received, reply)
     return reply
+
+
+def open_stall(seller):
+    new = {"cheese_a": "🐄" * 100, "cheese_b": "🐐" * 100}
+    path = "/tastings/" + call("POST", "/tastings", seller, new, 201)["id"]
+    return path, call("POST", f"{path}/helper-key", seller, status=201)["key"]
+
+
+def taste(helper, plates):
+    """Returns how many plates were served and answered before one was refused."""
+    for number in range(plates):
+        new = {"taster": f"{number:🧀>100}"}
+        status, plate = send("POST", "/helper/plates", helper, new, idempotency_key=str(number))
+        if status != 201:
+            return number
+        answer = {"code": plate["samples"][0]["code"], "description": "🧀" * 500}
+        if send("POST", f"/tickets/{plate['ticket']}/answer", body=answer)[0] != 204:
+            return number
+    return plates
+
+
+def sign_up(name):
+    return call("POST", "/join", body={"name": name, "password": "a long password"})["token"]

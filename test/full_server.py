@@ -1,0 +1,22 @@
+#!/usr/bin/env python3
+"""Fills a tiny server's memory. A seller still has to be able to dismiss her helper, and to get the
+verdict for the answers that were saved."""
+import os
+
+from served import call, open_stall, sign_up, start, taste
+
+os.environ["STET_MEMORY"] = "64M"
+server = start()
+try:
+    ann, bo = sign_up("ann"), sign_up("bo")
+    path, helper = open_stall(ann)
+    assert taste(helper, 66) == 66
+
+    keys = [open_stall(bo)[1] for _ in range(6)]
+    assert sum(taste(key, 3000) for key in keys) < 18_000, "the server isn't full"
+
+    call("DELETE", f"{path}/helper-key", ann, status=204)
+    assert call("POST", f"{path}/close", ann)["result"]["tasters"] == 66
+    assert len(call("GET", f"{path}/answers?limit=200", ann)["items"]) == 66
+finally:
+    server.kill()
