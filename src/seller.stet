@@ -165,6 +165,7 @@ fn revoke_helper_key(caller: SignedIn<Text>, request: Request, id: Str) -> Respo
 
 fn close(caller: SignedIn<Text>, request: Request, id: Str) -> Response {
   database.write(request, caller, (state, tx) => {
+    tx.allow_when_full()  // It adds one small row, and is her only way to the answers.
     http.json_of(200, close_tasting(edit state, tx.user_id, id))
   })
 }
