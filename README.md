@@ -71,7 +71,7 @@ The proofs cover calls that return, and trust Stet's store. Those about replies 
 **Proved of secrecy** (src/secrecy.stet):
 - No reply or refusal, to anyone, depends on the picks or descriptions in an open tasting, however many there are, until its seller closes it. No route copies them to another table, and a taster gets the same reply for a right pick as for a wrong one.
 - This leaves out a seller's pages of a closed tasting's answers. It's proved that each item there is a saved answer of that tasting, but only tested that other tastings' picks don't decide which items are on a page.
-- It covers the routes that reach the answers, and the compiler keeps all others from the methods that read them. A new such method has to be added to those claims, in src/main.stet.
+- It covers the routes that reach the answers, and the compiler keeps all others from the methods that read them. Only closing and the pages of answers can take a pick or a description out of an answer, even through a new method. But one in src/state.stet could still compare or encode whole answers, and only a reader would notice.
 - It says nothing of timing, panics, the log, the store's own refusals, or someone who can read the data folder.
 
 **Proved of who may do what:**

@@ -10,6 +10,7 @@ import server/http
 import server/saved_state
 import ./access
 import ./accounts
+import ./answer
 import ./helper
 import ./scoring
 import ./secrecy
@@ -35,6 +36,10 @@ claim never uses state.State.is_answered except [
 ]
 
 claim never uses state.State.unsealed_answer except [seller.answers_page]
+
+// Nor can a new method of the State look inside an answer for them.
+claim never uses answer.Answer.reveal_pick except [state.State.close, seller.answers_page]
+claim never uses answer.Answer.reveal_description except [seller.answers_page]
 
 // No other route can learn the score, by closing a copy of the State or in a write that it gives
 // up.

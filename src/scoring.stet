@@ -1,7 +1,8 @@
 // Ties the score to real cheese, from what the helper is shown to what closing counts. Nothing
 // calls this code, and `stet prove` proves it.
+import ./answer { Description }
 import ./helper { PlateView }
-import ./state { Description, State }
+import ./state { State }
 import ./taster { NewAnswer }
 
 pub type SampleIndex = Int where 0 <= it < 3

@@ -194,11 +194,11 @@ spec fn AnswerView.is_as_saved(self, state: State, id: Str) -> Bool {
     and state.plates.row((id, @plate)) is some(plate)
     and state.saved_answer((id, @plate)) is some(answer)
     and @order == plate.layout.order
-    and @pick == answer.pick
+    and @pick == answer.reveal_pick()
     and @picked_cheese
       == (if @order.cheese_at(@pick) is :a { tasting.cheese_a } else { tasting.cheese_b })
     and @is_correct == state.is_right((id, @plate), answer)
-    and @description == answer.description
+    and @description == answer.reveal_description()
 }
 
 fn list_answers(
@@ -227,10 +227,10 @@ pub fn answers_page(state: State, seller: Str, id: Str, wanted: Wanted) -> Page<
     AnswerView {
       plate: key.1,
       order,
-      pick: answer.pick,
-      picked_cheese: tasting.name_of(order.cheese_at(answer.pick)),
-      is_correct: order.is_odd(answer.pick),
-      description: answer.description,
+      pick: answer.reveal_pick(),
+      picked_cheese: tasting.name_of(order.cheese_at(answer.reveal_pick())),
+      is_correct: order.is_odd(answer.reveal_pick()),
+      description: answer.reveal_description(),
     }
   })
 

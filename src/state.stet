@@ -5,6 +5,7 @@ import error
 import unicode
 import server/saved_state { Tx }
 import server/store
+import ./answer { Answer }
 import ./design { Design }
 import ./triangle { block_size, Layout, Position }
 import ./verdict { Outcome }
@@ -57,10 +58,6 @@ PlateIndexes is store.Indexes<PlateKey, Plate> {
 }
 
 pub fn taster_key(id: Str, name: Str) -> (Text, Text) { (id, unicode.name_key(name)) }
-
-pub type Description = Text where it.char_count() <= 500
-
-pub data Answer { pick: Position, description: Description }
 
 pub type State {
   pub tastings: store.Table<Text, Tasting, store.InMemory, TastingIndexes> = store.Table(),
@@ -121,7 +118,7 @@ pub fn State.unsealed_answer(self, key: PlateKey) -> Answer? {
 }
 
 pub spec fn State.is_right(self, key: PlateKey, answer: Answer) -> Bool {
-  @plates.row(key) is some(plate) and plate.layout.order.is_odd(answer.pick)
+  @plates.row(key) is some(plate) and plate.layout.order.is_odd(answer.reveal_pick())
 }
 
 // The saved outcome is what the tasting's design makes of its saved answers.
@@ -142,7 +139,7 @@ pub fn State.close(edit self, id: Str) {
   answers = @answers.all().under(id).to_list()
   correct = answers.count(((key, answer)) => {
     plate = @plates.get(key) else panic("an answer is for a plate that was served")
-    plate.layout.order.is_odd(answer.pick)
+    plate.layout.order.is_odd(answer.reveal_pick())
   })
 
   @outcomes.insert(id, verdict.judge(tasting.design, answers.size, correct))

@@ -109,7 +109,7 @@ test "a seller at her quota gets no more plates, however they're spread over her
   expect is_allowed(before, "helper:t", state => add_plate(edit state, 2, :bba)) == (owner == "bo")
 }
 
-const first_answer = Answer { pick: :left, description: "nutty" }
+const first_answer = Answer(:left, "nutty")
 
 fn answered_stall() -> State {
   var state = open_stall()
@@ -118,7 +118,7 @@ fn answered_stall() -> State {
 }
 
 test "an answer never changes" {
-  second_answer = Answer { ..first_answer, pick: :right }
+  second_answer = Answer(:right, "nutty")
   expect not is_allowed(answered_stall(), "", state => state.answers.put(("t", 1), second_answer))
   expect not is_allowed(answered_stall(), "ann", state => state.answers.remove(("t", 1)))
 }

@@ -9,7 +9,8 @@ import server/rate
 import server/rules
 import server/verbs { Verbs }
 import ./access
-import ./state { Answer, database, Description, PlateKey, State }
+import ./answer { Answer, Description }
+import ./state { database, PlateKey, State }
 import ./triangle { Codes, Position }
 
 pub fn add_routes(edit router: http.Router<Text>) {
@@ -77,8 +78,8 @@ pub fn save_answer(edit state: State, ticket: Str, new: NewAnswer) {
   claim every key: PlateKey {
     if succeeds and state.plates.row(key) is some(plate) and plate.ticket == ticket {
       state.saved_answer(key) is some(answer)
-        and plate.layout.codes.at(answer.pick) == new.code
-        and answer.description == new.description
+        and plate.layout.codes.at(answer.reveal_pick()) == new.code
+        and answer.reveal_description() == new.description
     } else {
       state.saved_answer(key) == (old state).saved_answer(key)
     }
@@ -95,7 +96,7 @@ pub fn save_answer(edit state: State, ticket: Str, new: NewAnswer) {
 
   pick = plate.layout.codes.position_of(new.code)
     else fail error.bad_request("That code isn't on your plate.", code: "unknown_code")
-  if not state.record_answer(key, Answer { pick, description: new.description }) {
+  if not state.record_answer(key, Answer(pick, new.description)) {
     fail error.conflict("Only your first answer counts.", code: "already_answered")
   }
 }
