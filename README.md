@@ -76,7 +76,7 @@ The proofs cover calls that return, and trust Stet's store. Those about replies 
 
 **Proved of who may do what:**
 - A saved tasting, plate, answer or verdict is never removed. Plates, answers and verdicts never change, and nor do a tasting's seller, design and cheeses, which have different names. No plate or answer is added after closing.
-- Only its seller changes or closes a tasting, and only a caller who is signed in as its helper adds plates.
+- Only its seller changes or closes a tasting, and only a caller who is signed in as its helper adds plates. Only the taster's route saves an answer.
 - The seller's routes show a tasting and its answers to no other seller, and a helper's list has only that tasting's plates. Each item in a list is as it was saved.
 
 **Checked on every write:** a taster's name has one plate in a tasting, no two plates have one ticket, a plate's three codes differ, and a seller has at most 1,000 tastings.

@@ -21,6 +21,9 @@ import ./taster
 // No other route can save a pick, and so get round this function's claims.
 claim never uses state.State.record_answer except [taster.save_answer]
 
+// Any route can read the tickets, but none may answer in a taster's place.
+claim never uses taster.save_answer except [taster.take_answer]
+
 // Routes reach the answers only through the functions that src/secrecy.stet covers.
 claim never uses state.State.answer_count except [
   seller.start_tasting,
