@@ -63,7 +63,7 @@ The proofs cover calls that return, and trust Stet's store. Those about replies 
 - A seller who starts, looks at or closes a tasting is shown its saved cheeses, design, counts and result. Her `further_tasters` is the fewest more answers after which no score is undecided, or 0 after either of the other verdicts. She can always look at her own tasting, and close it if it's open.
 
 **Proved of plates and picks:**
-- Every serving order has just one right pick, which is the sample unlike the other two. No block of six plates has an order twice, so a full one has all six.
+- Every serving order has just one right pick, which is the sample unlike the other two. No block of six plates has an order twice, so a full one has all six, and each is filled before the next begins.
 - The helper is shown the saved cheese under each code, both on serving a plate and in the list. A ticket shows its own plate's codes, whether it's answered and whether the tasting has closed, and nothing else.
 - A well-formed answer is accepted if, and only if, it's the first for its ticket, the tasting is open, the code is on the plate, and the plate was served under the helper's key that's now in force. The saved pick is the position of that code, and no other plate's answer changes.
 - So a taster is counted as right if, and only if, they send the code of the cheese that the helper was told to put on the plate once (src/scoring.stet). Nothing can check that the helper did so.

@@ -223,6 +223,13 @@ pub State is saved_state.Stored {
       tx.keeps_rule("no block has a serving order twice", blocks_are_balanced)
     proved require kept_blocks_are_balanced
 
+    has_no_gaps = plates.all_changes(before.plates, ((id, number), old_row, _) => {
+      old_row is not none or number == before.plates.count_under(id) + 1
+    })
+
+    kept_has_no_gaps = tx.keeps_rule("plates are numbered without gaps", has_no_gaps)
+    proved require kept_has_no_gaps
+
     within_quota = plates.all_changes(before.plates, ((id, _), old_row, _) => {
       (none, some(tasting)) = (old_row, before.tastings.get(id)) else return true
       before.plate_count_of(tasting.seller) < max_plates_per_seller

@@ -92,6 +92,11 @@ test "no block has a serving order twice" {
   expect is_allowed(whole_block, "helper:t", state => add_plate(edit state, 7, :abb))
 }
 
+// Otherwise a block could be left short, or a new key could cover an earlier helper's plate.
+test "plates are numbered without gaps" {
+  expect not is_allowed(open_stall(), "helper:t", state => add_plate(edit state, 7, :aab))
+}
+
 test "a seller at her quota gets no more plates, however they're spread over her tastings" {
   (per_tasting, owner) = (each(21, max_plates), each("ann", "bo"))
   var before = open_stall()
