@@ -87,7 +87,7 @@ The proofs cover calls that return, and trust Stet's store. Those about replies 
 - Signing in, and issuing and revoking a key.
 - That a list leaves nothing out, that a new taster is served, and the names in `GET /helper/tasting`.
 - That the p-values are the nearest floats to the exact chances.
-- That orders and codes are random, so that a taster can't tell the odd sample from them, and that a block repeats no code.
+- That orders and codes are random, so that a taster can't tell the odd sample from them, that a block repeats no code, and that tickets can't be guessed.
 - That wrong verdicts are no more frequent than `alpha` and `beta`, and that a full tasting always has a verdict.
 - That an accepted answer survives a crash, a power loss or a failing disk, and that races count nothing twice.
 

@@ -14,6 +14,16 @@ test "a ticket shows the three codes, and nothing about the cheeses" {
   })
 }
 
+// Nothing limits guesses. A ticket from a counter or the clock would have digits that hardly vary.
+test "a ticket is too long and too random to guess" {
+  with_server(() => {
+    ann = open_stall()
+    tickets = List.filled_by(40, at => ann.serve("taster {at}").text_at("ticket"))
+    expect tickets.all(ticket => ticket.size == 32)
+    for at in 0..32 { expect Set.of(tickets.map(ticket => ticket[at])).size >= 8 }
+  })
+}
+
 test "a second answer is refused in the same words, whatever it picks" {
   with_server(() => {
     ann = open_stall()
