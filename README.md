@@ -55,7 +55,7 @@ A new tasting may have a `design`, as in `"design": {"alpha": 0.01, "noticing_sh
 
 ## What's proved, and what isn't
 
-The proofs cover calls that return, and trust Stet's store. Those about replies are about the function that works each reply out from the saved data. That a route passes it the real caller and request, and sends its result as JSON, is only tested. A request can also be refused for a rate limit or a failing disk.
+The proofs cover calls that return, and trust Stet's store. Those about replies are about the function that works each reply out from the saved data. That a route passes it the real caller and request, and sends its result as JSON, is only tested. A request can also be refused by a server that's overloaded or full, or whose disk is failing.
 
 **Proved of the verdict:**
 - Any verdict that a route saves is the one described above, by exact binomial probabilities, for that tasting's design and the right picks among its saved answers. So `similar_enough` is never given unless the similarity test passes.
@@ -77,6 +77,8 @@ The proofs cover calls that return, and trust Stet's store. Those about replies 
 **Proved of who may do what:**
 - A saved tasting, plate, answer or verdict is never removed. Plates, answers and verdicts never change, and nor do a tasting's seller, design and cheeses, which have different names. No plate or answer is added after closing.
 - Only its seller changes or closes a tasting, and only a caller who is signed in as its helper adds plates. Only the taster's route saves an answer.
+- No route takes an answer for a plate that was served under a revoked key, even after a new key is issued.
+- No plate is added for a seller who has 20,000. Counting them is only tested.
 - The seller's routes show a tasting and its answers to no other seller, and a helper's list has only that tasting's plates. Each item in a list is as it was saved.
 
 **Checked on every write:** a taster's name has one plate in a tasting, no two plates have one ticket, a plate's three codes differ, and a seller has at most 1,000 tastings.
@@ -91,4 +93,4 @@ The proofs cover calls that return, and trust Stet's store. Those about replies 
 - That wrong verdicts are no more frequent than `alpha` and `beta`, and that a full tasting always has a verdict.
 - That an accepted answer survives a crash, a power loss or a failing disk, and that races count nothing twice.
 
-test/full_tasting.py runs the largest tasting through the built server, and compares its result with Python's exact fractions.
+test/full_tasting.py runs the largest tasting through the built server, and compares its result with Python's exact fractions. test/greedy_seller.py checks that one seller's largest plates and answers don't fill a server with 256 MB, and test/full_server.py that a seller still gets her verdict from a server whose memory is full.
