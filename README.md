@@ -77,7 +77,7 @@ The proofs cover calls that return, and trust Stet's store. Those about replies 
 **Proved of who may do what:**
 - A saved tasting, plate, answer or verdict is never removed. Plates, answers and verdicts never change, and nor do a tasting's seller, design and cheeses, which have different names. No plate or answer is added after closing.
 - Only its seller changes or closes a tasting, and only a caller who is signed in as its helper adds plates. Only the taster's route saves an answer.
-- No route takes an answer for a plate that was served under a revoked key, even after a new key is issued.
+- No route takes an answer for a plate that was served under a revoked key, even after a new key is issued. This leaves out a key that was replaced under the first layout in saved/, which didn't record when.
 - No plate is added for a seller who has 20,000. Counting them is only tested.
 - The seller's routes show a tasting and its answers to no other seller, and a helper's list has only that tasting's plates. Each item in a list is as it was saved.
 
