@@ -1,7 +1,7 @@
 import tasks
 import server/scenarios { anonymous, kill, start }
 import ./stall {
-  answer, hire_helper, odd_code, open_stall, sign_up, Stall, two_cheeses, with_server,
+  answer, hire_helper, odd_code, open_stall, sign_up, Stall, ticket_path, two_cheeses, with_server,
 }
 
 with scenarios
@@ -50,6 +50,57 @@ test "a dismissed helper can't make up a verdict with the tickets that they kept
     expect ann.seller.delete("{ann.path}/helper-key").status() == 204
     for plate in kept { _ = answer(plate, odd_code(plate)) }
     expect ann.close().text_at("result.verdict") == "undecided"
+  })
+}
+
+test "a taster whose plate was canceled is served again under her own name" {
+  with_server(() => {
+    var ann = open_stall()
+    (zoe, yan) = (ann.serve("Zoe"), ann.serve("Yan"))
+    expect answer(yan, odd_code(yan)).status() == 204
+
+    ann.replace_key()
+    expect ann.serve("Yan").text_at("error") == "already_served"
+    second = ann.serve("zoe")
+    expect second.status() == 201 and second.int_at("number") == 3
+    expect ann.serve("zoe").text_at("error") == "already_served"
+
+    ann.replace_key()
+    kill()
+    start([])
+    third = ann.serve("Zoe")
+    expect third.int_at("number") == 4
+    for canceled in [zoe, second] {
+      refusal = answer(canceled, odd_code(canceled))
+      expect refusal.status() == 409 and refusal.text_at("error") == "ticket_canceled"
+    }
+
+    expect answer(third, odd_code(third)).status() == 204
+    for name in ["Xia", "Wim"] { expect ann.serve(name).status() == 201 }
+    expect_whole_blocks(ann, 6)
+    closed = ann.close()
+    expect closed.int_at("plates") == 6 and closed.int_at("answers") == 2
+    expect closed.int_at("result.tasters") == 2
+  })
+}
+
+test "a ticket and the helper's list show which plates were canceled" {
+  with_server(() => {
+    ann = open_stall()
+    (zoe, yan) = (ann.serve("Zoe"), ann.serve("Yan"))
+    for plate in [zoe, yan] {
+      expect plate.json_at("is_canceled") == "false"
+      expect anonymous().get(ticket_path(plate)).json_at("is_canceled") == "false"
+    }
+
+    expect answer(yan, odd_code(yan)).status() == 204
+    ann.revoke_key()
+    expect anonymous().get(ticket_path(zoe)).json_at("is_canceled") == "true"
+    expect anonymous().get(ticket_path(yan)).json_at("is_canceled") == "false"
+
+    newest_first = hire_helper(ann.seller, ann.id).get("/helper/plates")
+    expect newest_first.json_at("items.0.is_canceled") == "false"
+    expect newest_first.json_at("items.1.is_canceled") == "true"
   })
 }
 

@@ -33,6 +33,13 @@ pub fn stall_of(seller: TestClient, tasting: Str = two_cheeses) -> Stall {
   Stall { seller, helper: hire_helper(seller, id), id, path: "/tastings/{id}" }
 }
 
+pub fn Stall.revoke_key(self) { expect @seller.delete("{@path}/helper-key").status() == 204 }
+
+pub fn Stall.replace_key(edit self) {
+  @revoke_key()
+  @helper = hire_helper(@seller, @id)
+}
+
 pub fn Stall.serve(self, taster: Str) -> Reply {
   @helper.post("/helper/plates", json.object().put("taster", taster).finish())
 }
