@@ -144,6 +144,39 @@ test "a first answer counts if, and only if, its plate's key is still in force" 
   })
 }
 
+type Regular = zoe | yan
+type Visit = asks(Regular) | answers(Regular) | finds_new_helper | finds_restart
+type Visits = List<Visit> where it.size <= 12
+
+// A taster's plate stays in `held` until it's canceled, which it never is once she has answered.
+test "a taster is served if, and only if, she has no answer and no live ticket" (visits: Visits) {
+  with_server(() => {
+    var ann = open_stall(), held = Map<Regular, scenarios.Reply>(), answered = Set<Regular>()
+    for visit in [Visit.asks(:zoe)] + visits + [:asks(:zoe), :asks(:yan)] {
+      match visit {
+        :asks(taster) => {
+          plate = ann.serve(taster.name)
+          expect plate.status() == if held.has(taster) { 409 } else { 201 }
+          if not held.has(taster) { held[taster] = plate }
+        }
+        :answers(taster) => if held.get(taster) is some(plate) and answered.add(taster) {
+          expect answer(plate, odd_code(plate)).status() == 204
+        }
+        :finds_new_helper => {
+          ann.replace_key()
+          held.retain((taster, _) => answered.has(taster))
+        }
+        :finds_restart => {
+          kill()
+          start([])
+        }
+      }
+    }
+
+    expect ann.close().int_at("result.tasters") == answered.size
+  })
+}
+
 test "a plate tells the helper which cheese goes under each code" {
   with_server(() => {
     ann = open_stall()
