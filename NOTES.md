@@ -16,14 +16,15 @@
 5. Nobody sees a pick or a score until the tasting closes, and a taster isn't told which sample is odd.
 6. I can't move the goalposts: the risks are fixed before the first plate, and closing is final.
 7. Nobody else sees or changes my tastings, apart from my helper and my tasters doing their parts.
+8. A taster gets no new plate while she has an answer, or a ticket that can still give one, in that tasting.
 
 ## Other rules
 - A tasting has one helper's key at a time, which is shown once.
 - A tasting's two cheeses need different names. Names of cheeses and tasters have 1 to 100 characters, and are compared without regard to case or the spaces around them.
 - A taster must pick a code, even as a guess. The description is optional, and has up to 500 characters. An answer that's refused for its code or its length doesn't use up the ticket.
-- A plate that gets no answer keeps its place in its block, and isn't counted in the verdict. Nor is it replaced, so the answers may be less evenly spread over the orders than the plates are.
+- A plate that gets no answer, even a canceled one, keeps its number and its place in its block, and counts toward the limits but not in the verdict. Its order isn't served again in its stead, so the answers may be less evenly spread over the orders than the plates are.
 - A taster is never told whether they were right. Sending an answer again gets 409 `already_answered`, even under the same idempotency key.
-- Whoever holds a ticket can answer with it, and the helper sees them all. So revoking the helper's key cancels the unanswered tickets for good, and an answer to one gets 409 `ticket_canceled`. That taster needs a new plate, under another name.
+- Whoever holds a ticket can answer with it, and the helper sees them all. So revoking the helper's key cancels the unanswered tickets for good, and an answer to one gets 409 `ticket_canceled`.
 - After closing, the seller sees each answer with its plate's number. The helper's list gives the name for that number, so answers aren't anonymous from then on.
 - A tasting has at most 3,000 plates. A seller has at most 20,000 in all her tastings, open or closed, and after that her helpers get 409 `seller_full`.
 - When the server's memory is full, new tastings, plates and answers get 507. A seller who is signed in can still revoke a key and close, while the store's reserve lasts.

@@ -35,6 +35,8 @@ The seller sees how many have answered, but no score. It's best to close when `f
 | Helper | `GET /helper/tasting` for the cheeses, and `GET /helper/plates` for the plates so far |
 | Anyone | `GET /healthz` |
 
+Revoking the helper's key cancels each plate that it served and that has no answer. The ticket and the helper's list show that as `is_canceled`. A taster whose plates are all canceled can be served again under her own name, and gets the tasting's next plate, with a new ticket. Anyone else who has had a plate gets 409 `already_served`.
+
 A list has `items` and `next`, and takes `?limit=` (up to 200) and `?from=` the last `next`. A refusal has an `error` code and a `message`.
 
 ## The verdict
@@ -64,7 +66,9 @@ The proofs cover calls that return, and trust Stet's store. Those about replies 
 
 **Proved of plates and picks:**
 - Every serving order has just one right pick, which is the sample unlike the other two. No block of six plates has an order twice, so a full one has all six, and each is filled before the next begins.
-- The helper is shown the saved cheese under each code, both on serving a plate and in the list. A ticket shows its own plate's codes, whether it's answered and whether the tasting has closed, and nothing else.
+- The helper is shown the saved cheese under each code, both on serving a plate and in the list. A ticket shows its own plate's codes, whether it's answered or canceled and whether the tasting has closed, and nothing else.
+- A plate is shown as canceled, to its taster and to the helper, if, and only if, it has no answer and wasn't served under the key that's now in force.
+- No route adds a plate for a taster who has an answer in that tasting, or a ticket that can still give one.
 - A well-formed answer is accepted if, and only if, it's the first for its ticket, the tasting is open, the code is on the plate, and the plate was served under the helper's key that's now in force. The saved pick is the position of that code, and no other plate's answer changes.
 - So a taster is counted as right if, and only if, they send the code of the cheese that the helper was told to put on the plate once (src/scoring.stet). Nothing can check that the helper did so.
 
@@ -81,13 +85,13 @@ The proofs cover calls that return, and trust Stet's store. Those about replies 
 - No plate is added for a seller who has 20,000. Counting them is only tested.
 - The seller's routes show a tasting and its answers to no other seller, and a helper's list has only that tasting's plates. Each item in a list is as it was saved.
 
-**Checked on every write:** a taster's name has one plate in a tasting, no two plates have one ticket, a plate's three codes differ, and a seller has at most 1,000 tastings.
+**Checked on every write:** no two plates have one ticket, a plate's three codes differ, and a seller has at most 1,000 tastings.
 
 **Only tested:**
 - That the whole server sends the same replies on every route but closing, whether 1, 6 or 13 tasters are all right or all wrong, and that a closing which isn't saved shows no score.
 - That the log has no name, ticket or description of a taster's.
 - Signing in, and issuing and revoking a key.
-- That a list leaves nothing out, that a new taster is served, and the names in `GET /helper/tasting`.
+- That a list leaves nothing out, that a taster is served if she's new or her plates are all canceled, and the names in `GET /helper/tasting`.
 - That the p-values are the nearest floats to the exact chances.
 - That orders and codes are random, so that a taster can't tell the odd sample from them, that a block repeats no code, and that tickets can't be guessed.
 - That wrong verdicts are no more frequent than `alpha` and `beta`, and that a full tasting always has a verdict.

@@ -8,8 +8,7 @@ import server/verbs { Verbs }
 import ./access
 import ./paging { Page, Wanted }
 import ./state {
-  database, helper_prefix, max_plates, max_plates_per_seller, Name, Plate, PlateKey, State,
-  taster_key, Tasting,
+  database, helper_prefix, max_plates, max_plates_per_seller, Name, Plate, PlateKey, State, Tasting,
 }
 import ./triangle { block_size, Layout, Order, Position }
 
@@ -39,6 +38,7 @@ pub data PlateView is Json {
   samples: List<SampleView>,
   ticket: Text,
   is_answered: Bool,
+  is_canceled: Bool,
 }
 
 // The view is of the tasting's saved plate of that number. From left to right, it has the saved
@@ -50,6 +50,7 @@ pub spec fn PlateView.is_as_saved(self, state: State, id: Str) -> Bool {
     and @ticket == plate.ticket
     and @order == plate.layout.order
     and @is_answered == (state.saved_answer((id, @number)) is not none)
+    and @is_canceled == state.is_canceled((id, @number))
     and @samples.size == 3
     and @samples[0].is_of(tasting, @order, :left, plate.layout.codes.left)
     and @samples[1].is_of(tasting, @order, :middle, plate.layout.codes.middle)
@@ -68,7 +69,7 @@ spec fn SampleView.is_of(
     and @cheese == if order.cheese_at(position) is :a { tasting.cheese_a } else { tasting.cheese_b }
 }
 
-fn view_of(tasting: Tasting, number: Int, plate: Plate, is_answered: Bool) -> PlateView {
+fn view_of(state: State, tasting: Tasting, key: PlateKey, plate: Plate) -> PlateView {
   Layout { order, codes } = plate.layout
   samples = Position.all.map(position => SampleView {
     position,
@@ -76,7 +77,15 @@ fn view_of(tasting: Tasting, number: Int, plate: Plate, is_answered: Bool) -> Pl
     cheese: tasting.name_of(order.cheese_at(position)),
   })
 
-  PlateView { number, taster: plate.taster, order, samples, ticket: plate.ticket, is_answered }
+  PlateView {
+    number: key.1,
+    taster: plate.taster,
+    order,
+    samples,
+    ticket: plate.ticket,
+    is_answered: state.is_answered(key),
+    is_canceled: state.is_canceled(key),
+  }
 }
 
 data NewPlate is Json { taster: Name }
@@ -89,12 +98,12 @@ fn serve(caller: SignedIn<Text>, request: Request, new: NewPlate) -> Response {
   })
 }
 
-// The plates so far in the block that this taster's will be in. Someone who comes back is refused
-// here, before any cheese is cut or a serving order is used up.
+// The plates so far in the block that this taster's will be in. Someone who has had their turn is
+// refused here, before any cheese is cut or a serving order is used up.
 pub fn block_to_join(state: State, helper: Str, taster: Str) -> List<Layout> {
   (id, tasting) = access.helped_tasting(state, helper)
   access.check_open(state, id)
-  if state.plates.find(it => it.taster, taster_key(id, taster)) is not none {
+  if state.has_served(id, taster) {
     fail error.conflict("A taster of that name has had a plate.", code: "already_served")
   }
 
@@ -122,7 +131,7 @@ pub fn add_plate(edit state: State, helper: Str, plate: Plate) -> PlateView {
   (id, tasting) = access.helped_tasting(state, helper)
   key = (id, state.plates.count_under(id) + 1)
   state.plates.insert(key, plate)
-  view_of(tasting, key.1, plate, state.is_answered(key))
+  view_of(state, tasting, key, plate)
 }
 
 fn unfinished_block(state: State, id: Str, served: Size) -> List<Layout> {
@@ -153,7 +162,7 @@ pub fn plates_page(state: State, helper: Str, wanted: Wanted) -> Page<PlateView>
 
   (id, tasting) = access.helped_tasting(state, helper)
   page = newest_plates(state, id, wanted)
-  items = page.items.map(((key, plate)) => view_of(tasting, key.1, plate, state.is_answered(key)))
+  items = page.items.map(((key, plate)) => view_of(state, tasting, key, plate))
   Page { items, next: page.next }
 }
 

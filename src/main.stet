@@ -33,7 +33,9 @@ claim never uses state.State.answer_count except [
 
 claim never uses state.State.is_answered except [
   helper.add_plate,
+  helper.block_to_join,
   helper.plates_page,
+  state.State.rules,
   taster.save_answer,
   taster.ticket_view,
 ]

@@ -2,7 +2,7 @@
 // calls this code, and `stet prove` proves it.
 import ./answer { Description }
 import ./helper { PlateView }
-import ./state { State }
+import ./state { helper_prefix, PlateKey, State }
 import ./taster { NewAnswer }
 
 pub type SampleIndex = Int where 0 <= it < 3
@@ -33,4 +33,20 @@ pub fn only_the_odd_cheese_scores(
   key = (id, shown.number)
   is_alone = shown.samples.count(other => other.cheese == sample.cheese) == 1
   proof_only(state.saved_answer(key) is some(answer) and state.is_right(key, answer) == is_alone)
+}
+
+// If a plate's taster could be served again, that plate has no answer, and its ticket gives none.
+pub fn no_taster_scores_twice(
+  edit state: State,
+  user: Str,
+  key: PlateKey,
+  sent: NewAnswer,
+) -> ProofOnly<Bool> fails nothing {
+  proved require user.strip_prefix(helper_prefix) is some(id) and id == key.0
+  claim result
+
+  plate = state.plates.get(key) else return proof_only(true)
+  _ = helper.block_to_join(state, user, plate.taster) catch _ { return proof_only(true) }
+  taster.save_answer(edit state, plate.ticket, sent) catch _ {}
+  proof_only(state.saved_answer(key) is none)
 }

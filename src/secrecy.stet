@@ -105,6 +105,18 @@ pub fn listing_answers_tells_nothing(
   are_alike(edit a, edit b, (edit state) => seller.answers_page(state, user, id, wanted))
 }
 
+pub fn asking_for_a_plate_tells_nothing(
+  edit a: State,
+  edit b: State,
+  user: Str,
+  name: Str,
+) -> ProofOnly<Bool> fails nothing {
+  proved require a.differs_only_under_seal(b)
+  claim result
+
+  are_alike(edit a, edit b, (edit state) => helper.block_to_join(state, user, name))
+}
+
 pub fn serving_tells_nothing(
   edit a: State,
   edit b: State,

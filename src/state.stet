@@ -52,12 +52,12 @@ pub data PlateIndexes { taster: store.Index<(Text, Text)>, ticket: store.Index<T
 
 PlateIndexes is store.Indexes<PlateKey, Plate> {
   fn add_keys(edit self, key: PlateKey, plate: Plate) {
-    @taster.add_unique(taster_key(key.0, plate.taster))
+    @taster.add(taster_key(key.0, plate.taster))
     @ticket.add_unique(plate.ticket)
   }
 }
 
-pub fn taster_key(id: Str, name: Str) -> (Text, Text) { (id, unicode.name_key(name)) }
+fn taster_key(id: Str, name: Str) -> (Text, Text) { (id, unicode.name_key(name)) }
 
 pub type State {
   pub tastings: store.Table<Text, Tasting, store.InMemory, TastingIndexes> = store.Table(),
@@ -99,6 +99,28 @@ pub fn State.outcome(self, id: Str) -> Outcome? {
 pub fn State.answer_count(self, id: Str) -> Size { @answers.count_under(id) }
 
 pub fn State.is_answered(self, key: PlateKey) -> Bool { @answers.has(key) }
+
+// A plate is canceled when it has no answer, and the key that served it has been revoked.
+pub fn State.is_canceled(self, key: PlateKey) -> Bool {
+  claim result
+    == (@saved_answer(key) is none
+      and not (@tastings.row(key.0) is some(tasting) and tasting.is_ticket_in_force(key.1)))
+
+  is_in_force = @tastings.get(key.0) is some(tasting) and tasting.is_ticket_in_force(key.1)
+  not is_in_force and not @is_answered(key)
+}
+
+// Whether this taster has a plate in the tasting that isn't canceled.
+pub fn State.has_served(self, id: Str, taster: Str) -> Bool {
+  claim result == any key: PlateKey {
+    @plates.row(key) is some(plate)
+      and taster_key(key.0, plate.taster) == taster_key(id, taster)
+      and not @is_canceled(key)
+  }
+
+  keys = @plates.all_with_key(it => it.taster, taster_key(id, taster)).keys()
+  keys.any(key => not @is_canceled(key))
+}
 
 // Returns false, and changes nothing, if the plate already has an answer.
 pub fn State.record_answer(edit self, key: PlateKey, answer: Answer) -> Bool {
@@ -213,6 +235,14 @@ pub State is saved_state.Stored {
     kept_served_by_helper =
       tx.keeps_rule("only its helper serves a tasting's plates", served_by_helper)
     proved require kept_served_by_helper
+
+    one_turn_each = plates.all_changes(before.plates, ((id, _), old_row, new_row) => {
+      (none, some(plate)) = (old_row, new_row) else return true
+      not before.has_served(id, plate.taster)
+    })
+
+    kept_one_turn_each = tx.keeps_rule("a taster's earlier plates are all canceled", one_turn_each)
+    proved require kept_one_turn_each
 
     blocks_are_balanced = plates.all_changes(before.plates, ((id, number), old_row, new_row) => {
       (none, some(plate)) = (old_row, new_row) else return true

@@ -149,6 +149,21 @@ test "a key covers just the plates after it" {
     == ((hash, plates_before_key) is ("key", 0) | ("new", 1))
 }
 
+test "a taster's earlier plates are all canceled" {
+  (is_answered, is_key_replaced) = (each(false, true), each(false, true))
+  var before = if is_answered { answered_stall() } else { open_stall() }
+  if is_key_replaced {
+    before.tastings.put("t", Tasting { ..tasting_of("ann"), plates_before_key: 1 })
+  }
+
+  is_served_again = is_allowed(before, "helper:t", state => {
+    add_plate(edit state, 2, :bba)
+    _ = state.plates.update(("t", 2), plate => { plate.taster = "TASTER 1" })
+  })
+
+  expect is_served_again == (is_key_replaced and not is_answered)
+}
+
 fn closed_stall() -> State {
   var state = open_stall()
   state.close("t")

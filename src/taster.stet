@@ -22,7 +22,12 @@ pub fn add_routes(edit router: http.Router<Text>) {
 }
 
 // The codes are from left to right.
-pub data TicketView is Json { codes: List<Int>, is_answered: Bool, is_closed: Bool }
+pub data TicketView is Json {
+  codes: List<Int>,
+  is_answered: Bool,
+  is_canceled: Bool,
+  is_closed: Bool,
+}
 
 fn show(_: Anyone, request: Request, ticket: Str) -> TicketView {
   database.read(request, state => ticket_view(state, ticket))
@@ -36,9 +41,12 @@ pub fn ticket_view(state: State, ticket: Str) -> TicketView {
   claim every key: PlateKey {
     if succeeds and state.plates.row(key) is some(plate) and plate.ticket == ticket {
       Codes { left, middle, right } = plate.layout.codes
-      TicketView { codes, is_answered, is_closed } = result  // so that a new field has to be listed
+
+      // A new field won't compile until it's listed here.
+      TicketView { codes, is_answered, is_canceled, is_closed } = result
       codes == [left, middle, right]
         and is_answered == (state.saved_answer(key) is not none)
+        and is_canceled == state.is_canceled(key)
         and is_closed == state.is_closed(key.0)
     }
   }
@@ -47,6 +55,7 @@ pub fn ticket_view(state: State, ticket: Str) -> TicketView {
   TicketView {
     codes: Position.all.map(position => Int(plate.layout.codes.at(position))),
     is_answered: state.is_answered(key),
+    is_canceled: state.is_canceled(key),
     is_closed: state.is_closed(key.0),
   }
 }
@@ -87,10 +96,7 @@ pub fn save_answer(edit state: State, ticket: Str, new: NewAnswer) {
 
   (key, plate) = access.ticketed_plate(state, ticket)
   access.check_open(state, key.0)
-
-  // A taster whose answer was saved isn't sent for another plate, or they'd be counted twice.
-  is_in_force = state.tastings.get(key.0) is some(tasting) and tasting.is_ticket_in_force(key.1)
-  if not is_in_force and not state.is_answered(key) {
+  if state.is_canceled(key) {
     fail error.conflict("This ticket was canceled. Ask for a new plate.", code: "ticket_canceled")
   }
 

@@ -9,7 +9,7 @@ test "a ticket shows the three codes, and nothing about the cheeses" {
     plate = open_stall().serve("Zoë")
     codes = List.filled_by(3, at => plate.json_at("samples.{at}.code")).join(",")
     expect anonymous().get(ticket_path(plate)).body
-      == "\{\"codes\":[{codes}],\"is_answered\":false,\"is_closed\":false}"
+      == "\{\"codes\":[{codes}],\"is_answered\":false,\"is_canceled\":false,\"is_closed\":false}"
     expect anonymous().get("/tickets/{"0".repeat(32)}").status() == 404
   })
 }
