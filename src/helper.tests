@@ -243,6 +243,36 @@ test "a taster gets one plate, however their name is typed" {
   })
 }
 
+test "a slip in typing doesn't make another taster, and another spelling does" {
+  with_server(() => {
+    ann = open_stall()
+    expect ann.serve("Mary O'Neill").status() == 201
+    for name in [
+      "mary  o'neill",
+      "Mary O\u{2019}Neill",
+      "Mary\u{a0}O'Neill",
+      "Mary \u{200b} O'Neill",
+      "\u{feff} Mary O'Neill",
+    ] {
+      refusal = ann.serve(name)
+      expect refusal.status() == 409 and refusal.text_at("error") == "already_served"
+    }
+
+    for name in ["Mary ONeill", "MaryO'Neill", "Jo  Lee"] {
+      plate = ann.serve(name)
+      expect plate.status() == 201 and plate.text_at("taster") == name
+    }
+  })
+}
+
+test "a name that looks blank is refused, and uses up no plate" {
+  with_server(() => {
+    ann = open_stall()
+    for name in ["\u{200b}", " \u{2060} "] { expect ann.serve(name).status() == 400 }
+    expect ann.serve("Zoë").int_at("number") == 1
+  })
+}
+
 test "no plate is served once the key's revocation has been saved" {
   with_server(() => {
     ann = open_stall()

@@ -31,6 +31,8 @@ test "a tasting needs a seller, two cheeses and risks in range" {
       `{"cheese_a":"Aged"}`,
       `{"cheese_a":"Aged","cheese_b":" "}`,
       `{"cheese_a":"Aged","cheese_b":" AGED"}`,
+      `{"cheese_a":"Aged","cheese_b":"\u200b"}`,
+      `{"cheese_a":" \u2060 ","cheese_b":"Young"}`,
       with_design(`{"alpha":0}`),
       with_design(`{"alpha":0.0501}`),
       with_design(`{"beta":0.201}`),
@@ -39,6 +41,13 @@ test "a tasting needs a seller, two cheeses and risks in range" {
     ]
 
     for body in refused { expect ann.post("/tastings", body).status() == 400 }
+  })
+}
+
+test "a slip in typing doesn't make another cheese" {
+  with_server(() => {
+    refusal = sign_up("ann").post("/tastings", `{"cheese_a":"Farm Brie","cheese_b":"farm  brie"}`)
+    expect refusal.status() == 400 and refusal.text_at("error") == "same_cheese"
   })
 }
 
