@@ -1,4 +1,7 @@
+import json
+import random
 import tasks
+import unicode
 import server/scenarios { anonymous, kill, start }
 import ./stall {
   answer, hire_helper, odd_code, open_stall, sign_up, Stall, ticket_path, two_cheeses, with_server,
@@ -262,6 +265,65 @@ test "a slip in typing doesn't make another taster, and another spelling does" {
       plate = ann.serve(name)
       expect plate.status() == 201 and plate.text_at("taster") == name
     }
+  })
+}
+
+const invisibles = "\u{ad}\u{200b}\u{200c}\u{200d}\u{200e}\u{200f}\u{2060}\u{feff}"
+const spaces = " \t\n\u{85}\u{a0}\u{2003}\u{200a}\u{2028}\u{202f}\u{3000}"
+
+fn drawn_from(choices: Str, count: Int, edit rng: random.Rng) -> Text {
+  chars = choices.char_list()
+  List.filled_by(count, _ => "{chars[rng.below(chars.size)]}").join("")
+}
+
+// Types a name with slips anywhere, of every kind that mustn't matter.
+fn mistyped(name: Str, edit rng: random.Rng) -> Text {
+  var typed = drawn_from(spaces + invisibles, 1 + rng.below(3), edit rng)
+  for char in name.chars {
+    typed.add(match char {
+      ' ' => drawn_from(spaces + invisibles, rng.below(3), edit rng)
+        + drawn_from(spaces, 1, edit rng)
+      '\'' => drawn_from("'\u{2018}\u{2019}", 1, edit rng)
+      'ë' if rng.below(2) == 0 => "e{drawn_from(invisibles, rng.below(2), edit rng)}\u{308}"
+      else => drawn_from("{char}{unicode.upper_char(char)}", 1, edit rng)
+    })
+
+    typed.add(drawn_from(invisibles, rng.below(2), edit rng))
+  }
+
+  typed + drawn_from(spaces + invisibles, rng.below(3), edit rng)
+}
+
+// The last four have a character that's next to one of those that are ignored, or looks like one.
+const spellings = [
+  "zoë o'neill",
+  "zoe o'neill",
+  "zoëo'neill",
+  "zoë oneill",
+  "zoë o' neill",
+  "zoë o''neill",
+  "zoë o'neill\u{2010}",
+  "zoë o'neill\u{2061}",
+  "zoë o\u{201a}neill",
+  "zoë o\u{2bc}neill",
+]
+
+test "names match if, and only if, they're spelled alike, whatever the slips" (seed: Int) {
+  with_server(() => {
+    ann = open_stall()
+    var rng = random.new(seed)
+    for spelling in spellings {
+      typed = mistyped(spelling, edit rng)
+      expect ann.serve(typed).text_at("taster") == typed
+      expect ann.serve(spelling).status() == 409
+
+      other = mistyped(spellings[0], edit rng)
+      cheeses = json.object().put("cheese_a", typed).put("cheese_b", other).finish()
+      expect ann.seller.post("/tastings", cheeses).status()
+        == if spelling == spellings[0] { 400 } else { 201 }
+    }
+
+    expect ann.serve(mistyped("", edit rng)).status() == 400
   })
 }
 
