@@ -39,6 +39,16 @@ Revoking the helper's key cancels each plate that it served and that has no answ
 
 A list has `items` and `next`, and takes `?limit=` (up to 200) and `?from=` the last `next`. A refusal has an `error` code and a `message`.
 
+## Names
+
+Tasters have no accounts, so a taster is known by the name that the helper types. To compare the names of two tasters, or two cheeses, the server:
+1. drops the invisible characters U+00AD, U+200B to U+200F, U+2060 and U+FEFF
+2. reads the curly apostrophes U+2018 and U+2019 as `'`
+3. reads each run of white space as one space
+4. ignores case, spaces at either end, and whether an accented letter was typed as one character or two
+
+A name that's then blank gets 400. Names are shown as they were typed. **Any other spelling is another taster,** so only the helper can stop `Mary O'Neill` from coming back as `Mary ONeill`.
+
 ## The verdict
 
 A new tasting may have a `design`, as in `"design": {"alpha": 0.01, "noticing_share": 0.5}`.
@@ -92,6 +102,7 @@ The proofs cover calls that return, and trust Stet's store. Those about replies 
 - That the log has no name, ticket or description of a taster's.
 - Signing in, and issuing and revoking a key.
 - That a list leaves nothing out, that a taster is served if she's new or her plates are all canceled, and the names in `GET /helper/tasting`.
+- That names are compared as described above. The proofs about one taster, or two different cheeses, take that comparison as given.
 - That the p-values are the nearest floats to the exact chances.
 - That orders and codes are random, so that a taster can't tell the odd sample from them, that a block repeats no code, and that tickets can't be guessed.
 - That wrong verdicts are no more frequent than `alpha` and `beta`, and that a full tasting always has a verdict.

@@ -8,7 +8,8 @@ import server/verbs { Verbs }
 import ./access
 import ./paging { Page, Wanted }
 import ./state {
-  database, helper_prefix, max_plates, max_plates_per_seller, Name, Plate, PlateKey, State, Tasting,
+  database, helper_prefix, max_plates, max_plates_per_seller, NewName, Plate, PlateKey, State,
+  Tasting,
 }
 import ./triangle { block_size, Layout, Order, Position }
 
@@ -88,7 +89,7 @@ fn view_of(state: State, tasting: Tasting, key: PlateKey, plate: Plate) -> Plate
   }
 }
 
-data NewPlate is Json { taster: Name }
+data NewPlate is Json { taster: NewName }
 
 fn serve(caller: SignedIn<Text>, request: Request, new: NewPlate) -> Response {
   database.write(request, caller, (state, tx) => {

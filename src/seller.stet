@@ -2,14 +2,13 @@
 import codec
 import error
 import json { Json }
-import unicode
 import server/auth
 import server/http { Created, Reply, Request, Response, SignedIn }
 import server/verbs { Verbs }
 import ./access
 import ./design { Design }
 import ./paging { Page, Wanted }
-import ./state { database, Name, State, Tasting }
+import ./state { database, name_key, NewName, State, Tasting }
 import ./triangle { Order, Position }
 import ./verdict { Outcome, Verdict }
 
@@ -76,7 +75,7 @@ fn view_of(state: State, id: Str, tasting: Tasting) -> TastingView {
   }
 }
 
-pub data NewTasting is Json { cheese_a: Name, cheese_b: Name, design: Design = Design {} }
+pub data NewTasting is Json { cheese_a: NewName, cheese_b: NewName, design: Design = Design {} }
 
 fn create(caller: SignedIn<Text>, request: Request, new: NewTasting) -> Response {
   database.write(request, caller, (state, tx) => {
@@ -86,7 +85,7 @@ fn create(caller: SignedIn<Text>, request: Request, new: NewTasting) -> Response
 }
 
 pub fn start_tasting(edit state: State, seller: Str, id: Str, new: NewTasting) -> TastingView {
-  claim succeeds == (unicode.name_key(new.cheese_a) != unicode.name_key(new.cheese_b))
+  claim succeeds == (name_key(new.cheese_a) != name_key(new.cheese_b))
   claim if succeeds {
     result.is_as_saved(state, id)
       and (result.cheese_a, result.cheese_b, result.design)
@@ -94,7 +93,7 @@ pub fn start_tasting(edit state: State, seller: Str, id: Str, new: NewTasting) -
   }
 
   NewTasting { cheese_a, cheese_b, design } = new
-  if unicode.name_key(cheese_a) == unicode.name_key(cheese_b) {
+  if name_key(cheese_a) == name_key(cheese_b) {
     fail error.bad_request("Give the two cheeses different names.", code: "same_cheese")
   }
 

@@ -12,6 +12,24 @@ import ./verdict { Outcome }
 
 pub type Name = Text where 1 <= it.char_count() <= 100 and not unicode.trim(it).is_empty()
 
+// A name in a request. One that's saved may be older than this rule.
+pub type NewName = Name where not name_key(it).is_empty()
+
+// Two names are the same if their keys are. README.md has the rule.
+pub fn name_key(name: Str) -> Text {
+  var plain = ""
+  for char in name.chars {
+    match char {
+      '\u{ad}' | '\u{200b}'..='\u{200f}' | '\u{2060}' | '\u{feff}' => {}
+      '\u{2018}' | '\u{2019}' => plain.push('\'')
+      _ if char.is_space() => if not plain.ends_with(" ") { plain.push(' ') }
+      else => plain.push_char(char)
+    }
+  }
+
+  unicode.name_key(plain)
+}
+
 pub data Tasting {
   seller: Text,
   cheese_a: Name,
@@ -57,7 +75,7 @@ PlateIndexes is store.Indexes<PlateKey, Plate> {
   }
 }
 
-fn taster_key(id: Str, name: Str) -> (Text, Text) { (id, unicode.name_key(name)) }
+fn taster_key(id: Str, name: Str) -> (Text, Text) { (id, name_key(name)) }
 
 pub type State {
   pub tastings: store.Table<Text, Tasting, store.InMemory, TastingIndexes> = store.Table(),
@@ -218,7 +236,7 @@ pub State is saved_state.Stored {
     // The helper is told the cheeses by name.
     cheeses_differ = tastings.all_changes(before.tastings, (_, old_row, new_row) => {
       (none, some(tasting)) = (old_row, new_row) else return true
-      tasting.cheese_a != tasting.cheese_b
+      name_key(tasting.cheese_a) != name_key(tasting.cheese_b)
     })
 
     kept_cheeses_differ = tx.keeps_rule("a tasting's cheeses have different names", cheeses_differ)

@@ -57,7 +57,7 @@ test "a tasting's cheeses and risks never change" {
 }
 
 test "a tasting's cheeses have different names" {
-  alike = Tasting { ..tasting_of("ann"), cheese_b: "Aged" }
+  alike = Tasting { ..tasting_of("ann"), cheese_b: each("Aged", "A\u{200b}GED") }
   expect not is_allowed(State {}, "ann", state => state.tastings.insert("t", alike))
 }
 
