@@ -8,3 +8,6 @@ limits src/main.stet
   may edit ($DATA or data) including $MORE_DATA
   // No route may opt out of the proof of `State.rules`.
   nobody may use saved_state.Tx.skip_proof
+  only src/invitation may use settings.Secret.expose
+  // So an account can only come from `sign_up_by_name`, which src/main.stet has a claim about.
+  nobody may use server/members except members.sign_up_by_name, members.log_in_by_name, members.log_out, members.identify_caller

@@ -7,11 +7,13 @@ import settings
 import system
 import server/config
 import server/http
+import server/members
 import server/saved_state
 import ./access
 import ./accounts
 import ./answer
 import ./helper
+import ./invitation { Invitation }
 import ./scoring
 import ./secrecy
 import ./seller
@@ -50,6 +52,10 @@ claim never uses answer.Answer.reveal_description except [seller.answers_page]
 // up.
 claim never uses state.State.close except [seller.close_tasting]
 claim never uses seller.close_tasting except [seller.close]
+
+// Nobody gets an account unless the invitation admitted them in that request. package.stet rules
+// out the other ways to make one.
+claim before members.sign_up_by_name(_, _) inside accounts.join { Invitation.admits returned true }
 
 fn add_routes(edit router: http.Router<Text>) {
   accounts.add_routes(edit router)
