@@ -3,7 +3,6 @@
 ## Open questions
 - **May the further tasters be added to a tasting that closed undecided?** Not today. A seller who looks at the score and then carries on gets two tries at a verdict, so her real risk of a wrong one is higher than the one she chose. Closing is final, and the number says how much larger the next tasting should be. So that she needn't close too early, she is shown the same number while the tasting is open. It doesn't depend on the score.
 - **Which verdict is given when both tests pass?** With many tasters, a difference can be real and still be noticed by few. Today that's `different`, and the result shows that the similarity test passed too.
-- **Should anyone be able to sign up as a seller?** Today they can, 600 an hour from one address. Each account's rows are limited to about 60 MB of memory, but they're never deleted, so someone with many accounts can still fill the server. Nobody can then serve or answer until it has more memory. Before it faces the internet, it needs invitations, or a way to delete tastings. The second would also help a real seller who reaches her 20,000 plates.
 - **Should a seller be able to replace a lost key, and keep its tickets?** Not today, because the server can't tell a lost key from a stolen one. Tasters who are holding a plate just then need a new one. Answers that came before the revocation still count, so if she suspects those, she has to start again.
 - **Should the seller and the helper be kept from answering?** Today they're trusted. Whoever has the key sees each ticket and its odd sample, and could make up the answers. Stopping that would take tickets that reach tasters some other way.
 
@@ -17,8 +16,10 @@
 7. Nobody else sees or changes my tastings, apart from my helper and my tasters doing their parts.
 8. A taster gets no new plate while she has an answer, or a ticket that can still give one, in that tasting.
 9. My saved tastings open with the same plates, tickets, answers and verdicts, even where their names now match or would be refused.
+10. Where I've set an invitation, nobody gets an account without it.
 
 ## Other rules
+- With an invitation set, a `POST /join` whose body can't be read, or whose `invitation` isn't text, gets 403 `not_invited` too.
 - A tasting has one helper's key at a time, which is shown once.
 - A tasting's two cheeses need different names. Names of cheeses and tasters have 1 to 100 characters as typed.
 - A tasting that was saved before names were compared as they are now keeps its cheeses, plates and answers, even if their names now match or are blank. Each of its live tickets can still be answered.

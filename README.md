@@ -9,6 +9,10 @@ An HTTP service that runs three-sample blind tastings at a market stall, and dec
 
 It listens on http://127.0.0.1:8080, and keeps its data in data/. `HOST`, `PORT` and `DATA` change those, and `HOSTS` lists the names that it answers to.
 
+**Set `INVITATION` wherever strangers can reach the server,** as they can at any market where tasters use their phones. Without it anyone can sign up, and a few accounts can fill the server and stop everyone's tastings. Choose a text that nobody could guess, since guesses aren't limited. If it has fewer than 16 characters, or is empty, the server says so and doesn't start.
+
+`POST /join` then needs exactly that text as `"invitation"` in its body, and otherwise gets 403 `not_invited`. Sellers who have accounts, helpers and tasters don't need it.
+
 ## A tasting
 
 The seller signs up, starts a tasting and gets a key for her helper. The words in capitals come from earlier replies.
@@ -92,6 +96,7 @@ The proofs cover calls that return, and trust Stet's store. Those about replies 
 - A saved tasting, plate, answer or verdict is never removed. Plates, answers and verdicts never change, and nor do a tasting's seller, design and cheeses, which have different names. No plate or answer is added after closing.
 - Only its seller changes or closes a tasting, and only a caller who is signed in as its helper adds plates. Only the taster's route saves an answer.
 - No route takes an answer for a plate that was served under a revoked key, even after a new key is issued. This leaves out a key that was replaced under the first layout in saved/, which didn't record when.
+- No account is made unless the invitation's check passed in that request. It passes if, and only if, none is set or it's given exactly that text. Reading the setting and the request's body is only tested.
 - No plate is added for a seller who has 20,000. Counting them is only tested.
 - The seller's routes show a tasting and its answers to no other seller, and a helper's list has only that tasting's plates. Each item in a list is as it was saved.
 
@@ -99,7 +104,7 @@ The proofs cover calls that return, and trust Stet's store. Those about replies 
 
 **Only tested:**
 - That the whole server sends the same replies on every route but closing, whether 1, 6 or 13 tasters are all right or all wrong, and that a closing which isn't saved shows no score.
-- That the log has no name, ticket or description of a taster's.
+- That the log has no name, ticket or description of a taster's, and that neither the log nor a reply has the invitation.
 - Signing in, and issuing and revoking a key.
 - That a list leaves nothing out, that a taster is served if she's new or her plates are all canceled, and the names in `GET /helper/tasting`.
 - That names are compared as described above. The proofs about one taster, or two different cheeses, take that comparison as given.

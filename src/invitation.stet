@@ -7,14 +7,13 @@ const min_characters = 16
 pub type Invitation { text: settings.Secret? }
 
 pub fn Invitation.from_settings() -> Invitation {
-  text = settings.secret("INVITATION")
-
-  // `secret` takes an empty value as unset, which would let anyone join.
-  if settings.has("INVITATION") and (text?.expose().char_count() else 0) < min_characters {
+  // `settings.secret` would take an empty value as unset, and so let anyone join.
+  text = Env.get("INVITATION") else return Invitation { text: none }
+  if text.char_count() < min_characters {
     fail settings.invalid("INVITATION", "must have at least {min_characters} characters")
   }
 
-  Invitation { text }
+  Invitation { text: settings.Secret.of(text) }
 }
 
 pub fn Invitation.admits(self, sent: Str?) -> Bool {
