@@ -352,3 +352,13 @@ test "no plate is served once the key's revocation has been saved" {
     expect plate.status() == if served_by_then == 1 { 201 } else { 401 }
   })
 }
+
+test "the helper is shown the same cheeses whether 31 tasters are all right or all wrong" {
+  with_server(() => {
+    (ann, bo) = (open_stall("ann"), open_stall("bo"))
+    ann.taste(right: 31, wrong: 0)
+    bo.taste(right: 0, wrong: 31)
+    expect ann.helper.get("/helper/tasting").body == two_cheeses
+    expect bo.helper.get("/helper/tasting").body == two_cheeses
+  })
+}
