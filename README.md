@@ -89,8 +89,8 @@ The proofs cover calls that return, and trust Stet's store. Those about replies 
 **Proved of secrecy** (src/secrecy.stet):
 - No reply or refusal, to anyone, depends on the picks or descriptions in an open tasting, however many there are, until its seller closes it. No route copies them to another table, and a taster gets the same reply for a right pick as for a wrong one.
 - This leaves out a seller's pages of a closed tasting's answers. It's proved that each item there is a saved answer of that tasting, but only tested that other tastings' picks don't decide which items are on a page.
-- It covers the routes that reach the answers, and the compiler keeps all others from the methods that read them. Only closing and the pages of answers can take a pick or a description out of an answer, even through a new method. But one in src/state.stet could still compare or encode whole answers, and only a reader would notice.
-- It says nothing of timing, panics, the log, the store's own refusals, or someone who can read the data folder.
+- It covers the routes that reach the answers, and the compiler keeps all others from the methods that read them. Nor can a new method of the State get hold of a saved answer, to read, compare or encode it (src/sealed.stet). The rules for every write are told which plates have answers, and not what those are.
+- It says nothing of timing, the log, the store's own refusals, or someone who can read the data folder. Saving or looking up an answer never panics, but a panic in counting the answers, in closing or in the rules isn't ruled out.
 
 **Proved of who may do what:**
 - A saved tasting, plate, answer or verdict is never removed. Plates, answers and verdicts never change, and nor do a tasting's seller, design and cheeses, which have different names. No plate or answer is added after closing.
@@ -104,6 +104,7 @@ The proofs cover calls that return, and trust Stet's store. Those about replies 
 
 **Only tested:**
 - That the whole server sends the same replies on every route but closing, whether 1, 6 or 13 tasters are all right or all wrong, and that a closing which isn't saved shows no score.
+- That `GET /helper/tasting` is the same whether 31 tasters are all right or all wrong.
 - That the log has no name, ticket or description of a taster's, and that neither the log nor a reply has the invitation.
 - Signing in, and issuing and revoking a key.
 - That a list leaves nothing out, that a taster is served if she's new or her plates are all canceled, and the names in `GET /helper/tasting`.

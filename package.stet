@@ -11,3 +11,5 @@ limits src/main.stet
   only src/invitation may use settings.Secret.expose
   // So an account can only come from `sign_up_by_name`, which src/main.stet has a claim about.
   nobody may use server/members except members.sign_up_by_name, members.log_in_by_name, members.log_out, members.identify_caller
+  // This measures any value, so it would give away the length of a sealed description.
+  nobody may use bytes.memory_size

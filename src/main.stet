@@ -15,10 +15,23 @@ import ./answer
 import ./helper
 import ./invitation { Invitation }
 import ./scoring
+import ./sealed
 import ./secrecy
 import ./seller
 import ./state { database }
 import ./taster
+
+// No other code can get hold of a saved answer, to read, compare or encode it.
+claim never uses sealed.Sealed.unseal except [
+  state.State.answer_count,
+  state.State.is_answered,
+  state.State.unsealed_answer,
+  state.State.close,
+  state.all_changed_keys,
+]
+
+claim never uses sealed.Sealed.change except [state.State.record_answer]
+claim never uses state.all_changed_keys except [state.State.rules]
 
 // No other route can save a pick, and so get round this function's claims.
 claim never uses state.State.record_answer except [taster.save_answer]
@@ -44,7 +57,7 @@ claim never uses state.State.is_answered except [
 
 claim never uses state.State.unsealed_answer except [seller.answers_page]
 
-// Nor can a new method of the State look inside an answer for them.
+// Only closing, and the pages of a closed tasting, look inside an answer.
 claim never uses answer.Answer.reveal_pick except [state.State.close, seller.answers_page]
 claim never uses answer.Answer.reveal_description except [seller.answers_page]
 

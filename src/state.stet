@@ -7,6 +7,7 @@ import server/saved_state { Tx }
 import server/store
 import ./answer { Answer }
 import ./design { Design }
+import ./sealed { Sealed }
 import ./triangle { block_size, Layout, Position }
 import ./verdict { Outcome }
 
@@ -77,19 +78,20 @@ PlateIndexes is store.Indexes<PlateKey, Plate> {
 
 fn taster_key(id: Str, name: Str) -> (Text, Text) { (id, name_key(name)) }
 
+type Answers = Sealed<store.Table<PlateKey, Answer>>
+
 pub type State {
   pub tastings: store.Table<Text, Tasting, store.InMemory, TastingIndexes> = store.Table(),
   pub plates: store.Table<PlateKey, Plate, store.InMemory, PlateIndexes> = store.Table(),
 
-  // This is private, so that no route can show a running score. A new method that reads it needs a
-  // `never uses` claim in src/main.stet, and its callers a proof in src/secrecy.stet.
-  answers: store.Table<PlateKey, Answer> = store.Table(),
+  // Only the methods that src/main.stet lists can reach these, so no route shows a running score.
+  answers: Answers = Sealed(store.Table()),
 
   // A tasting is closed if it has a row here.
   outcomes: store.Table<Text, Outcome> = store.Table(),
 }
 
-pub State is store.Tables
+pub State is store.Tables { answers as store.flat }
 
 pub const database = saved_state.Database<State>.new()
 
@@ -98,9 +100,11 @@ pub spec fn State.is_seller_of(self, seller: Str, id: Str) -> Bool {
 }
 
 // These two are for other modules' claims. Code can't call them.
-pub spec fn State.saved_answer(self, key: PlateKey) -> Answer? { @answers.row(key) }
+pub spec fn State.saved_answer(self, key: PlateKey) -> Answer? { @answers.unseal().row(key) }
 
-pub spec fn State.saved_answer_count(self, id: Str) -> Int { @answers.count_in(:under(id)) }
+pub spec fn State.saved_answer_count(self, id: Str) -> Int {
+  @answers.unseal().count_in(:under(id))
+}
 
 pub fn State.is_closed(self, id: Str) -> Bool {
   claim result == (@outcomes.row(id) is not none)
@@ -114,9 +118,13 @@ pub fn State.outcome(self, id: Str) -> Outcome? {
   @outcomes.get(id)
 }
 
-pub fn State.answer_count(self, id: Str) -> Size { @answers.count_under(id) }
+pub fn State.answer_count(self, id: Str) -> Size { @answers.unseal().count_under(id) }
 
-pub fn State.is_answered(self, key: PlateKey) -> Bool { @answers.has(key) }
+pub fn State.is_answered(self, key: PlateKey) -> Bool {
+  claim never panics
+
+  @answers.unseal().has(key)
+}
 
 // A plate is canceled when it has no answer, and the key that served it has been revoked.
 pub fn State.is_canceled(self, key: PlateKey) -> Bool {
@@ -142,19 +150,21 @@ pub fn State.has_served(self, id: Str, taster: Str) -> Bool {
 
 // Returns false, and changes nothing, if the plate already has an answer.
 pub fn State.record_answer(edit self, key: PlateKey, answer: Answer) -> Bool {
-  claim result == ((old self).answers.row(key) is none)
-  claim @answers.row(key) == some((old self).answers.row(key) else answer)
+  claim never panics
+  claim result == ((old self).answers.unseal().row(key) is none)
+  claim @answers.unseal().row(key) == some((old self).answers.unseal().row(key) else answer)
 
-  if @answers.has(key) { return false }
-  @answers.insert(key, answer)
+  if @is_answered(key) { return false }
+  @answers.change(answers => answers.insert(key, answer))
   true
 }
 
 // The only way for another module to read an answer.
 pub fn State.unsealed_answer(self, key: PlateKey) -> Answer? {
-  claim result == if @outcomes.row(key.0) is none { none } else { @answers.row(key) }
+  claim never panics
+  claim result == if @outcomes.row(key.0) is none { none } else { @answers.unseal().row(key) }
 
-  if @is_closed(key.0) { @answers.get(key) } else { none }
+  if @is_closed(key.0) { @answers.unseal().get(key) } else { none }
 }
 
 pub spec fn State.is_right(self, key: PlateKey, answer: Answer) -> Bool {
@@ -166,8 +176,11 @@ pub spec fn State.is_fairly_judged(self, id: Str) -> Bool {
   @outcomes.row(id) is some(outcome)
     and @tastings.row(id) is some(tasting)
     and outcome.tasters == @saved_answer_count(id)
-    and outcome.correct
-      == @answers.all().under(id).to_list().count(((key, answer)) => @is_right(key, answer))
+    and outcome.correct == @answers.unseal()
+      .all()
+      .under(id)
+      .to_list()
+      .count(((key, answer)) => @is_right(key, answer))
     and verdict.is_fair(tasting.design, outcome)
 }
 
@@ -176,7 +189,7 @@ pub fn State.close(edit self, id: Str) {
   claim @is_fairly_judged(id)
 
   tasting = @tastings.get(id) else panic("the caller found this tasting")
-  answers = @answers.all().under(id).to_list()
+  answers = @answers.unseal().all().under(id).to_list()
   correct = answers.count(((key, answer)) => {
     plate = @plates.get(key) else panic("an answer is for a plate that was served")
     plate.layout.order.is_odd(answer.reveal_pick())
@@ -286,16 +299,17 @@ pub State is saved_state.Stored {
     kept_within_quota = tx.keeps_rule("a seller at her quota gets no more plates", within_quota)
     proved require kept_within_quota
 
-    first_answer_stands = answers.all_old_rows(before.answers, _ => false)
+    first_answer_stands =
+      all_changed_keys(answers, before.answers, key => not before.is_answered(key))
     kept_first_answer_stands = tx.keeps_rule("an answer never changes", first_answer_stands)
     proved require kept_first_answer_stands
 
-    answers_have_plates = answers.all_changes(before.answers, (key, _, _) => before.plates.has(key))
+    answers_have_plates = all_changed_keys(answers, before.answers, key => before.plates.has(key))
     kept_answers_have_plates =
       tx.keeps_rule("an answer is for a plate that was served", answers_have_plates)
     proved require kept_answers_have_plates
 
-    tickets_are_in_force = answers.all_changes(before.answers, ((id, number), _, _) => {
+    tickets_are_in_force = all_changed_keys(answers, before.answers, ((id, number)) => {
       before.tastings.get(id) is some(tasting)
         and tasting.helper_key_hash is not none
         and number > tasting.plates_before_key
@@ -324,7 +338,7 @@ pub State is saved_state.Stored {
 
     closing_is_final = outcomes.all_old_rows(before.outcomes, _ => false)
       and plates.all_changes(before.plates, ((id, _), _, _) => not outcomes.has(id))
-      and answers.all_changes(before.answers, ((id, _), _, _) => not outcomes.has(id))
+      and all_changed_keys(answers, before.answers, ((id, _)) => not outcomes.has(id))
     kept_closing_is_final = tx.keeps_rule("closing is final", closing_is_final)
     proved require kept_closing_is_final
 
@@ -348,4 +362,10 @@ fn State.has_room_in_block(self, id: Str, number: Int, order: triangle.Order) ->
   number >= 1 and every earlier in number - (number - 1) % block_size..number {
     @plates.get((id, earlier)) is some(plate) and plate.layout.order != order
   }
+}
+
+// Whether the rule holds for the key of each answer that was added, edited or removed. A broken
+// rule changes the reply, so none is shown the answer itself.
+inline fn all_changed_keys(after: Answers, before: Answers, rule: fn(PlateKey) -> Bool) -> Bool {
+  after.unseal().all_changes(before.unseal(), (key, _, _) => rule(key))
 }

@@ -118,19 +118,35 @@ const first_answer = Answer(:left, "nutty")
 
 fn answered_stall() -> State {
   var state = open_stall()
-  state.answers.insert(("t", 1), first_answer)
+  state.answers.change(it => it.insert(("t", 1), first_answer))
   state
 }
 
 test "an answer never changes" {
   second_answer = Answer(:right, "nutty")
-  expect not is_allowed(answered_stall(), "", state => state.answers.put(("t", 1), second_answer))
-  expect not is_allowed(answered_stall(), "ann", state => state.answers.remove(("t", 1)))
+  expect not is_allowed(
+    answered_stall(),
+    "",
+    state => state.answers.change(it => it.put(("t", 1), second_answer)),
+  )
+  expect not is_allowed(
+    answered_stall(),
+    "ann",
+    state => state.answers.change(it => it.remove(("t", 1))),
+  )
 }
 
 test "an answer is for a plate that was served" {
-  expect is_allowed(open_stall(), "", state => state.answers.put(("t", 1), first_answer))
-  expect not is_allowed(open_stall(), "", state => state.answers.put(("t", 2), first_answer))
+  expect is_allowed(
+    open_stall(),
+    "",
+    state => state.answers.change(it => it.put(("t", 1), first_answer)),
+  )
+  expect not is_allowed(
+    open_stall(),
+    "",
+    state => state.answers.change(it => it.put(("t", 2), first_answer)),
+  )
 }
 
 test "an answer's plate was served under the key in force" {
@@ -138,7 +154,11 @@ test "an answer's plate was served under the key in force" {
   for tasting in [revoked, Tasting { ..revoked, helper_key_hash: "new", plates_before_key: 1 }] {
     var before = open_stall()
     before.tastings.put("t", tasting)
-    expect not is_allowed(before, "", state => state.answers.put(("t", 1), first_answer))
+    expect not is_allowed(
+      before,
+      "",
+      state => state.answers.change(it => it.put(("t", 1), first_answer)),
+    )
   }
 }
 
@@ -181,5 +201,9 @@ test "closing is final" {
   expect not is_allowed(closed_stall(), "ann", state => state.outcomes.remove("t"))
   expect not is_allowed(closed_stall(), "ann", state => state.outcomes.put("t", other_outcome))
   expect not is_allowed(closed_stall(), "helper:t", state => add_plate(edit state, 2, :bba))
-  expect not is_allowed(closed_stall(), "", state => state.answers.put(("t", 1), first_answer))
+  expect not is_allowed(
+    closed_stall(),
+    "",
+    state => state.answers.change(it => it.put(("t", 1), first_answer)),
+  )
 }

@@ -11,35 +11,49 @@ pub spec fn State.differs_only_under_seal(self, other: State) -> Bool {
     and identical(outcomes, other.outcomes)
     and (every id: Text { @saved_answer_count(id) == other.saved_answer_count(id) })
     and every key: PlateKey {
-      (answers.row(key) is none) == (other.answers.row(key) is none)
-        and (outcomes.row(key.0) is none or answers.row(key) == other.answers.row(key))
+      (answers.unseal().row(key) is none) == (other.answers.unseal().row(key) is none)
+        and (outcomes.row(key.0) is none
+          or answers.unseal().row(key) == other.answers.unseal().row(key))
     }
 }
 
 pub spec fn State.has_same_answers(self, other: State, id: Str) -> Bool {
-  every key: PlateKey { key.0 != id or @answers.row(key) == other.answers.row(key) }
+  every key: PlateKey {
+    key.0 != id or @answers.unseal().row(key) == other.answers.unseal().row(key)
+  }
 }
 
 // The prover can't tell by itself that a walk finds the same rows in two tables.
 pub proof fn same_answers_are_listed_alike(a: State, b: State, id: Str) {
   require a.has_same_answers(b, id)
-  claim identical(a.answers.all().under(id).to_list(), b.answers.all().under(id).to_list())
+  claim identical(
+    a.answers.unseal().all().under(id).to_list(),
+    b.answers.unseal().all().under(id).to_list(),
+  )
 
   walk_lists_answers(a, id)
   walk_lists_answers(b, id)
-  lists_agree(a.answers.all().under(id).to_list(), b.answers.all().under(id).to_list(), a, b, id)
+  lists_agree(
+    a.answers.unseal().all().under(id).to_list(),
+    b.answers.unseal().all().under(id).to_list(),
+    a,
+    b,
+    id,
+  )
 }
 
 spec fn lists_answers(rows: [(PlateKey, Answer)], state: State, id: Str) -> Bool {
-  (every row in rows { row.0.0 == id and state.answers.row(row.0) == some(row.1) })
+  (every row in rows {
+    row.0.0 == id and state.answers.unseal().row(row.0) == some(row.1)
+  })
     and (every key: PlateKey {
-      key.0 != id or state.answers.row(key) is none or any row in rows { row.0 == key }
+      key.0 != id or state.answers.unseal().row(key) is none or any row in rows { row.0 == key }
     })
     and rows.strictly_sorted((first, second) => first.0.1 < second.0.1)
 }
 
 proof fn walk_lists_answers(state: State, id: Str) {
-  claim lists_answers(state.answers.all().under(id).to_list(), state, id)
+  claim lists_answers(state.answers.unseal().all().under(id).to_list(), state, id)
 }
 
 proof fn lists_agree(
