@@ -1,10 +1,7 @@
 # Notes
 
 ## Open questions
-- **May the further tasters be added to a tasting that closed undecided?** Not today. A seller who looks at the score and then carries on gets two tries at a verdict, so her real risk of a wrong one is higher than the one she chose. Closing is final, and the number says how much larger the next tasting should be. So that she needn't close too early, she is shown the same number while the tasting is open. It doesn't depend on the score.
-- **Which verdict is given when both tests pass?** With many tasters, a difference can be real and still be noticed by few. Today that's `different`, and the result shows that the similarity test passed too.
-- **Should a seller be able to replace a lost key, and keep its tickets?** Not today, because the server can't tell a lost key from a stolen one. Tasters who are holding a plate just then need a new one. Answers that came before the revocation still count, so if she suspects those, she has to start again.
-- **Should the seller and the helper be kept from answering?** Today they're trusted. Whoever has the key sees each ticket and its odd sample, and could make up the answers. Stopping that would take tickets that reach tasters some other way.
+There are none.
 
 ## Rules that must always hold
 1. I'm told that my cheeses are different only if guessing would rarely do so well, by exact binomial probabilities.
@@ -26,8 +23,12 @@
 - A taster must pick a code, even as a guess. The description is optional, and has up to 500 characters. An answer that's refused for its code or its length doesn't use up the ticket.
 - A plate that gets no answer, even a canceled one, keeps its number and its place in its block, and counts toward the limits but not in the verdict. Its order isn't served again in its stead, so the answers may be less evenly spread over the orders than the plates are.
 - A taster is never told whether they were right. Sending an answer again gets 409 `already_answered`, even under the same idempotency key.
-- Whoever holds a ticket can answer with it, and the helper sees them all. So revoking the helper's key cancels the unanswered tickets for good, and an answer to one gets 409 `ticket_canceled`.
+- Whoever holds a ticket can answer with it. The seller and her helper can see them all, and are trusted not to answer for tasters.
+- Revoking a key always cancels its unanswered tickets for good, even if it was only lost. While the tasting is open, an answer to one gets 409 `ticket_canceled`. Answers that came before still count.
+- No tasters can be added to a tasting that closed undecided, since a second try at a verdict would raise the risks that the seller chose.
+- When both tests pass, the verdict is `different`, and the result shows that the similarity test passed too.
 - After closing, the seller sees each answer with its plate's number. The helper's list gives the name for that number, so answers aren't anonymous from then on.
 - A tasting has at most 3,000 plates. A seller has at most 20,000 in all her tastings, open or closed, and after that her helpers get 409 `seller_full`.
 - When the server's memory is full, new tastings, plates and answers get 507. A seller who is signed in can still revoke a key and close, while the store's reserve lasts.
+- A garbled `?from=` gives the first page. A query that can't be decoded as text at all gets 400.
 - Nothing is ever deleted, including tasters' names.

@@ -215,3 +215,19 @@ test "pages of answers leave out just the plates that got none" {
     expect listed == answered
   })
 }
+
+test "a garbled cursor gives the first page of any list" {
+  with_server(() => {
+    ann = open_stall()
+    ann.taste(right: 2, wrong: 1)
+    expect ann.close().status() == 200
+    for (caller, path) in [
+      (ann.seller, "{ann.path}/answers"),
+      (ann.seller, "/tastings"),
+      (ann.helper, "/helper/plates"),
+    ] {
+      page = caller.get("{path}?limit=2&from=garbled")
+      expect page.status() == 200 and page.body == caller.get("{path}?limit=2").body
+    }
+  })
+}
