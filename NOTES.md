@@ -25,6 +25,7 @@ There are none.
 - A taster is never told whether they were right. Sending an answer again gets 409 `already_answered`, even under the same idempotency key.
 - Whoever holds a ticket can answer with it. The seller and her helper can see them all, and are trusted not to answer for tasters.
 - Revoking a key always cancels its unanswered tickets for good, even if it was only lost. While the tasting is open, an answer to one gets 409 `ticket_canceled`. Answers that came before still count.
+- A request for a plate that repeats an idempotency key gets its first reply again, even if that plate has since been canceled. Serving the taster again takes another idempotency key.
 - No tasters can be added to a tasting that closed undecided, since a second try at a verdict would raise the risks that the seller chose.
 - When both tests pass, the verdict is `different`, and the result shows that the similarity test passed too.
 - After closing, the seller sees each answer with its plate's number. The helper's list gives the name for that number, so answers aren't anonymous from then on.

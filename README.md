@@ -114,4 +114,4 @@ The proofs cover calls that return, and trust Stet's store. Those about replies 
 - That wrong verdicts are no more frequent than `alpha` and `beta`, and that a full tasting always has a verdict.
 - That an accepted answer survives a crash, a power loss or a failing disk, and that races count nothing twice.
 
-test/full_tasting.py runs the largest tasting through the built server, and compares its result with Python's exact fractions. test/greedy_seller.py checks that one seller's largest plates and answers don't fill a server with 256 MB, and test/full_server.py that a seller still gets her verdict from a server whose memory is full. test/old_tastings.py opens data from an earlier release, whose names now match or would be refused.
+test/full_tasting.py runs the largest tasting through the built server, and compares its result with Python's exact fractions. test/greedy_seller.py checks that one seller's largest plates and answers don't fill a server with 256 MB, and test/full_server.py that a seller still gets her verdict from a server whose memory is full. test/canceled_plates.py fills a tasting with one taster's canceled plates, and test/old_tastings.py opens data from an earlier release, whose names now match or would be refused.

@@ -232,6 +232,26 @@ test "plates that are asked for at the same time still make a whole block" {
   })
 }
 
+test "a taster whose answer races with a new key and two new plates still has one turn" {
+  with_server(() => {
+    ann = open_stall()
+    plate = ann.serve("Jo Lee")
+    (answered, served) = simulate(
+      only: [],
+      () => tasks.all(
+        () => answer(plate, odd_code(plate)).status(),
+        () => {
+          ann.revoke_key()
+          next = Stall { ..ann, helper: hire_helper(ann.seller, ann.id) }
+          tasks.map_index(2, i => next.serve(["Jo Lee", "jo  lee"][i]).status())
+        },
+      ),
+    )
+
+    expect (served + [answered]).sorted() == [if answered == 204 { 204 } else { 201 }, 409, 409]
+  })
+}
+
 test "a taster gets one plate, however their name is typed" {
   with_server(() => {
     ann = open_stall()
