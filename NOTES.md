@@ -8,12 +8,14 @@ There are none.
 2. I'm never told that they're similar enough unless the separate similarity test passes.
 3. Every plate has two samples alike and one different, and each block of six plates uses all six serving orders once.
 4. Only a taster's first answer counts, and once it's accepted it's never lost or changed.
-5. Nobody sees a pick or a score until the tasting closes, and a taster isn't told which sample is odd.
-6. I can't move the goalposts: the risks are fixed before the first plate, and closing is final.
+5. While a tasting is open, all that anyone learns of its picks is that the rounds which I ended were undecided. A taster isn't told which sample is odd.
+6. I can't move the goalposts: the risks and the number of rounds are fixed before the first plate, and closing is final.
 7. Nobody else sees or changes my tastings, apart from my helper and my tasters doing their parts.
 8. A taster gets no new plate while she has an answer, or a ticket that can still give one, in that tasting.
 9. My saved tastings open with the same plates, tickets, answers and verdicts, even where their names now match or would be refused.
 10. Where I've set an invitation, nobody gets an account without it.
+11. Over all rounds together, whenever I end them or close, the chance of a wrong `different` is at most `alpha`, and of a wrong `similar_enough` at most `beta`.
+12. Every try at a verdict counts: once I can know how a round ended, it's saved, and is never lost or changed.
 
 ## Other rules
 - With an invitation set, a `POST /join` whose body can't be read, or whose `invitation` isn't text, gets 403 `not_invited` too.
@@ -26,10 +28,12 @@ There are none.
 - Whoever holds a ticket can answer with it. The seller and her helper can see them all, and are trusted not to answer for tasters.
 - Revoking a key always cancels its unanswered tickets for good, even if it was only lost. While the tasting is open, an answer to one gets 409 `ticket_canceled`. Answers that came before still count.
 - A request for a plate that repeats an idempotency key gets its first reply again, even if that plate has since been canceled. Serving the taster again takes another idempotency key.
-- No tasters can be added to a tasting that closed undecided, since a second try at a verdict would raise the risks that the seller chose.
+- No tasters can be added to a tasting that closed undecided, even if it had rounds left, since closing uses up the risks that the seller chose.
+- An answer belongs to the round in which it's sent, whenever its plate was served.
+- A request to end a round that repeats an idempotency key gets its first reply again, and ends no other round.
 - When both tests pass, the verdict is `different`, and the result shows that the similarity test passed too.
 - After closing, the seller sees each answer with its plate's number. The helper's list gives the name for that number, so answers aren't anonymous from then on.
 - A tasting has at most 3,000 plates. A seller has at most 20,000 in all her tastings, open or closed, and after that her helpers get 409 `seller_full`.
-- When the server's memory is full, new tastings, plates and answers get 507. A seller who is signed in can still revoke a key and close, while the store's reserve lasts.
+- When the server's memory is full, new tastings, plates and answers get 507. A seller who is signed in can still revoke a key, end a round and close, while the store's reserve lasts.
 - A garbled `?from=` gives the first page. A query that can't be decoded as text at all gets 400.
 - Nothing is ever deleted, including tasters' names.
