@@ -1,6 +1,9 @@
 // Exact binomial probabilities, as fractions of whole numbers. The spec functions define them by
 // counting, and the code is proved to agree.
+part proofs/counting
+
 import big { Integer }
+import ./paths { Ceiling, divide, is_over, path_count, Paths }
 
 pub type Ways = Int where 1 <= it <= 1_000
 
@@ -14,24 +17,32 @@ pub spec fn all_ways(odds: Odds, n: Int) -> Int {
   if n <= 0 { 1 } else { (odds.right + odds.wrong) * all_ways(odds, n - 1) }
 }
 
-// In how many of those exactly `k` are right. The last taster is either right or wrong.
-pub spec fn ways_exactly(odds: Odds, n: Int, k: Int) -> Int {
+// In how many of those exactly `k` are right, and the score stayed under every ceiling. The last
+// taster is either right or wrong.
+pub spec fn ways_exactly(odds: Odds, ceilings: [Ceiling], n: Int, k: Int) -> Int {
   claim result >= 0
   claim if k < 0 or k > max(n, 0) { result == 0 }
 
+  if is_over(ceilings, n, k) { return 0 }
   if n <= 0 {
     return if k == 0 { 1 } else { 0 }
   }
 
-  odds.right * ways_exactly(odds, n - 1, k - 1) + odds.wrong * ways_exactly(odds, n - 1, k)
+  odds.right * ways_exactly(odds, ceilings, n - 1, k - 1)
+    + odds.wrong * ways_exactly(odds, ceilings, n - 1, k)
 }
 
-pub spec fn ways_at_most(odds: Odds, n: Int, k: Int) -> Int {
-  if k < 0 { 0 } else { ways_at_most(odds, n, k - 1) + ways_exactly(odds, n, k) }
+pub spec fn ways_at_most(odds: Odds, ceilings: [Ceiling], n: Int, k: Int) -> Int {
+  if k < 0 {
+    0
+  } else {
+    ways_at_most(odds, ceilings, n, k - 1) + ways_exactly(odds, ceilings, n, k)
+  }
 }
 
-pub spec fn ways_at_least(odds: Odds, n: Int, k: Int) -> Int {
-  all_ways(odds, n) - ways_at_most(odds, n, k - 1)
+// In how many `k` or more are right, or the score went over a ceiling.
+pub spec fn ways_at_least(odds: Odds, ceilings: [Ceiling], n: Int, k: Int) -> Int {
+  all_ways(odds, n) - ways_at_most(odds, ceilings, n, k - 1)
 }
 
 pub data Chance { ways: Integer, out_of: Integer }
@@ -48,50 +59,74 @@ pub fn Chance.to_float(self) -> F64 {
 }
 
 // The chances around one score, which is a number of right answers. Adding a taster or raising the
-// score takes a few operations, so a search over sizes never has to start again.
+// score builds on the last step, so a search over sizes never has to start again.
 pub type Tail {
   pub readonly odds: Odds,
+  pub readonly ceilings: List<Ceiling>,
   pub readonly tasters: Size,
   pub readonly score: Size,
   all: Integer,
   up_to_score: Integer,
   at_score: Integer,
+  weighted: WeightedPaths?,  // Without ceilings, there's a quicker way to the next `at_score`.
 }
   claim @score <= @tasters
   claim @all.value() == all_ways(@odds, @tasters)
-  claim @up_to_score.value() == ways_at_most(@odds, @tasters, @score)
-  claim @at_score.value() == ways_exactly(@odds, @tasters, @score)
+  claim @up_to_score.value() == ways_at_most(@odds, @ceilings, @tasters, @score)
+  claim @at_score.value() == ways_exactly(@odds, @ceilings, @tasters, @score)
+  claim if @weighted is some(weighted) {
+    (weighted.odds, weighted.paths.tasters, weighted.paths.score) == (@odds, @tasters, @score)
+      and weighted.paths.ceilings == @ceilings
+  } else {
+    @ceilings == []
+  }
 
-pub fn Tail.new(odds: Odds, tasters: Size, score: Size) -> Tail {
+pub fn Tail.new(odds: Odds, ceilings: [Ceiling], tasters: Size, score: Size) -> Tail {
   require score <= tasters
-  claim result.odds == odds and result.tasters == tasters and result.score == score
+  claim result.odds == odds and result.ceilings == ceilings
+  claim result.tasters == tasters and result.score == score
 
-  one = Integer.from_int(1)
-  var tail = Tail { odds, tasters: 0, score: 0, all: one, up_to_score: one, at_score: one }
-  for _ in 0..tasters { tail.add_taster() }
+  proof all_ways_is_a_power(odds, tasters)
+  proof paths_weigh_the_same(odds, ceilings, tasters, 0)
+  all_wrong = Integer.from_int(odds.wrong).pow(tasters)
+  var tail = Tail {
+    odds,
+    ceilings,
+    tasters,
+    score: 0,
+    all: Integer.from_int(odds.right + odds.wrong).pow(tasters),
+    up_to_score: all_wrong,
+    at_score: all_wrong,
+    weighted: if ceilings.is_empty() {
+      none
+    } else {
+      WeightedPaths { odds, paths: Paths(ceilings, tasters), weight: all_wrong }
+    },
+  }
+
   for _ in 0..score { tail.raise_score() }
   tail
 }
 
 // The chance of this score or a lower one.
 pub fn Tail.at_most(self) -> Chance {
-  claim result.ways.value() == ways_at_most(@odds, @tasters, @score)
+  claim result.ways.value() == ways_at_most(@odds, @ceilings, @tasters, @score)
   claim result.out_of.value() == all_ways(@odds, @tasters)
 
   Chance { ways: @up_to_score, out_of: @all }
 }
 
-// The chance of this score or a higher one.
+// The chance of this score or a higher one, or of having gone over a ceiling.
 pub fn Tail.at_least(self) -> Chance {
-  claim result.ways.value() == ways_at_least(@odds, @tasters, @score)
+  claim result.ways.value() == ways_at_least(@odds, @ceilings, @tasters, @score)
   claim result.out_of.value() == all_ways(@odds, @tasters)
 
   Chance { ways: @all.sub(@up_to_score).add(@at_score), out_of: @all }
 }
 
-// The chance of a higher score than this one.
+// The chance of a higher score than this one, or of having gone over a ceiling.
 pub fn Tail.above(self) -> Chance {
-  claim result.ways.value() == ways_at_least(@odds, @tasters, @score + 1)
+  claim result.ways.value() == ways_at_least(@odds, @ceilings, @tasters, @score + 1)
   claim result.out_of.value() == all_ways(@odds, @tasters)
 
   Chance { ways: @all.sub(@up_to_score), out_of: @all }
@@ -101,12 +136,18 @@ pub fn Tail.add_taster(edit self) {
   claim @odds == old @odds and @tasters == old @tasters + 1 and @score == old @score
 
   (n, k) = (@tasters + 1, @score)
-  proof at_most_with_one_more(@odds, n, k)
+  proof at_most_with_one_more(@odds, @ceilings, n, k)
   proof down_a_column(@odds, n, k)
   ways_for_one = @odds.right + @odds.wrong
   @all = @all.mul_int(ways_for_one)
   @up_to_score = @up_to_score.mul_int(ways_for_one).sub(@at_score.mul_int(@odds.right))
-  @at_score = divide(@at_score.mul_int(@odds.wrong * n), n - k)
+  @at_score = if edit @weighted is some(weighted) {
+    weighted.add_taster()
+    weighted.ways()
+  } else {
+    divide(@at_score.mul_int(@odds.wrong * n), n - k)
+  }
+
   @tasters = n
 }
 
@@ -116,60 +157,42 @@ pub fn Tail.raise_score(edit self) {
 
   (n, k) = (@tasters, @score)
   proof along_a_row(@odds, n, k)
-  @at_score = divide(@at_score.mul_int(@odds.right * (n - k)), @odds.wrong * (k + 1))
+  @at_score = if edit @weighted is some(weighted) {
+    weighted.raise_score()
+    weighted.ways()
+  } else {
+    divide(@at_score.mul_int(@odds.right * (n - k)), @odds.wrong * (k + 1))
+  }
+
   @up_to_score = @up_to_score.add(@at_score)
   @score = k + 1
 }
 
-fn divide(number: Integer, divisor: Int) -> Integer {
-  require divisor > 0
-  claim result.value() * divisor <= number.value() < (result.value() + 1) * divisor
+// Each path to a score can happen in the same number of ways, which is its weight.
+type WeightedPaths { odds: Odds, paths: Paths, weight: Integer }
+  claim @paths.score <= @paths.tasters
+  claim @weight.value() == weight_of(@odds, @paths.tasters, @paths.score)
 
-  division = number.div_rem_floor(Integer.from_int(divisor)) else panic("the divisor is positive")
-  division.quotient
+spec fn weight_of(odds: Odds, n: Int, k: Int) -> Int {
+  big.power(odds.right, k) * big.power(odds.wrong, n - k)
 }
 
-// These two relate neighbors in Pascal's triangle, and show that the divisions above are exact.
-proof fn along_a_row(odds: Odds, n: Int, k: Int) {
-  require n >= 0
-  claim ways_exactly(odds, n, k + 1) * (odds.wrong * (k + 1))
-    == ways_exactly(odds, n, k) * (odds.right * (n - k))
+fn WeightedPaths.ways(self) -> Integer {
+  claim result.value() == ways_exactly(@odds, @paths.ceilings, @paths.tasters, @paths.score)
 
-  if n > 0 {
-    along_a_row(odds, n - 1, k - 1)
-    along_a_row(odds, n - 1, k)
-  }
+  proof paths_weigh_the_same(@odds, @paths.ceilings, @paths.tasters, @paths.score)
+  @paths.count().mul(@weight)
 }
 
-proof fn down_a_column(odds: Odds, n: Int, k: Int) {
-  require n >= 1
-  claim ways_exactly(odds, n, k) * (n - k) == ways_exactly(odds, n - 1, k) * (odds.wrong * n)
+fn WeightedPaths.add_taster(edit self) {
+  @paths.add_taster()
+  @weight = @weight.mul_int(@odds.wrong)
 }
 
-// The last taster only takes the score above `k` if it was exactly `k` and they're right.
-pub proof fn at_most_with_one_more(odds: Odds, n: Int, k: Int) {
-  require n >= 1
-  claim ways_at_most(odds, n, k)
-    == (odds.right + odds.wrong) * ways_at_most(odds, n - 1, k)
-      - odds.right * ways_exactly(odds, n - 1, k)
+fn WeightedPaths.raise_score(edit self) {
+  require @paths.score < @paths.tasters
 
-  if k >= 0 { at_most_with_one_more(odds, n, k - 1) }
-}
-
-// Every way to answer has some score from 0 to `n`.
-pub proof fn scores_add_up(odds: Odds, n: Int) {
-  require n >= 0
-  claim ways_at_most(odds, n, n) == all_ways(odds, n)
-
-  if n > 0 {
-    scores_add_up(odds, n - 1)
-    at_most_with_one_more(odds, n, n)
-  }
-}
-
-pub proof fn at_most_grows(odds: Odds, n: Int, low: Int, high: Int) {
-  claim if low <= high { ways_at_most(odds, n, low) <= ways_at_most(odds, n, high) }
-  decreases max(high - low, 0)
-
-  if low < high { at_most_grows(odds, n, low, high - 1) }
+  proof weight_along_a_row(@odds, @paths.tasters, @paths.score)
+  @paths.raise_score()
+  @weight = divide(@weight.mul_int(@odds.right), @odds.wrong)
 }

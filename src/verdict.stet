@@ -18,7 +18,7 @@ fn noticing(share: Share) -> Odds {
 
 // The difference test: guessing does this well, or better, with a chance of at most alpha.
 pub spec fn shows_difference(design: Design, tasters: Int, correct: Int) -> Bool {
-  1_000 * ways_at_least(guessing, tasters, correct)
+  1_000 * ways_at_least(guessing, [], tasters, correct)
     <= design.alpha.units * all_ways(guessing, tasters)
 }
 
@@ -26,7 +26,7 @@ pub spec fn shows_difference(design: Design, tasters: Int, correct: Int) -> Bool
 // would do this badly, or worse, with a chance of at most beta.
 pub spec fn shows_similarity(design: Design, tasters: Int, correct: Int) -> Bool {
   odds = noticing(design.noticing_share)
-  1_000 * ways_at_most(odds, tasters, correct) <= design.beta.units * all_ways(odds, tasters)
+  1_000 * ways_at_most(odds, [], tasters, correct) <= design.beta.units * all_ways(odds, tasters)
 }
 
 pub type Verdict = different | similar_enough | undecided
@@ -64,8 +64,8 @@ pub fn judge(design: Design, tasters: Size, correct: Size) -> Outcome {
   claim if correct == 0 { result.verdict is not :different }
 
   proof binomial.scores_add_up(noticing(design.noticing_share), tasters)
-  by_guessing = Tail(guessing, tasters, correct).at_least()
-  by_noticing = Tail(noticing(design.noticing_share), tasters, correct).at_most()
+  by_guessing = Tail(guessing, [], tasters, correct).at_least()
+  by_noticing = Tail(noticing(design.noticing_share), [], tasters, correct).at_most()
   is_different = by_guessing.is_at_most(design.alpha.units)
   is_similar = by_noticing.is_at_most(design.beta.units)
   Outcome {
@@ -100,7 +100,7 @@ pub fn further_tasters(design: Design, tasters: Size) -> Size {
   // Both tails follow the highest score that fails the difference test. If that one passes the
   // similarity test, so do all below it.
   odds = noticing(design.noticing_share)
-  var by_guessing = Tail(guessing, tasters, 0), by_noticing = Tail(odds, tasters, 0)
+  var by_guessing = Tail(guessing, [], tasters, 0), by_noticing = Tail(odds, [], tasters, 0)
   loop {
     invariant by_noticing.tasters == by_guessing.tasters and by_noticing.score == by_guessing.score
     invariant not shows_difference(design, by_guessing.tasters, by_guessing.score)
@@ -116,7 +116,7 @@ pub fn further_tasters(design: Design, tasters: Size) -> Size {
       proof no_score_is_left_between(design, size, score)
       return size - tasters
     } else {
-      proof binomial.at_most_with_one_more(guessing, size + 1, score - 1)
+      proof binomial.at_most_with_one_more(guessing, [], size + 1, score - 1)
       by_guessing.add_taster()
       by_noticing.add_taster()
     }
@@ -130,7 +130,7 @@ proof fn no_score_is_left_between(design: Design, tasters: Int, score: Int) {
   prove every correct in 0..=tasters {
     shows_difference(design, tasters, correct) or shows_similarity(design, tasters, correct)
   } by {
-    binomial.at_most_grows(noticing(design.noticing_share), tasters, correct, score)
-    binomial.at_most_grows(guessing, tasters, score, correct - 1)
+    binomial.at_most_grows(noticing(design.noticing_share), [], tasters, correct, score)
+    binomial.at_most_grows(guessing, [], tasters, score, correct - 1)
   }
 }
