@@ -47,10 +47,10 @@ pub spec fn ways_at_least(odds: Odds, ceilings: [Ceiling], n: Int, k: Int) -> In
 
 pub data Chance { ways: Integer, out_of: Integer }
 
-pub fn Chance.is_at_most(self, thousandths: Int) -> Bool {
-  claim result == (1_000 * @ways.value() <= thousandths * @out_of.value())
+pub fn Chance.is_at_most(self, ways: Int, out_of: Int) -> Bool {
+  claim result == (out_of * @ways.value() <= ways * @out_of.value())
 
-  @ways.mul_int(1_000).compare(@out_of.mul_int(thousandths)) <= 0
+  @ways.mul_int(out_of).compare(@out_of.mul_int(ways)) <= 0
 }
 
 // This rounds, so it's for showing a chance and never for deciding by one.
@@ -70,7 +70,7 @@ pub type Tail {
   at_score: Integer,
   weighted: WeightedPaths?,  // Without ceilings, there's a quicker way to the next `at_score`.
 }
-  claim @score <= @tasters
+  claim @score <= @tasters and every ceiling in @ceilings { ceiling.tasters <= @tasters }
   claim @all.value() == all_ways(@odds, @tasters)
   claim @up_to_score.value() == ways_at_most(@odds, @ceilings, @tasters, @score)
   claim @at_score.value() == ways_exactly(@odds, @ceilings, @tasters, @score)

@@ -38,11 +38,11 @@ test "going over a ceiling counts toward the chance of any later score" {
 
 test "a chance is compared exactly, and a tie is within the limit" {
   eighth = Tail(Odds { right: 1, wrong: 1 }, [], 3, 0).at_most()
-  expect eighth.is_at_most(125) and not eighth.is_at_most(124)
+  expect eighth.is_at_most(125, 1_000) and not eighth.is_at_most(124, 1_000)
   expect eighth.to_float() == 0.125
 }
 
 test "a chance that's too small for a float is still above zero" {
   all_right = Tail(one_in_three, [], 1_000, 1_000).at_least()
-  expect all_right.to_float() == 0.0 and not all_right.is_at_most(0)
+  expect all_right.to_float() == 0.0 and not all_right.is_at_most(0, 1_000)
 }

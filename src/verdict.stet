@@ -66,8 +66,8 @@ pub fn judge(design: Design, tasters: Size, correct: Size) -> Outcome {
   proof binomial.scores_add_up(noticing(design.noticing_share), tasters)
   by_guessing = Tail(guessing, [], tasters, correct).at_least()
   by_noticing = Tail(noticing(design.noticing_share), [], tasters, correct).at_most()
-  is_different = by_guessing.is_at_most(design.alpha.units)
-  is_similar = by_noticing.is_at_most(design.beta.units)
+  is_different = by_guessing.is_at_most(design.alpha.units, 1_000)
+  is_similar = by_noticing.is_at_most(design.beta.units, 1_000)
   Outcome {
     verdict: verdict_of(is_different, is_similar),
     tasters,
@@ -109,10 +109,10 @@ pub fn further_tasters(design: Design, tasters: Size) -> Size {
     invariant every size in tasters..by_guessing.tasters { not always_decides(design, size) }
 
     (size, score) = (by_guessing.tasters, by_guessing.score)
-    if not by_guessing.above().is_at_most(design.alpha.units) {
+    if not by_guessing.above().is_at_most(design.alpha.units, 1_000) {
       by_guessing.raise_score()
       by_noticing.raise_score()
-    } else if by_noticing.at_most().is_at_most(design.beta.units) {
+    } else if by_noticing.at_most().is_at_most(design.beta.units, 1_000) {
       proof no_score_is_left_between(design, size, score)
       return size - tasters
     } else {
