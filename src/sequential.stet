@@ -1,10 +1,10 @@
 // A test that may be tried at the end of each round, and passes a score that's too high to be luck.
 // Each try counts the chance of having passed an earlier one, so together they keep to one risk.
-part proofs/thresholds
+part proofs/risk, proofs/thresholds
 
-import ./binomial { all_ways, Chance, Odds, Tail, ways_at_least }
+import ./binomial { all_ways, Chance, Odds, Tail, ways_at_least, ways_at_most, ways_exactly }
 import ./design { Risk, Rounds, RoundSizes }
-import ./paths { Ceiling }
+import ./paths { Ceiling, is_over }
 
 // `odds` are a taster's odds of scoring by luck. The risk has an equal part for each round, and a
 // try is allowed some number of `parts`.
@@ -28,6 +28,8 @@ spec fn SequentialTest.passes_under(self, ceilings: [Ceiling], parts: Int, n: In
 
 // A round's ceiling is the highest score that failed there, and round r was allowed r parts.
 spec fn SequentialTest.ceilings_of(self, ended: [Size]) -> [Ceiling] {
+  claim result.size == ended.size and every at in 0..ended.size { result[at].tasters == ended[at] }
+
   tasters = ended.last() else return []
   earlier = @ceilings_of(ended[..ended.size - 1])
   earlier + [Ceiling { tasters, score: @highest_failing(earlier, ended.size, tasters, tasters) }]
