@@ -15,4 +15,10 @@ pub type RoundSizes = List<Size> where it.size <= 3
 
 // - `alpha` is the risk of "different" when nobody can tell the cheeses apart.
 // - `beta` is the risk of "similar enough" when `noticing_share` of customers, or more, can.
-pub data Design is Json { alpha: Risk = 0.05, beta: Risk = 0.05, noticing_share: Share = 0.3 }
+// - `rounds` is the most tries at a verdict, of which closing is the last.
+pub data Design is Json {
+  alpha: Risk = 0.05,
+  beta: Risk = 0.05,
+  noticing_share: Share = 0.3,
+  rounds: Rounds = 1,
+}

@@ -51,9 +51,9 @@ spec fn TastingView.is_as_saved(self, state: State, id: Str) -> Bool {
       @further_tasters == 0
     } else {
       @further_tasters >= 0
-        and verdict.always_decides(@design, @answers + @further_tasters)
+        and verdict.always_decides(@design, [], @answers + @further_tasters)
         and every size in @answers..@answers + @further_tasters {
-          not verdict.always_decides(@design, size)
+          not verdict.always_decides(@design, [], size)
         }
     }
 }
@@ -70,7 +70,11 @@ fn view_of(state: State, id: Str, tasting: Tasting) -> TastingView {
     design: tasting.design,
     plates: state.plates.count_under(id),
     answers,
-    further_tasters: if is_decided { 0 } else { verdict.further_tasters(tasting.design, answers) },
+    further_tasters: if is_decided {
+      0
+    } else {
+      verdict.further_tasters(tasting.design, [], answers)
+    },
     result: outcome,
   }
 }

@@ -15,10 +15,12 @@ test "a tasting has the usual risks unless the seller chooses others" {
     ann = sign_up("ann")
     usual = ann.post("/tastings", two_cheeses)
     expect usual.status() == 201
-    expect usual.json_at("design") == `{"alpha":0.050,"beta":0.050,"noticing_share":0.30}`
+    expect usual.json_at("design")
+      == `{"alpha":0.050,"beta":0.050,"noticing_share":0.30,"rounds":1}`
 
-    chosen = ann.post("/tastings", with_design(`{"alpha":0.001,"noticing_share":0.5}`))
-    expect chosen.json_at("design") == `{"alpha":0.001,"beta":0.050,"noticing_share":0.50}`
+    chosen = ann.post("/tastings", with_design(`{"alpha":0.001,"noticing_share":0.5,"rounds":4}`))
+    expect chosen.json_at("design")
+      == `{"alpha":0.001,"beta":0.050,"noticing_share":0.50,"rounds":4}`
   })
 }
 
@@ -38,6 +40,9 @@ test "a tasting needs a seller, two cheeses and risks in range" {
       with_design(`{"beta":0.201}`),
       with_design(`{"noticing_share":0.09}`),
       with_design(`{"noticing_share":30}`),
+      with_design(`{"rounds":0}`),
+      with_design(`{"rounds":5}`),
+      with_design(`{"rounds":1.5}`),
     ]
 
     for body in refused { expect ann.post("/tastings", body).status() == 400 }

@@ -181,7 +181,7 @@ pub spec fn State.is_fairly_judged(self, id: Str) -> Bool {
       .under(id)
       .to_list()
       .count(((key, answer)) => @is_right(key, answer))
-    and verdict.is_fair(tasting.design, outcome)
+    and verdict.is_fair(tasting.design, [], :closing, outcome)
 }
 
 // Counts the right picks, and saves the verdict. A plate that got no answer isn't counted.
@@ -195,7 +195,7 @@ pub fn State.close(edit self, id: Str) {
     plate.layout.order.is_odd(answer.reveal_pick())
   })
 
-  @outcomes.insert(id, verdict.judge(tasting.design, answers.size, correct))
+  @outcomes.insert(id, verdict.judge(tasting.design, [], :closing, answers.size, correct))
 }
 
 // A helper is signed in as this prefix and the id of their tasting.

@@ -52,6 +52,7 @@ test "a tasting's cheeses and risks never change" {
   expect not may_edit_tasting(open_stall(), "ann", tasting => { tasting.design.alpha = 0.2 })
   expect not may_edit_tasting(open_stall(), "ann", tasting => { tasting.design.beta = 0.2 })
   expect not may_edit_tasting(open_stall(), "ann", it => { it.design.noticing_share = 0.9 })
+  expect not may_edit_tasting(open_stall(), "ann", tasting => { tasting.design.rounds = 2 })
   expect not may_edit_tasting(open_stall(), "ann", tasting => { tasting.cheese_a = "Raw" })
   expect not may_edit_tasting(open_stall(), "ann", tasting => { tasting.cheese_b = "Raw" })
 }
@@ -197,7 +198,7 @@ test "only its seller closes a tasting" {
 }
 
 test "closing is final" {
-  other_outcome = verdict.judge(Design {}, 6, 6)
+  other_outcome = verdict.judge(Design {}, [], :closing, 6, 6)
   expect not is_allowed(closed_stall(), "ann", state => state.outcomes.remove("t"))
   expect not is_allowed(closed_stall(), "ann", state => state.outcomes.put("t", other_outcome))
   expect not is_allowed(closed_stall(), "helper:t", state => add_plate(edit state, 2, :bba))

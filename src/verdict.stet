@@ -1,7 +1,11 @@
-// The two tests that a tasting ends with, and the verdict that they give.
+// The two tests that a round or a tasting ends with, and the verdict that they give. `ended` is
+// always the rounds that were undecided before it.
+part proofs/undecided
+
 import json { Json }
-import ./binomial { all_ways, Odds, Tail, ways_at_least, ways_at_most }
-import ./design { Design, Share }
+import ./binomial { Odds }
+import ./design { Design, Rounds, RoundSizes, Share }
+import ./sequential { SequentialTest, Threshold }
 
 // Someone who can't tell the cheeses apart picks the odd sample one time in three.
 const guessing = Odds { right: 1, wrong: 2 }
@@ -16,17 +20,72 @@ fn noticing(share: Share) -> Odds {
   Odds { right: 50 + share.units, wrong: 100 - share.units }
 }
 
-// The difference test: guessing does this well, or better, with a chance of at most alpha.
-pub spec fn shows_difference(design: Design, tasters: Int, correct: Int) -> Bool {
-  1_000 * ways_at_least(guessing, [], tasters, correct)
-    <= design.alpha.units * all_ways(guessing, tasters)
+// The two ways to ask for a verdict. Ending round r allows r parts of each risk, and closing allows
+// them all.
+pub type Ending = round | closing
+
+// The difference test: guessing would have passed it at an earlier round, or does this well or
+// better, with a chance of at most the allowed part of alpha.
+pub spec fn shows_difference(
+  design: Design,
+  ended: [Size],
+  ending: Ending,
+  tasters: Int,
+  correct: Int,
+) -> Bool {
+  test = SequentialTest { odds: guessing, risk: design.alpha, rounds: design.rounds }
+  test.passes(
+    ended,
+    if ending is :round { ended.size + 1 } else { design.rounds },
+    tasters,
+    correct,
+  )
 }
 
 // The similarity test: if the design's share of customers could tell the cheeses apart, tasters
-// would do this badly, or worse, with a chance of at most beta.
-pub spec fn shows_similarity(design: Design, tasters: Int, correct: Int) -> Bool {
-  odds = noticing(design.noticing_share)
-  1_000 * ways_at_most(odds, [], tasters, correct) <= design.beta.units * all_ways(odds, tasters)
+// would have passed it at an earlier round, or get this many wrong or more, with a chance of at
+// most the allowed part of beta.
+pub spec fn shows_similarity(
+  design: Design,
+  ended: [Size],
+  ending: Ending,
+  tasters: Int,
+  correct: Int,
+) -> Bool {
+  Odds { right, wrong } = noticing(design.noticing_share)
+  test = SequentialTest {
+    odds: Odds { right: wrong, wrong: right },
+    risk: design.beta,
+    rounds: design.rounds,
+  }
+
+  test.passes(
+    ended,
+    if ending is :round { ended.size + 1 } else { design.rounds },
+    tasters,
+    tasters - correct,
+  )
+}
+
+fn difference_test(design: Design) -> SequentialTest {
+  SequentialTest { odds: guessing, risk: design.alpha, rounds: design.rounds }
+}
+
+// This test's score is the number of wrong answers.
+fn similarity_test(design: Design) -> SequentialTest {
+  Odds { right, wrong } = noticing(design.noticing_share)
+  SequentialTest {
+    odds: Odds { right: wrong, wrong: right },
+    risk: design.beta,
+    rounds: design.rounds,
+  }
+}
+
+fn parts_allowed(design: Design, ended: RoundSizes, ending: Ending) -> Rounds {
+  match ending {
+    :round => ended.size + 1
+    :closing => design.rounds
+  }
 }
 
 pub type Verdict = different | similar_enough | undecided
@@ -43,19 +102,25 @@ pub data Outcome is Json {
 }
 
 // The outcome says what the two tests say of its score.
-pub spec fn is_fair(design: Design, outcome: Outcome) -> Bool {
-  is_different = shows_difference(design, outcome.tasters, outcome.correct)
-  is_similar = shows_similarity(design, outcome.tasters, outcome.correct)
+pub spec fn is_fair(design: Design, ended: [Size], ending: Ending, outcome: Outcome) -> Bool {
+  is_different = shows_difference(design, ended, ending, outcome.tasters, outcome.correct)
+  is_similar = shows_similarity(design, ended, ending, outcome.tasters, outcome.correct)
   outcome.difference_test.passed == is_different
     and outcome.similarity_test.passed == is_similar
     and (outcome.verdict is :different) == is_different
     and (outcome.verdict is :similar_enough) == (is_similar and not is_different)
 }
 
-pub fn judge(design: Design, tasters: Size, correct: Size) -> Outcome {
+pub fn judge(
+  design: Design,
+  ended: RoundSizes,
+  ending: Ending,
+  tasters: Size,
+  correct: Size,
+) -> Outcome {
   require correct <= tasters
   claim result.tasters == tasters and result.correct == correct
-  claim is_fair(design, result)
+  claim is_fair(design, ended, ending, result)
 
   // Whatever the tests say, an empty stall decides nothing, cheeses that everyone told apart are
   // never similar enough, and cheeses that nobody told apart are never different.
@@ -63,11 +128,9 @@ pub fn judge(design: Design, tasters: Size, correct: Size) -> Outcome {
   claim if correct == tasters { result.verdict is not :similar_enough }
   claim if correct == 0 { result.verdict is not :different }
 
-  proof binomial.scores_add_up(noticing(design.noticing_share), tasters)
-  by_guessing = Tail(guessing, [], tasters, correct).at_least()
-  by_noticing = Tail(noticing(design.noticing_share), [], tasters, correct).at_most()
-  is_different = by_guessing.is_at_most(design.alpha.units, 1_000)
-  is_similar = by_noticing.is_at_most(design.beta.units, 1_000)
+  parts = parts_allowed(design, ended, ending)
+  (by_guessing, is_different) = difference_test(design).run(ended, parts, tasters, correct)
+  (by_noticing, is_similar) = similarity_test(design).run(ended, parts, tasters, tasters - correct)
   Outcome {
     verdict: verdict_of(is_different, is_similar),
     tasters,
@@ -84,53 +147,67 @@ table verdict_of(is_different: Bool, is_similar: Bool) -> Verdict {
   false | false => :undecided
 }
 
-// With this many tasters, every score passes at least one of the tests.
-pub spec fn always_decides(design: Design, tasters: Int) -> Bool {
-  every correct in 0..=tasters {
-    shows_difference(design, tasters, correct) or shows_similarity(design, tasters, correct)
-  }
+pub spec fn is_undecided(
+  design: Design,
+  ended: [Size],
+  ending: Ending,
+  tasters: Int,
+  correct: Int,
+) -> Bool {
+  not shows_difference(design, ended, ending, tasters, correct)
+    and not shows_similarity(design, ended, ending, tasters, correct)
 }
 
-// The fewest tasters to add so that the verdict can't be undecided, whatever they answer. It isn't
-// given the score, so it can be shown while a tasting is open.
-pub fn further_tasters(design: Design, tasters: Size) -> Size {
-  claim always_decides(design, tasters + result)
-  claim every size in tasters..tasters + result { not always_decides(design, size) }
+// How many scores would leave this round undecided. It isn't given the real one, so it tells
+// nothing of that.
+pub fn undecided_scores(design: Design, ended: RoundSizes, tasters: Size) -> Size {
+  claim result == range_list(0, tasters + 1)
+    .count(correct => is_undecided(design, ended, :round, tasters, correct))
 
-  // Both tails follow the highest score that fails the difference test. If that one passes the
-  // similarity test, so do all below it.
-  odds = noticing(design.noticing_share)
-  var by_guessing = Tail(guessing, [], tasters, 0), by_noticing = Tail(odds, [], tasters, 0)
+  parts = parts_allowed(design, ended, :round)
+  most_right = Threshold(difference_test(design), ended, parts, tasters)
+  most_wrong = Threshold(similarity_test(design), ended, parts, tasters)
+  proof undecided_is_between(design, ended, :round, most_right, most_wrong)
+  proof count_between(
+    design,
+    ended,
+    tasters,
+    tasters - most_wrong.tail.score,
+    most_right.tail.score,
+    tasters + 1,
+  )
+  max(most_right.tail.score + most_wrong.tail.score + 1 - tasters, 0)
+}
+
+// On closing with this many tasters, every score passes at least one of the tests.
+pub spec fn always_decides(design: Design, ended: [Size], tasters: Int) -> Bool {
+  every correct in 0..=tasters { not is_undecided(design, ended, :closing, tasters, correct) }
+}
+
+// The fewest tasters to add so that closing can't be undecided, whatever they answer. It isn't
+// given the score, so it can be shown while a tasting is open.
+pub fn further_tasters(design: Design, ended: RoundSizes, tasters: Size) -> Size {
+  claim always_decides(design, ended, tasters + result)
+  claim every size in tasters..tasters + result { not always_decides(design, ended, size) }
+
+  // These follow the most right answers that fail the difference test, and the most wrong ones that
+  // fail the similarity test. No score fails both once there are more tasters than the two
+  // together.
+  var most_right = Threshold(difference_test(design), ended, design.rounds, tasters)
+  var most_wrong = Threshold(similarity_test(design), ended, design.rounds, tasters)
   loop {
-    invariant by_noticing.tasters == by_guessing.tasters and by_noticing.score == by_guessing.score
-    invariant not shows_difference(design, by_guessing.tasters, by_guessing.score)
+    invariant are_thresholds(design, ended, :closing, most_right, most_wrong)
 
     // Every size that the search has passed leaves some score undecided.
-    invariant every size in tasters..by_guessing.tasters { not always_decides(design, size) }
-
-    (size, score) = (by_guessing.tasters, by_guessing.score)
-    if not by_guessing.above().is_at_most(design.alpha.units, 1_000) {
-      by_guessing.raise_score()
-      by_noticing.raise_score()
-    } else if by_noticing.at_most().is_at_most(design.beta.units, 1_000) {
-      proof no_score_is_left_between(design, size, score)
-      return size - tasters
-    } else {
-      proof binomial.at_most_with_one_more(guessing, [], size + 1, score - 1)
-      by_guessing.add_taster()
-      by_noticing.add_taster()
+    invariant every size in tasters..most_right.tail.tasters {
+      not always_decides(design, ended, size)
     }
-  }
-}
 
-proof fn no_score_is_left_between(design: Design, tasters: Int, score: Int) {
-  require shows_similarity(design, tasters, score), shows_difference(design, tasters, score + 1)
-  claim always_decides(design, tasters)
-
-  prove every correct in 0..=tasters {
-    shows_difference(design, tasters, correct) or shows_similarity(design, tasters, correct)
-  } by {
-    binomial.at_most_grows(noticing(design.noticing_share), [], tasters, correct, score)
-    binomial.at_most_grows(guessing, [], tasters, score, correct - 1)
+    size = most_right.tail.tasters
+    proof undecided_is_between(design, ended, :closing, most_right, most_wrong)
+    if size > most_right.tail.score + most_wrong.tail.score { return size - tasters }
+    prove is_undecided(design, ended, :closing, size, most_right.tail.score)
+    most_right.add_taster()
+    most_wrong.add_taster()
   }
 }

@@ -22,6 +22,7 @@ try:
     ann = call("POST", "/login", body={"name": "ann", "password": "a long password"})["token"]
 
     closed = replies["closed"]
+    closed["tasting"]["design"]["rounds"] = 1
     assert call("GET", closed["path"], ann) == closed["tasting"]
     assert call("GET", f"{closed['path']}/answers", ann)["items"] == closed["answers"]
 
