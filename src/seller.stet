@@ -6,11 +6,11 @@ import server/auth
 import server/http { Created, Reply, Request, Response, SignedIn }
 import server/verbs { Verbs }
 import ./access
-import ./design { Design }
+import ./design { Design, Risk, Rounds }
 import ./paging { Page, Wanted }
 import ./state { database, name_key, NewName, State, Tasting }
 import ./triangle { Order, Position }
-import ./verdict { Outcome, Verdict }
+import ./verdict { Outcome, Test, Verdict }
 
 pub fn add_routes(edit router: http.Router<Text>) {
   router.write("POST /tastings", create)
@@ -22,6 +22,46 @@ pub fn add_routes(edit router: http.Router<Text>) {
   router.read("GET /tastings/:id/answers", list_answers)
 }
 
+// `allowed` is the float nearest to the highest chance that would have passed.
+pub data TestView { p_value: F64, allowed: F64, passed: Bool }
+
+pub data ResultView {
+  verdict: Verdict,
+  tasters: Int,
+  correct: Int,
+  difference_test: TestView,
+  similarity_test: TestView,
+}
+
+spec fn TestView.is_of(self, test: Test) -> Bool {
+  identical(@p_value, test.p_value) and @passed == test.passed
+}
+
+spec fn ResultView.is_of(self, outcome: Outcome) -> Bool {
+  @verdict == outcome.verdict
+    and @tasters == outcome.tasters
+    and @correct == outcome.correct
+    and @difference_test.is_of(outcome.difference_test)
+    and @similarity_test.is_of(outcome.similarity_test)
+}
+
+fn test_view(test: Test, risk: Risk, parts: Rounds, rounds: Rounds) -> TestView {
+  allowed = F64(parts * risk.units) / F64(1_000 * rounds)
+  TestView { p_value: test.p_value, allowed, passed: test.passed }
+}
+
+fn result_view(tasting: Tasting, outcome: Outcome) -> ResultView {
+  Design { alpha, beta, rounds, .. } = tasting.design
+  parts = verdict.parts_allowed(tasting.design, [], outcome.ending)
+  ResultView {
+    verdict: outcome.verdict,
+    tasters: outcome.tasters,
+    correct: outcome.correct,
+    difference_test: test_view(outcome.difference_test, alpha, parts, rounds),
+    similarity_test: test_view(outcome.similarity_test, beta, parts, rounds),
+  }
+}
+
 // The result is null until the tasting closes.
 pub data TastingView {
   id: Text,
@@ -31,7 +71,7 @@ pub data TastingView {
   plates: Int,
   answers: Int,
   further_tasters: Int,
-  result: Outcome?,
+  result: ResultView?,
 }
 
 pub TastingView is Json { writes_null = true }
@@ -46,7 +86,10 @@ spec fn TastingView.is_as_saved(self, state: State, id: Str) -> Bool {
     and @design == tasting.design
     and @plates == state.plates.count_in(:under(id))
     and @answers == state.saved_answer_count(id)
-    and identical(@result, state.outcome(id))
+    and match (@result, state.outcome(id)) {
+      (some(shown), some(outcome)) => shown.is_of(outcome)
+      (shown, outcome) => shown is none and outcome is none
+    }
     and if @result?.verdict is some(:different | :similar_enough) {
       @further_tasters == 0
     } else {
@@ -75,7 +118,7 @@ fn view_of(state: State, id: Str, tasting: Tasting) -> TastingView {
     } else {
       verdict.further_tasters(tasting.design, [], answers)
     },
-    result: outcome,
+    result: outcome.map(known => result_view(tasting, known)),
   }
 }
 

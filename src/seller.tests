@@ -99,7 +99,10 @@ test "a tasting is judged by its own design" {
   with_server(() => {
     ann = open_stall(tasting: with_design(`{"alpha":0.01,"beta":0.2}`))
     ann.taste(right: 5, wrong: 1)  // At the usual alpha, this is different.
-    expect ann.close().text_at("result.verdict") == "undecided"
+    closed = ann.close()
+    expect closed.text_at("result.verdict") == "undecided"
+    expect closed.json_at("result.difference_test.allowed") == "0.01"
+    expect closed.json_at("result.similarity_test.allowed") == "0.2"
   })
 }
 

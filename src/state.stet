@@ -181,7 +181,8 @@ pub spec fn State.is_fairly_judged(self, id: Str) -> Bool {
       .under(id)
       .to_list()
       .count(((key, answer)) => @is_right(key, answer))
-    and verdict.is_fair(tasting.design, [], :closing, outcome)
+    and outcome.ending is :closing
+    and verdict.is_fair(tasting.design, [], outcome)
 }
 
 // Counts the right picks, and saves the verdict. A plate that got no answer isn't counted.

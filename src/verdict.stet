@@ -2,7 +2,6 @@
 // always the rounds that were undecided before it.
 part proofs/undecided
 
-import json { Json }
 import ./binomial { Odds }
 import ./design { Design, Rounds, RoundSizes, Share }
 import ./sequential { SequentialTest, Threshold }
@@ -81,7 +80,7 @@ fn similarity_test(design: Design) -> SequentialTest {
   }
 }
 
-fn parts_allowed(design: Design, ended: RoundSizes, ending: Ending) -> Rounds {
+pub fn parts_allowed(design: Design, ended: RoundSizes, ending: Ending) -> Rounds {
   match ending {
     :round => ended.size + 1
     :closing => design.rounds
@@ -93,18 +92,19 @@ pub type Verdict = different | similar_enough | undecided
 // `passed` comes from the exact chance, of which `p_value` is the nearest float.
 pub data Test { p_value: F64, passed: Bool }
 
-pub data Outcome is Json {
+pub data Outcome {
   verdict: Verdict,
   tasters: Size,
   correct: Size,
   difference_test: Test,
   similarity_test: Test,
+  ending: Ending = :closing,
 }
 
 // The outcome says what the two tests say of its score.
-pub spec fn is_fair(design: Design, ended: [Size], ending: Ending, outcome: Outcome) -> Bool {
-  is_different = shows_difference(design, ended, ending, outcome.tasters, outcome.correct)
-  is_similar = shows_similarity(design, ended, ending, outcome.tasters, outcome.correct)
+pub spec fn is_fair(design: Design, ended: [Size], outcome: Outcome) -> Bool {
+  is_different = shows_difference(design, ended, outcome.ending, outcome.tasters, outcome.correct)
+  is_similar = shows_similarity(design, ended, outcome.ending, outcome.tasters, outcome.correct)
   outcome.difference_test.passed == is_different
     and outcome.similarity_test.passed == is_similar
     and (outcome.verdict is :different) == is_different
@@ -119,8 +119,8 @@ pub fn judge(
   correct: Size,
 ) -> Outcome {
   require correct <= tasters
-  claim result.tasters == tasters and result.correct == correct
-  claim is_fair(design, ended, ending, result)
+  claim result.tasters == tasters and result.correct == correct and result.ending == ending
+  claim is_fair(design, ended, result)
 
   // Whatever the tests say, an empty stall decides nothing, cheeses that everyone told apart are
   // never similar enough, and cheeses that nobody told apart are never different.
@@ -137,6 +137,7 @@ pub fn judge(
     correct,
     difference_test: Test { p_value: by_guessing.to_float(), passed: is_different },
     similarity_test: Test { p_value: by_noticing.to_float(), passed: is_similar },
+    ending,
   }
 }
 

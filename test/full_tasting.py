@@ -73,8 +73,8 @@ try:
         "verdict": "different",
         "tasters": PLATES,
         "correct": RIGHT,
-        "difference_test": {"p_value": float(by_guessing), "passed": True},
-        "similarity_test": {"p_value": float(by_noticing), "passed": True},
+        "difference_test": {"p_value": float(by_guessing), "allowed": 0.001, "passed": True},
+        "similarity_test": {"p_value": float(by_noticing), "allowed": 0.001, "passed": True},
     }
 
     answers = all_pages(f"{path}/answers", seller)

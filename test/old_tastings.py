@@ -23,6 +23,8 @@ try:
 
     closed = replies["closed"]
     closed["tasting"]["design"]["rounds"] = 1
+    for test in ["difference_test", "similarity_test"]:
+        closed["tasting"]["result"][test]["allowed"] = 0.05
     assert call("GET", closed["path"], ann) == closed["tasting"]
     assert call("GET", f"{closed['path']}/answers", ann)["items"] == closed["answers"]
 
