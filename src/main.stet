@@ -26,7 +26,7 @@ claim never uses sealed.Sealed.unseal except [
   state.State.answer_count,
   state.State.is_answered,
   state.State.unsealed_answer,
-  state.State.close,
+  state.State.judge,
   state.all_changed_keys,
 ]
 
@@ -57,12 +57,13 @@ claim never uses state.State.is_answered except [
 
 claim never uses state.State.unsealed_answer except [seller.answers_page]
 
-// Only closing, and the pages of a closed tasting, look inside an answer.
-claim never uses answer.Answer.reveal_pick except [state.State.close, seller.answers_page]
+// Only judging, and the pages of a closed tasting, look inside an answer.
+claim never uses answer.Answer.reveal_pick except [state.State.judge, seller.answers_page]
 claim never uses answer.Answer.reveal_description except [seller.answers_page]
 
 // No other route can learn the score, by closing a copy of the State or in a write that it gives
 // up.
+claim never uses state.State.judge except [state.State.close, state.State.end_round]
 claim never uses state.State.close except [seller.close_tasting]
 claim never uses seller.close_tasting except [seller.close]
 

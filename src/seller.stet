@@ -6,7 +6,7 @@ import server/auth
 import server/http { Created, Reply, Request, Response, SignedIn }
 import server/verbs { Verbs }
 import ./access
-import ./design { Design, Risk, Rounds }
+import ./design { Design, Risk, RoundSizes, Rounds }
 import ./paging { Page, Wanted }
 import ./state { database, name_key, NewName, State, Tasting }
 import ./triangle { Order, Position }
@@ -52,7 +52,7 @@ fn test_view(test: Test, risk: Risk, parts: Rounds, rounds: Rounds) -> TestView 
 
 fn result_view(tasting: Tasting, outcome: Outcome) -> ResultView {
   Design { alpha, beta, rounds, .. } = tasting.design
-  parts = verdict.parts_allowed(tasting.design, [], outcome.ending)
+  parts = verdict.parts_allowed(tasting.design, tasting.undecided_rounds, outcome.ending)
   ResultView {
     verdict: outcome.verdict,
     tasters: outcome.tasters,
@@ -70,6 +70,7 @@ pub data TastingView {
   design: Design,
   plates: Int,
   answers: Int,
+  undecided_rounds: RoundSizes,
   further_tasters: Int,
   result: ResultView?,
 }
@@ -77,7 +78,7 @@ pub data TastingView {
 pub TastingView is Json { writes_null = true }
 
 // The view has what's saved. Unless there's a verdict, `further_tasters` is the fewest more answers
-// after which no score is undecided.
+// after which closing leaves no score undecided.
 spec fn TastingView.is_as_saved(self, state: State, id: Str) -> Bool {
   state.tastings.row(id) is some(tasting)
     and @id == id
@@ -86,6 +87,7 @@ spec fn TastingView.is_as_saved(self, state: State, id: Str) -> Bool {
     and @design == tasting.design
     and @plates == state.plates.count_in(:under(id))
     and @answers == state.saved_answer_count(id)
+    and @undecided_rounds == tasting.undecided_rounds
     and match (@result, state.outcome(id)) {
       (some(shown), some(outcome)) => shown.is_of(outcome)
       (shown, outcome) => shown is none and outcome is none
@@ -94,9 +96,9 @@ spec fn TastingView.is_as_saved(self, state: State, id: Str) -> Bool {
       @further_tasters == 0
     } else {
       @further_tasters >= 0
-        and verdict.always_decides(@design, [], @answers + @further_tasters)
+        and verdict.always_decides(@design, @undecided_rounds, @answers + @further_tasters)
         and every size in @answers..@answers + @further_tasters {
-          not verdict.always_decides(@design, [], size)
+          not verdict.always_decides(@design, @undecided_rounds, size)
         }
     }
 }
@@ -113,10 +115,11 @@ fn view_of(state: State, id: Str, tasting: Tasting) -> TastingView {
     design: tasting.design,
     plates: state.plates.count_under(id),
     answers,
+    undecided_rounds: tasting.undecided_rounds,
     further_tasters: if is_decided {
       0
     } else {
-      verdict.further_tasters(tasting.design, [], answers)
+      verdict.further_tasters(tasting.design, tasting.undecided_rounds, answers)
     },
     result: outcome.map(known => result_view(tasting, known)),
   }
@@ -218,7 +221,9 @@ fn close(caller: SignedIn<Text>, request: Request, id: Str) -> Response {
 
 pub fn close_tasting(edit state: State, seller: Str, id: Str) -> TastingView {
   claim succeeds == ((old state).is_seller_of(seller, id) and not (old state).is_closed(id))
-  claim if succeeds { state.is_fairly_judged(id) and result.is_as_saved(state, id) }
+  claim if succeeds {
+    state.is_fairly_judged(id, :closing) and result.is_as_saved(state, id)
+  }
 
   tasting = access.own_tasting(state, seller, id)
   access.check_open(state, id)

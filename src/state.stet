@@ -6,10 +6,10 @@ import unicode
 import server/saved_state { Tx }
 import server/store
 import ./answer { Answer }
-import ./design { Design }
+import ./design { Design, RoundSizes }
 import ./sealed { Sealed }
 import ./triangle { block_size, Layout, Position }
-import ./verdict { Outcome }
+import ./verdict { Ending, Outcome }
 
 pub type Name = Text where 1 <= it.char_count() <= 100 and not unicode.trim(it).is_empty()
 
@@ -38,6 +38,7 @@ pub data Tasting {
   design: Design,
   helper_key_hash: Text? = none,
   plates_before_key: Size = 0,  // How many had been served when the latest key was issued.
+  undecided_rounds: RoundSizes = [],
 }
 
 // A helper knows every ticket and every odd sample, so a ticket mustn't outlast their key.
@@ -171,23 +172,38 @@ pub spec fn State.is_right(self, key: PlateKey, answer: Answer) -> Bool {
   @plates.row(key) is some(plate) and plate.layout.order.is_odd(answer.reveal_pick())
 }
 
-// The saved outcome is what the tasting's design makes of its saved answers.
-pub spec fn State.is_fairly_judged(self, id: Str) -> Bool {
+pub spec fn State.score(self, id: Str) -> Int {
+  @answers.unseal().all().under(id).to_list().count(((key, answer)) => @is_right(key, answer))
+}
+
+// The saved outcome is what the tasting's design and rounds make of its saved answers.
+pub spec fn State.is_fairly_judged(self, id: Str, ending: Ending) -> Bool {
   @outcomes.row(id) is some(outcome)
     and @tastings.row(id) is some(tasting)
     and outcome.tasters == @saved_answer_count(id)
-    and outcome.correct == @answers.unseal()
-      .all()
-      .under(id)
-      .to_list()
-      .count(((key, answer)) => @is_right(key, answer))
-    and outcome.ending is :closing
-    and verdict.is_fair(tasting.design, [], outcome)
+    and outcome.correct == @score(id)
+    and outcome.ending == ending
+    and verdict.is_fair(tasting.design, tasting.undecided_rounds, outcome)
 }
 
-// Counts the right picks, and saves the verdict. A plate that got no answer isn't counted.
-pub fn State.close(edit self, id: Str) {
-  claim @is_fairly_judged(id)
+// Whether the saved answers would pass neither test, if the round ended now.
+pub spec fn State.is_round_undecided(self, id: Str) -> Bool {
+  @tastings.row(id) is some(tasting)
+    and verdict.is_undecided(
+      tasting.design,
+      tasting.undecided_rounds,
+      :round,
+      @saved_answer_count(id),
+      @score(id),
+    )
+}
+
+// Counts the right picks, and tests them. A plate that got no answer isn't counted.
+fn State.judge(self, id: Str, ending: Ending) -> Outcome {
+  claim result.tasters == @saved_answer_count(id) and result.correct == @score(id)
+  claim result.ending == ending
+  claim @tastings.row(id) is some(tasting)
+    and verdict.is_fair(tasting.design, tasting.undecided_rounds, result)
 
   tasting = @tastings.get(id) else panic("the caller found this tasting")
   answers = @answers.unseal().all().under(id).to_list()
@@ -196,7 +212,23 @@ pub fn State.close(edit self, id: Str) {
     plate.layout.order.is_odd(answer.reveal_pick())
   })
 
-  @outcomes.insert(id, verdict.judge(tasting.design, [], :closing, answers.size, correct))
+  verdict.judge(tasting.design, tasting.undecided_rounds, ending, answers.size, correct)
+}
+
+pub fn State.close(edit self, id: Str) {
+  claim @is_fairly_judged(id, :closing)
+
+  @outcomes.insert(id, @judge(id, :closing))
+}
+
+// Saves the verdict, which closes the tasting, or else that the round was undecided.
+pub fn State.end_round(edit self, id: Str) {
+  outcome = @judge(id, :round)
+  if outcome.verdict is :undecided {
+    _ = @tastings.update(id, tasting => tasting.undecided_rounds.push(outcome.tasters))
+  } else {
+    @outcomes.insert(id, outcome)
+  }
 }
 
 // A helper is signed in as this prefix and the id of their tasting.
@@ -337,16 +369,53 @@ pub State is saved_state.Stored {
     kept_closed_by_seller = tx.keeps_rule("only its seller closes a tasting", closed_by_seller)
     proved require kept_closed_by_seller
 
+    rounds_stand = tastings.all_changes(before.tastings, (_, old_row, new_row) => {
+      (some(was), some(now)) = (old_row, new_row) else return true
+      now.undecided_rounds.first_items(was.undecided_rounds.size) == was.undecided_rounds
+    })
+
+    kept_rounds_stand = tx.keeps_rule("an undecided round is never lost or changed", rounds_stand)
+    proved require kept_rounds_stand
+
+    rounds_are_planned = tastings.all_changes(before.tastings, (id, old_row, new_row) => {
+      now = new_row else return true
+      was = old_row else return now.undecided_rounds.is_empty()
+      (earlier, ended) = (was.undecided_rounds, now.undecided_rounds)
+      ended.size <= earlier.size
+        or (ended.size == earlier.size + 1
+          and ended.size < now.design.rounds
+          and ended[earlier.size] > (earlier.last() else 0)
+          and not outcomes.has(id))
+    })
+
+    kept_rounds_are_planned = tx.keeps_rule(
+      "an undecided round has new answers, and leaves another open",
+      rounds_are_planned,
+    )
+    proved require kept_rounds_are_planned
+
     closing_is_final = outcomes.all_old_rows(before.outcomes, _ => false)
       and plates.all_changes(before.plates, ((id, _), _, _) => not outcomes.has(id))
       and all_changed_keys(answers, before.answers, ((id, _)) => not outcomes.has(id))
     kept_closing_is_final = tx.keeps_rule("closing is final", closing_is_final)
     proved require kept_closing_is_final
 
-    // This is only proved, since testing it would work the verdict out a second time.
+    // These are only proved, since testing them would work the verdict out a second time.
     if not tx.skips_proof {
       proved require every id: Text {
-        if after.is_closed(id) and not before.is_closed(id) { after.is_fairly_judged(id) }
+        if after.is_closed(id) and not before.is_closed(id) {
+          after.is_fairly_judged(id, :closing) or after.is_fairly_judged(id, :round)
+        }
+      }
+
+      proved require every id: Text {
+        if before.tastings.row(id) is some(was)
+            and tastings.row(id) is some(now)
+            and now.undecided_rounds != was.undecided_rounds {
+          before.is_round_undecided(id)
+            and now.undecided_rounds.last() is some(size)
+            and size == before.saved_answer_count(id)
+        }
       }
     }
 

@@ -208,3 +208,48 @@ test "closing is final" {
     state => state.answers.change(it => it.put(("t", 1), first_answer)),
   )
 }
+
+fn stall_in_rounds(rounds: design.Rounds, undecided_rounds: RoundSizes) -> State {
+  var state = open_stall()
+  state.tastings.put("t", Tasting {
+    ..tasting_of("ann"),
+    design: Design { rounds },
+    undecided_rounds,
+  })
+
+  state
+}
+
+fn may_save_rounds(before: State, ended: RoundSizes) -> Bool {
+  may_edit_tasting(before, "ann", tasting => { tasting.undecided_rounds = ended })
+}
+
+test "an undecided round is never lost or changed" {
+  before = stall_in_rounds(4, [24])
+  expect may_save_rounds(before, [24]) and may_save_rounds(before, [24, 48])
+  expect not may_save_rounds(before, [])
+  expect not may_save_rounds(before, [25]) and not may_save_rounds(before, [23, 48])
+}
+
+test "an undecided round has new answers, and leaves another open" {
+  expect may_save_rounds(stall_in_rounds(2, []), [1])
+  expect not may_save_rounds(stall_in_rounds(2, []), [0])
+  expect not may_save_rounds(stall_in_rounds(3, [24]), [24, 24])
+  expect not may_save_rounds(stall_in_rounds(3, []), [24, 48])
+  expect not may_save_rounds(stall_in_rounds(2, [24]), [24, 48])
+
+  var closed = stall_in_rounds(2, [])
+  closed.close("t")
+  expect not may_save_rounds(closed, [1])
+
+  begun = Tasting { ..tasting_of("ann"), design: Design { rounds: 2 }, undecided_rounds: [1] }
+  expect not is_allowed(State {}, "ann", state => state.tastings.insert("t", begun))
+}
+
+test "only its seller ends a round" {
+  var before = stall_in_rounds(2, [])
+  _ = before.record_answer(("t", 1), first_answer)
+  for user_id in ["ann", "bo", "helper:t", ""] {
+    expect is_allowed(before, user_id, state => state.end_round("t")) == (user_id == "ann")
+  }
+}

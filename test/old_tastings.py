@@ -23,6 +23,7 @@ try:
 
     closed = replies["closed"]
     closed["tasting"]["design"]["rounds"] = 1
+    closed["tasting"]["undecided_rounds"] = []
     for test in ["difference_test", "similarity_test"]:
         closed["tasting"]["result"][test]["allowed"] = 0.05
     assert call("GET", closed["path"], ann) == closed["tasting"]

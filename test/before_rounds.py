@@ -1,0 +1,41 @@
+#!/usr/bin/env python3
+"""Opens tastings that were saved before there were rounds.
+
+before_rounds.tar.gz has a data folder that was written under the sixth layout in saved/, and in
+replies.json, what that program showed of it: a tasting that closed with 3 right of 3, and an open
+one with 2 right of 2.
+"""
+import json
+import tarfile
+from pathlib import Path
+
+from served import call, start
+
+with tarfile.open(Path(__file__).with_name("before_rounds.tar.gz")) as archive:
+    archive.extractall()
+replies = json.loads(Path("replies.json").read_text())
+
+RESULT = {
+    "verdict": "different",
+    "tasters": 3,
+    "correct": 3,
+    "difference_test": {"p_value": 1 / 27, "allowed": 0.05, "passed": True},
+    "similarity_test": {"p_value": 1, "allowed": 0.05, "passed": False},
+}
+
+server = start()
+try:
+    ann = call("POST", "/login", body={"name": "ann", "password": "a long password"})["token"]
+    for saved, result in [(replies["closed"], RESULT), (replies["open"], None)]:
+        design = {**saved["tasting"]["design"], "rounds": 1}
+        expected = {**saved["tasting"], "design": design, "undecided_rounds": [], "result": result}
+        assert call("GET", saved["path"], ann) == expected
+
+    path, helper = replies["open"]["path"], replies["open"]["helper_key"]
+    plate = call("POST", "/helper/plates", helper, {"taster": "Kim"}, 201)
+    cheeses = [sample["cheese"] for sample in plate["samples"]]
+    code = next(s["code"] for s in plate["samples"] if cheeses.count(s["cheese"]) == 1)
+    call("POST", f"/tickets/{plate['ticket']}/answer", body={"code": code}, status=204)
+    assert call("POST", f"{path}/close", ann)["result"] == RESULT
+finally:
+    server.kill()
