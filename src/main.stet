@@ -44,6 +44,7 @@ claim never uses state.State.answer_count except [
   seller.start_tasting,
   seller.tasting_view,
   seller.close_tasting,
+  seller.judge_round,
 ]
 
 claim never uses state.State.is_answered except [
@@ -61,11 +62,13 @@ claim never uses state.State.unsealed_answer except [seller.answers_page]
 claim never uses answer.Answer.reveal_pick except [state.State.judge, seller.answers_page]
 claim never uses answer.Answer.reveal_description except [seller.answers_page]
 
-// No other route can learn the score, by closing a copy of the State or in a write that it gives
+// No other route can learn the score, by judging a copy of the State or in a write that it gives
 // up.
 claim never uses state.State.judge except [state.State.close, state.State.end_round]
 claim never uses state.State.close except [seller.close_tasting]
 claim never uses seller.close_tasting except [seller.close]
+claim never uses state.State.end_round except [seller.judge_round]
+claim never uses seller.judge_round except [seller.end_round]
 
 // Nobody gets an account unless the invitation admitted them in that request. package.stet rules
 // out the other ways to make one.

@@ -6,14 +6,15 @@ import server/scenarios { Reply, TestClient, anonymous }
 import server/two_worlds
 import ./stall {
   answer, hire_helper, log_in, odd_code, open_stall, wrong_code, sign_up, stall_of, ticket_path,
-  with_server,
+  with_design, with_server,
 }
 
 with scenarios
 
 fn set_up_seller(name: Str) -> Customer {
   (seller, spare) = (sign_up(name), log_in(name))
-  design = json.object().put("alpha", 0.2).put("beta", 0.2).put("noticing_share", 0.5)
+  design =
+    json.object().put("alpha", 0.2).put("beta", 0.2).put("noticing_share", 0.5).put("rounds", 3)
   cheeses = json.object().put("cheese_a", "{name} aged").put("cheese_b", "{name} young")
   tasting = cheeses.object("design", design).finish()
   taster = json.object().put("taster", "{name} taster").finish()
@@ -26,6 +27,7 @@ fn set_up_seller(name: Str) -> Customer {
   finished = seller.post("/tastings", tasting).text_at("id")
   earlier_plate = hire_helper(seller, finished).post("/helper/plates", taster)
   _ = answer(earlier_plate, odd_code(earlier_plate), "{name} sharp")
+  _ = seller.post("/tastings/{finished}/end-round", "")
   _ = seller.post("/tastings/{finished}/close", "")
   _ = seller.get("/tastings/{finished}/answers")
   Customer {
@@ -53,12 +55,14 @@ fn answer_and_jot(taster: TestClient, plate: Reply, code: Int, description: Str)
 }
 
 // Zoe is right in one world and wrong in the other. Then the others try every route but closing,
-// and have to be sent the same in both.
+// and have to be sent the same in both. Her round is undecided either way.
 test "nobody can learn a pick or a score while the tasting is open" {
   two_worlds.run(
     with_server,
     worlds => {
-      (ann, zoe) = (open_stall(), sign_up("zoe"))
+      (ann, zoe) = (open_stall(tasting: with_design(`{"rounds":3}`)), sign_up("zoe"))
+      ann.taste(right: 1, wrong: 1)
+      expect ann.end_round().status() == 200
       plate = ann.serve("Zoe")
       _ = worlds.secretly_either(
         owner: zoe,
@@ -81,7 +85,7 @@ test "nor can they after many answers, on a full block, or through another tasti
     with_server,
     worlds => {
       (ann, zoe) = (open_stall(), sign_up("zoe"))
-      other = stall_of(ann.seller)
+      other = stall_of(ann.seller, with_design(`{"rounds":2}`))
       other.taste(right: 2, wrong: 1)
       for number in 1..=tasters {
         plate = ann.serve("taster {number}")
@@ -95,12 +99,13 @@ test "nor can they after many answers, on a full block, or through another tasti
         expect ann.seller.get(ann.path).int_at("answers") == number
         expect ann.seller.get("/tastings").status() == 200
         expect ann.seller.get("{ann.path}/answers").status() == 409
+        expect ann.end_round().status() == 409
         expect ann.helper.get("/helper/plates").status() == 200
         expect anonymous().get(ticket_path(plate)).status() == 200
         expect answer(plate, odd_code(plate)).status() == 409
       }
 
-      expect other.close().status() == 200
+      expect other.end_round().status() == 200 and other.close().status() == 200
       worlds.also_get(["{other.path}/answers?limit=2", "/helper/plates?limit=6"])
     },
     except: ["POST /tastings/:id/close"],

@@ -18,8 +18,14 @@ pub fn add_routes(edit router: http.Router<Text>) {
   router.read("GET /tastings/:id", show)
   router.write("POST /tastings/:id/helper-key", issue_helper_key)
   router.write("DELETE /tastings/:id/helper-key", revoke_helper_key)
-  router.write("POST /tastings/:id/close", close)
   router.read("GET /tastings/:id/answers", list_answers)
+
+  // The score affects how long these take. If a slow machine gave up on one, that would tell the
+  // seller something, and save nothing.
+  router.with(http.Options { cpu: 10s }, group => {
+    group.write("POST /tastings/:id/end-round", end_round)
+    group.write("POST /tastings/:id/close", close)
+  })
 }
 
 // `allowed` is the float nearest to the highest chance that would have passed.
@@ -69,7 +75,7 @@ pub data TastingView {
   cheese_b: Text,
   design: Design,
   plates: Int,
-  answers: Int,
+  answers: Size,
   undecided_rounds: RoundSizes,
   further_tasters: Int,
   result: ResultView?,
@@ -229,6 +235,91 @@ pub fn close_tasting(edit state: State, seller: Str, id: Str) -> TastingView {
   access.check_open(state, id)
   state.close(id)
   view_of(state, id, tasting)
+}
+
+fn end_round(caller: SignedIn<Text>, request: Request, id: Str) -> Response {
+  database.write(request, caller, (state, tx) => {
+    tx.allow_when_full()  // It adds one number, or one small row.
+    http.json_of(200, judge_round(edit state, tx.user_id, id))
+  })
+}
+
+// None of this depends on the picks.
+spec fn may_end_round(state: State, seller: Str, id: Str) -> Bool {
+  tasting = state.tastings.row(id) else return false
+  (ended, answers) = (tasting.undecided_rounds, state.saved_answer_count(id))
+  tasting.seller == seller
+    and not state.is_closed(id)
+    and ended.size + 1 < tasting.design.rounds
+    and (ended.last() else 0) < answers <= 300
+    and range_list(0, answers + 1)
+        .count(correct => verdict.is_undecided(tasting.design, ended, :round, answers, correct))
+      != 1
+}
+
+pub fn judge_round(edit state: State, seller: Str, id: Str) -> TastingView {
+  claim succeeds == may_end_round(old state, seller, id)
+  claim if succeeds { result.is_as_saved(state, id) } else { identical(state, old state) }
+
+  // Every try is saved, either as one more undecided round or as the verdict.
+  claim if succeeds and (old state).tastings.row(id) is some(was) {
+    if (old state).is_round_undecided(id) {
+      not state.is_closed(id) and result.undecided_rounds == was.undecided_rounds + [result.answers]
+    } else {
+      state.is_fairly_judged(id, :round) and result.undecided_rounds == was.undecided_rounds
+    }
+  }
+
+  tasting = access.own_tasting(state, seller, id)
+  answers = state.answer_count(id)
+  check_round(tasting, state.is_closed(id), answers)
+
+  // This is the slow part, so it's done whatever the score is. Otherwise the time that a failed
+  // save took would say how the round had ended.
+  still_open = view_of(state, id, Tasting {
+    ..tasting,
+    undecided_rounds: tasting.undecided_rounds + [answers],
+  })
+
+  state.end_round(id)
+  if state.is_closed(id) { view_of(state, id, tasting) } else { still_open }
+}
+
+const max_answers_to_end_round = 300
+
+fn check_round(tasting: Tasting, is_closed: Bool, answers: Size) {
+  Tasting { design, undecided_rounds, .. } = tasting
+  if is_closed {
+    fail error.conflict(
+      "This tasting has closed. Look at its result, or start another.",
+      code: "closed",
+    )
+  }
+
+  if undecided_rounds.size + 1 >= design.rounds {
+    fail error.conflict("This is the last round. Close the tasting to end it.", code: "last_round")
+  }
+
+  if answers <= (undecided_rounds.last() else 0) {
+    fail error.conflict(
+      "This round has no answers yet. Take some first, or close the tasting.",
+      code: "no_new_answers",
+    )
+  }
+
+  if answers > max_answers_to_end_round {
+    fail error.conflict(
+      "A round can't end with more than {max_answers_to_end_round} answers. Close the tasting to get a verdict.",
+      code: "too_many_answers",
+    )
+  }
+
+  if verdict.undecided_scores(design, undecided_rounds, answers) == 1 {
+    fail error.conflict(
+      "Staying open now would give the score away. Take more answers, or close the tasting.",
+      code: "would_show_score",
+    )
+  }
 }
 
 pub data AnswerView is Json {

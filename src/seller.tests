@@ -1,14 +1,11 @@
 import tasks
 import server/scenarios { anonymous, power_loss, start }
 import ./stall {
-  answer, odd_code, open_stall, sign_up, ticket_path, two_cheeses, with_server, wrong_code,
+  answer, odd_code, open_stall, sign_up, ticket_path, two_cheeses, with_design, with_server,
+  wrong_code,
 }
 
 with scenarios
-
-fn with_design(design: Str) -> Text {
-  `{"cheese_a":"Aged","cheese_b":"Young","design":` + design + "}"
-}
 
 test "a tasting has the usual risks unless the seller chooses others" {
   with_server(() => {

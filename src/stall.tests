@@ -16,6 +16,10 @@ pub fn log_in(name: Str) -> TestClient {
 
 pub const two_cheeses = `{"cheese_a":"Aged","cheese_b":"Young"}`
 
+pub fn with_design(design: Str) -> Text {
+  `{"cheese_a":"Aged","cheese_b":"Young","design":` + design + "}"
+}
+
 pub fn hire_helper(seller: TestClient, id: Str) -> TestClient {
   key = seller.post("/tastings/{id}/helper-key", "").text_at("key")
   as_user("{seller.name}'s helper").with_header("authorization", "Bearer {key}")
@@ -74,3 +78,5 @@ pub fn Stall.taste(self, right: Int, wrong: Int) {
 }
 
 pub fn Stall.close(self) -> Reply { @seller.post("{@path}/close", "") }
+
+pub fn Stall.end_round(self) -> Reply { @seller.post("{@path}/end-round", "") }
