@@ -1,5 +1,7 @@
 // Scenes of a tasting that's run in rounds.
-import server/scenarios { kill, Reply, start }
+import json
+import tasks
+import server/scenarios { kill, power_loss, Reply, start }
 import ./stall {
   answer, open_stall, sign_up, Stall, stall_of, with_design, with_server, wrong_code,
 }
@@ -175,5 +177,63 @@ test "a round needs its seller, a round to follow it, and from 1 to 300 answers"
     expect is_refused(ann.end_round(), "too_many_answers")
     expect bo.seller.post("{ann.path}/end-round", "").status() == 404
     expect ann.helper.post("{ann.path}/end-round", "").status() == 401
+  })
+}
+
+test "a repeated request doesn't end another round" {
+  with_server(() => {
+    ann = stall_in_rounds(4)
+    retrying = Stall { ..ann, seller: ann.seller.with_header("idempotency-key", "monday") }
+    ann.taste(right: 1, wrong: 1)
+    first = retrying.end_round()
+    ann.taste(right: 1, wrong: 1)
+    expect retrying.end_round().body == first.body
+    expect ann.seller.get(ann.path).json_at("undecided_rounds") == "[2]"
+  })
+}
+
+test "each try that races with an answer and with closing is saved, or else refused" {
+  with_server(() => {
+    ann = stall_in_rounds(4)
+    ann.taste(right: 1, wrong: 1)
+    plate = ann.serve("Zoë")
+    tries = simulate(only: [], () => tasks.map([0, 1, 2, 3], at => match at {
+      0 | 2 => ann.end_round()
+      1 => answer(plate, wrong_code(plate))
+      else => ann.close()
+    }))
+
+    ended = [tries[0], tries[2]].filter(it => it.status() != 409).map(it => it.int_at("answers"))
+    expect tries[3].json_at("undecided_rounds") == json.encode(ended.sorted())
+    expect ann.seller.get(ann.path).body == tries[3].body
+  })
+}
+
+// Otherwise a seller could try for a verdict again and again, at no cost. A look at the tasting, or
+// the refusal of a second try, would tell her as much as the first try's reply.
+test "whatever fails, a seller learns how a round ended only if that was saved" {
+  right = each(2, 4)
+  with_server(() => {
+    ann = stall_in_rounds(3)
+    ann.taste(right, wrong: 4 - right)
+    (first, second, look) = simulate(() => {
+      tasks.all(() => ann.end_round(), () => ann.end_round(), () => ann.seller.get(ann.path))
+    })
+
+    power_loss()
+    start([])
+    is_told = [first, second, look].any(reply => {
+      reply.end is :status(_)
+        and ["[4]", "no_new_answers", "verdict", `"closed"`].any(sign => reply.body.contains(sign))
+    })
+
+    if is_told {
+      saved = ann.seller.get(ann.path)
+      if right == 2 {
+        expect saved.json_at("undecided_rounds") == "[4]"
+      } else {
+        expect saved.text_at("result.verdict") == "different"
+      }
+    }
   })
 }
