@@ -1,5 +1,5 @@
-// Proves that no reply gives away a pick, a description or a score of a tasting that's open.
-// Nothing calls this code, and `stet prove` proves it.
+// Proves that no reply gives away a pick, a description or a score of a tasting that's open,
+// except that a round was undecided. Nothing calls this code, and `stet prove` proves it.
 //
 // Each function makes one route's call, with any arguments and as any user, on two States that
 // differ only under the seal. src/main.stet keeps the other routes away from the answers.
@@ -81,6 +81,44 @@ pub fn closing_tells_nothing_more(
   in_b = reply_to(edit b, (edit state) => seller.close_tasting(edit state, user, id))
 
   // Both count the same score, so they save the same outcome.
+  prove (in_a is :sent(_)) == (in_b is :sent(_))
+  prove a.outcome(id)?.tasters == b.outcome(id)?.tasters
+  prove a.outcome(id)?.correct == b.outcome(id)?.correct
+  prove identical(a.outcome(id), b.outcome(id))
+  prove a.differs_only_under_seal(b)
+  proof_only(identical(in_a, in_b) and a.differs_only_under_seal(b))
+}
+
+// A refusal is the same whatever the score, and an undecided round is the same for every score that
+// leaves it undecided.
+pub fn staying_open_tells_nothing_more(
+  edit a: State,
+  edit b: State,
+  user: Str,
+  id: Str,
+) -> ProofOnly<Bool> fails nothing {
+  proved require a.differs_only_under_seal(b)
+  proved require not seller.may_end_round(a, user, id)
+    or (a.is_round_undecided(id) and b.is_round_undecided(id))
+  claim result
+
+  are_alike(edit a, edit b, (edit state) => seller.judge_round(edit state, user, id))
+}
+
+// If a round has a verdict, its seller learns that tasting's score, and nothing about any other.
+pub fn ending_a_round_tells_nothing_more(
+  edit a: State,
+  edit b: State,
+  user: Str,
+  id: Str,
+) -> ProofOnly<Bool> fails nothing {
+  proved require a.differs_only_under_seal(b) and a.has_same_answers(b, id)
+  claim result
+
+  proof state.same_answers_are_listed_alike(a, b, id)
+  in_a = reply_to(edit a, (edit state) => seller.judge_round(edit state, user, id))
+  in_b = reply_to(edit b, (edit state) => seller.judge_round(edit state, user, id))
+
   prove (in_a is :sent(_)) == (in_b is :sent(_))
   prove a.outcome(id)?.tasters == b.outcome(id)?.tasters
   prove a.outcome(id)?.correct == b.outcome(id)?.correct

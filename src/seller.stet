@@ -83,18 +83,22 @@ pub data TastingView {
 
 pub TastingView is Json { writes_null = true }
 
-// The view has what's saved. Unless there's a verdict, `further_tasters` is the fewest more answers
-// after which closing leaves no score undecided.
 spec fn TastingView.is_as_saved(self, state: State, id: Str) -> Bool {
   state.tastings.row(id) is some(tasting)
-    and @id == id
+    and @plates == state.plates.count_in(:under(id))
+    and @answers == state.saved_answer_count(id)
+    and @is_of(id, tasting, state.outcome(id))
+}
+
+// Unless there's a verdict, `further_tasters` is the fewest more answers after which closing leaves
+// no score undecided.
+spec fn TastingView.is_of(self, id: Str, tasting: Tasting, saved: Outcome?) -> Bool {
+  @id == id
     and @cheese_a == tasting.cheese_a
     and @cheese_b == tasting.cheese_b
     and @design == tasting.design
-    and @plates == state.plates.count_in(:under(id))
-    and @answers == state.saved_answer_count(id)
     and @undecided_rounds == tasting.undecided_rounds
-    and match (@result, state.outcome(id)) {
+    and match (@result, saved) {
       (some(shown), some(outcome)) => shown.is_of(outcome)
       (shown, outcome) => shown is none and outcome is none
     }
@@ -110,22 +114,32 @@ spec fn TastingView.is_as_saved(self, state: State, id: Str) -> Bool {
 }
 
 fn view_of(state: State, id: Str, tasting: Tasting) -> TastingView {
-  claim if state.tastings.row(id) == some(tasting) { result.is_as_saved(state, id) }
+  TastingView(id, tasting, state.plates.count_under(id), state.answer_count(id), state.outcome(id))
+}
 
-  (answers, outcome) = (state.answer_count(id), state.outcome(id))
+fn TastingView.new(
+  id: Str,
+  tasting: Tasting,
+  plates: Size,
+  answers: Size,
+  outcome: Outcome?,
+) -> TastingView {
+  claim result.is_of(id, tasting, outcome) and (result.plates, result.answers) == (plates, answers)
+
+  Tasting { cheese_a, cheese_b, design, undecided_rounds, .. } = tasting
   is_decided = outcome is some(known) and known.verdict is not :undecided
   TastingView {
     id,
-    cheese_a: tasting.cheese_a,
-    cheese_b: tasting.cheese_b,
-    design: tasting.design,
-    plates: state.plates.count_under(id),
+    cheese_a,
+    cheese_b,
+    design,
+    plates,
     answers,
-    undecided_rounds: tasting.undecided_rounds,
+    undecided_rounds,
     further_tasters: if is_decided {
       0
     } else {
-      verdict.further_tasters(tasting.design, tasting.undecided_rounds, answers)
+      verdict.further_tasters(design, undecided_rounds, answers)
     },
     result: outcome.map(known => result_view(tasting, known)),
   }
@@ -245,7 +259,7 @@ fn end_round(caller: SignedIn<Text>, request: Request, id: Str) -> Response {
 }
 
 // None of this depends on the picks.
-spec fn may_end_round(state: State, seller: Str, id: Str) -> Bool {
+pub spec fn may_end_round(state: State, seller: Str, id: Str) -> Bool {
   tasting = state.tastings.row(id) else return false
   (ended, answers) = (tasting.undecided_rounds, state.saved_answer_count(id))
   tasting.seller == seller

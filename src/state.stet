@@ -199,12 +199,7 @@ pub spec fn State.is_round_undecided(self, id: Str) -> Bool {
 }
 
 // Counts the right picks, and tests them. A plate that got no answer isn't counted.
-fn State.judge(self, id: Str, ending: Ending) -> Outcome {
-  claim result.tasters == @saved_answer_count(id) and result.correct == @score(id)
-  claim result.ending == ending
-  claim @tastings.row(id) is some(tasting)
-    and verdict.is_fair(tasting.design, tasting.undecided_rounds, result)
-
+inline fn State.judge(self, id: Str, ending: Ending) -> Outcome {
   tasting = @tastings.get(id) else panic("the caller found this tasting")
   answers = @answers.unseal().all().under(id).to_list()
   correct = answers.count(((key, answer)) => {
