@@ -1,7 +1,7 @@
 // Scenes of a tasting that's run in rounds.
 import json
 import tasks
-import server/scenarios { kill, power_loss, Reply, start }
+import server/scenarios { kill, power_loss, Reply, set_disk_fault, start }
 import ./stall {
   answer, open_stall, sign_up, Stall, stall_of, with_design, with_server, wrong_code,
 }
@@ -235,5 +235,17 @@ test "whatever fails, a seller learns how a round ended only if that was saved" 
         expect saved.text_at("result.verdict") == "different"
       }
     }
+  })
+}
+
+test "a round that the disk can't save gets the same refusal, whatever its score" {
+  with_server(() => {
+    undecided = stall_in_rounds(3)
+    decided = stall_of(undecided.seller, with_design(`{"rounds":3}`))
+    undecided.taste(right: 2, wrong: 2)
+    decided.taste(right: 4, wrong: 0)
+    set_disk_fault(:full)
+    refusal = undecided.end_round()
+    expect refusal.status() == 507 and decided.end_round().body == refusal.body
   })
 }

@@ -9,7 +9,7 @@ import json
 import tarfile
 from pathlib import Path
 
-from served import call, start
+from served import call, pick, start
 
 with tarfile.open(Path(__file__).with_name("before_rounds.tar.gz")) as archive:
     archive.extractall()
@@ -32,10 +32,7 @@ try:
         assert call("GET", saved["path"], ann) == expected
 
     path, helper = replies["open"]["path"], replies["open"]["helper_key"]
-    plate = call("POST", "/helper/plates", helper, {"taster": "Kim"}, 201)
-    cheeses = [sample["cheese"] for sample in plate["samples"]]
-    code = next(s["code"] for s in plate["samples"] if cheeses.count(s["cheese"]) == 1)
-    call("POST", f"/tickets/{plate['ticket']}/answer", body={"code": code}, status=204)
+    pick(helper, "Kim", is_right=True)
     assert call("POST", f"{path}/close", ann)["result"] == RESULT
 finally:
     server.kill()

@@ -1,9 +1,9 @@
 #!/usr/bin/env python3
-"""Fills a tiny server's memory. A seller still has to be able to dismiss her helper, and to get the
-verdict for the answers that were saved."""
+"""Fills a tiny server's memory. A seller still has to be able to dismiss her helper, to end a round
+whatever its score, and to get the verdict for the answers that were saved."""
 import os
 
-from served import call, open_stall, sign_up, start, taste
+from served import call, open_stall, pick, sign_up, start, taste
 
 os.environ["STET_MEMORY"] = "64M"
 server = start()
@@ -12,8 +12,18 @@ try:
     path, helper = open_stall(ann)
     assert taste(helper, 66) == 66
 
+    in_rounds = []
+    for right in [2, 4]:
+        rounds_path, key = open_stall(ann, {"rounds": 3})
+        for taster in range(4):
+            pick(key, taster, taster < right)
+        in_rounds.append(rounds_path)
+
     keys = [open_stall(bo)[1] for _ in range(6)]
     assert sum(taste(key, 3000) for key in keys) < 18_000, "the server isn't full"
+
+    undecided, decided = [call("POST", f"{each}/end-round", ann) for each in in_rounds]
+    assert undecided["undecided_rounds"] == [4] and decided["result"]["verdict"] == "different"
 
     call("DELETE", f"{path}/helper-key", ann, status=204)
     assert call("POST", f"{path}/close", ann)["result"]["tasters"] == 66

@@ -38,10 +38,18 @@ def call(method, path, token=None, body=None, status=200):
     return reply
 
 
-def open_stall(seller):
-    new = {"cheese_a": "🐄" * 100, "cheese_b": "🐐" * 100}
+def open_stall(seller, design={}):
+    new = {"cheese_a": "🐄" * 100, "cheese_b": "🐐" * 100, "design": design}
     path = "/tastings/" + call("POST", "/tastings", seller, new, 201)["id"]
     return path, call("POST", f"{path}/helper-key", seller, status=201)["key"]
+
+
+def pick(helper, taster, is_right):
+    plate = call("POST", "/helper/plates", helper, {"taster": str(taster)}, 201)
+    cheeses = [sample["cheese"] for sample in plate["samples"]]
+    copies = 1 if is_right else 2
+    code = next(s["code"] for s in plate["samples"] if cheeses.count(s["cheese"]) == copies)
+    call("POST", f"/tickets/{plate['ticket']}/answer", body={"code": code}, status=204)
 
 
 def taste(helper, plates):
