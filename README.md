@@ -62,21 +62,61 @@ A new tasting may have a `design`, as in `"design": {"alpha": 0.01, "noticing_sh
 | `alpha` | The risk of `different` when nobody can tell the cheeses apart | 0.05 | 0.001 to 0.2, in thousandths |
 | `beta` | The risk of `similar_enough` when too many customers can | 0.05 | the same |
 | `noticing_share` | The share of customers that would be too many | 0.30 | 0.1 to 0.9, in hundredths |
+| `rounds` | The most tries at a verdict, of which closing is the last | 1 | 1 to 4 |
 
 - **`different`**: guessing, which is right one time in three, gets this many right or more with a chance of at most `alpha`.
 - **`similar_enough`**: that test fails, and the similarity test passes. If `noticing_share` of customers always found the odd sample and the rest guessed, they'd get this few right or fewer with a chance of at most `beta`.
 - **`undecided`**: neither test passes.
 
-`further_tasters` is the fewest more answers after which no score could be undecided, and is 0 after closing with either of the other verdicts. The defaults need 66 answers in all. Scores are whole numbers, so it can rise again just after it reaches 0: 66 answers always decide, 67 to 70 may not, and 71 do. Closing is final, so after `undecided`, run a new tasting with `answers` plus `further_tasters` tasters.
+The result shows each test's chance as `p_value`, and the most that it could be to pass as `allowed`.
+
+`further_tasters` is the fewest more answers after which closing couldn't be undecided, whatever the score, and is 0 after either of the other verdicts. The defaults need 66 answers in all. Scores are whole numbers, so it can rise again just after it reaches 0: 66 answers always decide, 67 to 70 may not, and 71 do. Closing is final, so after `undecided`, run a new tasting, and close that when its own `further_tasters` is 0. To be able to go on instead, plan rounds.
+
+## A tasting in rounds
+
+A stall that gets 24 tasters a day can plan three rounds, and ask for a verdict each evening.
+
+    curl 127.0.0.1:8080/tastings -H 'Authorization: Bearer TOKEN' --json '{"cheese_a": "12 months", "cheese_b": "8 months", "design": {"rounds": 3}}'
+    curl 127.0.0.1:8080/tastings/ID/end-round -H 'Authorization: Bearer TOKEN' -X POST
+
+Ending a round judges all the answers so far. `different` or `similar_enough` closes the tasting for good. Otherwise it stays open, with `result` null and its answers sealed, and their number is added to `undecided_rounds`. The helper's key, waiting tickets, plate numbers, blocks and who has been served all carry on. Only closing ends the last round, and the seller may close in any round.
+
+| Evening | Answers in all | `allowed` | Right answers for `similar_enough` | For `different` | Otherwise |
+|-|-|-|-|-|-|
+| End round 1 | 24 | 0.0167 | 7 or fewer | 14 or more | Open, with `[24]` and 49 further tasters |
+| End round 2 | 48 | 0.0333 | 18 or fewer | 23 or more | Open, with `[24, 48]` and 39 further tasters |
+| Close | 66 | 0.05 | 27 or fewer | 30 or more | `undecided` for good, 21 tasters short |
+
+Ending round r allows each test r/`rounds` of its risk, and closing allows all of it. A test's `p_value` is then the chance of having passed that test at an undecided round, or of this score or one beyond it. So all the tries together keep to `alpha` and `beta`. `further_tasters` supposes that no other round is ended.
+
+**Rounds have a price,** though planning them costs nothing until one is ended:
+- An early verdict takes stronger evidence. Closing with 24 answers is `different` from 13 right, and `similar_enough` up to 8. Ending the first of three rounds takes 14, or 7.
+- A tasting that goes on needs more tasters. To be sure of a verdict takes 66 in all with no round ended, 73 after the first round above, and 87 after the second.
+- Staying open tells the seller that the score passed neither test. After the first evening above, she knows that it was 8 to 13.
+
+Ending a round gets 409, and changes nothing, with the first of these that applies.
+
+| `error` | Why | What to do |
+|-|-|-|
+| `closed` | The tasting has closed | Look at its result, or start another |
+| `last_round` | This is its last round | Close it |
+| `no_new_answers` | This round has no answer yet | Take some, or close |
+| `too_many_answers` | The tasting has more than 300 answers | Close it |
+| `would_show_score` | Just one score would be undecided, so staying open would give it away. This doesn't depend on the real score | Take more answers, or close |
 
 ## What's proved, and what isn't
 
 The proofs cover calls that return, and trust Stet's store. Those about replies are about the function that works each reply out from the saved data. That a route passes it the real caller and request, and sends its result as JSON, is only tested. A request can also be refused by a server that's overloaded or full, or whose disk is failing.
 
 **Proved of the verdict:**
-- Any verdict that a route saves is the one described above, by exact binomial probabilities, for that tasting's design and the right picks among its saved answers. So `similar_enough` is never given unless the similarity test passes.
+- Any verdict that a route saves is the one described above, by exact binomial probabilities, for that tasting's design, its undecided rounds and the right picks among its saved answers. So `similar_enough` is never given unless the similarity test passes.
 - A tasting without answers is `undecided`, a perfect score is never `similar_enough`, and a score of zero is never `different`.
-- A seller who starts, looks at or closes a tasting is shown its saved cheeses, design, counts and result. Her `further_tasters` is the fewest more answers after which no score is undecided, or 0 after either of the other verdicts. She can always look at her own tasting, and close it if it's open.
+- A seller who starts, looks at or closes a tasting, or ends a round, is shown its saved cheeses, design, counts, undecided rounds and result. Her `further_tasters` is the fewest more answers after which closing leaves no score undecided, or 0 after either of the other verdicts. She can always look at her own tasting, and close it if it's open.
+
+**Proved of rounds:**
+- At whatever numbers of answers the rounds end and the tasting closes, guessing passes the difference test at any of those tries with a chance of at most `alpha`. The same goes for the similarity test and `beta`, if exactly `noticing_share` can tell (src/proofs/risk.stet). This takes those numbers as chosen without knowing the score, beyond the undecided rounds.
+- A seller can end a round of her own tasting if, and only if, none of the five refusals applies, and a refusal changes nothing. Which one she's sent is only tested.
+- Ending a round saves the verdict if either test passes, and otherwise adds the number of answers to `undecided_rounds`. No route removes or changes an undecided round, or adds one that has a verdict, has no new answer, leaves no round for closing or comes after it.
 
 **Proved of plates and picks:**
 - Every serving order has just one right pick, which is the sample unlike the other two. No block of six plates has an order twice, so a full one has all six, and each is filled before the next begins.
@@ -87,14 +127,14 @@ The proofs cover calls that return, and trust Stet's store. Those about replies 
 - So a taster is counted as right if, and only if, they send the code of the cheese that the helper was told to put on the plate once (src/scoring.stet). Nothing can check that the helper did so.
 
 **Proved of secrecy** (src/secrecy.stet):
-- No reply or refusal, to anyone, depends on the picks or descriptions in an open tasting, however many there are, until its seller closes it. No route copies them to another table, and a taster gets the same reply for a right pick as for a wrong one.
+- No reply or refusal, to anyone, depends on the picks or descriptions in an open tasting, however many there are, until it closes, except to say that a round was undecided. All picks that leave a round undecided give the same replies, then and afterward. No route copies them to another table, and a taster gets the same reply for a right pick as for a wrong one.
 - This leaves out a seller's pages of a closed tasting's answers. It's proved that each item there is a saved answer of that tasting, but only tested that other tastings' picks don't decide which items are on a page.
 - It covers the routes that reach the answers, and the compiler keeps all others from the methods that read them. Nor can a new method of the State get hold of a saved answer, to read, compare or encode it (src/sealed.stet). The rules for every write are told which plates have answers, and not what those are.
-- It says nothing of timing, the log, the store's own refusals, or someone who can read the data folder. Saving or looking up an answer never panics, but a panic in counting the answers, in closing or in the rules isn't ruled out.
+- It says nothing of timing, the log, the store's own refusals, or someone who can read the data folder. Saving or looking up an answer never panics, but a panic in counting the answers, in closing, in ending a round or in the rules isn't ruled out. Judging takes longer for some scores than for others, even if the store then refuses to save it.
 
 **Proved of who may do what:**
 - A saved tasting, plate, answer or verdict is never removed. Plates, answers and verdicts never change, and nor do a tasting's seller, design and cheeses, which have different names. No plate or answer is added after closing.
-- Only its seller changes or closes a tasting, and only a caller who is signed in as its helper adds plates. Only the taster's route saves an answer.
+- Only its seller changes or closes a tasting, or ends a round, and only a caller who is signed in as its helper adds plates. Only the taster's route saves an answer.
 - No route takes an answer for a plate that was served under a revoked key, even after a new key is issued. This leaves out a key that was replaced under the first layout in saved/, which didn't record when.
 - No account is made unless the invitation's check passed in that request. It passes if, and only if, none is set or it's given exactly that text. Reading the setting and the request's body is only tested.
 - No plate is added for a seller who has 20,000. Counting them is only tested.
@@ -103,15 +143,16 @@ The proofs cover calls that return, and trust Stet's store. Those about replies 
 **Checked on every write:** no two plates have one ticket, a plate's three codes differ, and a seller has at most 1,000 tastings.
 
 **Only tested:**
-- That the whole server sends the same replies on every route but closing, whether 1, 6 or 13 tasters are all right or all wrong, and that a closing which isn't saved shows no score.
+- That the whole server sends the same replies on every route but closing, whether 1, 6 or 13 tasters are all right or all wrong, and that a closing which isn't saved shows no score. The round that's ended there is undecided either way.
+- That no reply says how a round ended unless that was saved, through races, crashes and a failing disk.
 - That `GET /helper/tasting` is the same whether 31 tasters are all right or all wrong.
 - That the log has no name, ticket or description of a taster's, and that neither the log nor a reply has the invitation.
 - Signing in, and issuing and revoking a key.
 - That a list leaves nothing out, that a taster is served if she's new or her plates are all canceled, and the names in `GET /helper/tasting`.
 - That names are compared as described above. The proofs about one taster, or two different cheeses, take that comparison as given.
-- That the p-values are the nearest floats to the exact chances.
+- That the p-values and `allowed` are the nearest floats to the exact chances.
 - That orders and codes are random, so that a taster can't tell the odd sample from them, that a block repeats no code, and that tickets can't be guessed.
-- That wrong verdicts are no more frequent than `alpha` and `beta`, and that a full tasting always has a verdict.
+- That `similar_enough` is no more frequent than `beta` when more than `noticing_share` can tell, and that a full tasting always has a verdict.
 - That an accepted answer survives a crash, a power loss or a failing disk, and that races count nothing twice.
 
-test/full_tasting.py runs the largest tasting through the built server, and compares its result with Python's exact fractions. test/greedy_seller.py checks that one seller's largest plates and answers don't fill a server with 256 MB, and test/full_server.py that a seller still gets her verdict from a server whose memory is full. test/canceled_plates.py fills a tasting with one taster's canceled plates, and test/old_tastings.py opens data from an earlier release, whose names now match or would be refused.
+test/full_tasting.py runs the largest tasting through the built server, and compares its result with Python's exact fractions. test/long_rounds.py does so after three undecided rounds, and checks that the seller's replies take under two seconds. test/greedy_seller.py checks that one seller's largest plates and answers don't fill a server with 256 MB, and test/full_server.py that a seller can still end a round and get her verdict on a server whose memory is full. test/canceled_plates.py fills a tasting with one taster's canceled plates, and test/old_tastings.py opens data from an earlier release, whose names now match or would be refused. test/before_rounds.py opens data from before there were rounds.
