@@ -82,7 +82,6 @@ pub fn Paths.add_taster(edit self) {
 
   (n, last) = (@tasters + 1 - @split, @after.size - 1)
   for at in 0..last {
-    invariant @after.size == last + 1
     invariant every i in 0..at { @after[i].value() == choose(n, @score - i) }
     invariant every i in at..=last { @after[i].value() == choose(n - 1, @score - i) }
 
@@ -122,12 +121,7 @@ fn row_of(ceilings: [Ceiling], tasters: Size) -> List<Integer> {
   claim is_row(result, ceilings, tasters)
 
   var row: List<Integer> = [Integer.from_int(1)]
-  for n in 0..tasters {
-    invariant is_row(row, ceilings, n)
-
-    row = next_row(row, ceilings, n + 1)
-  }
-
+  for n in 0..tasters { row = next_row(row, ceilings, n + 1) }
   row
 }
 
@@ -137,8 +131,6 @@ fn next_row(above: [Integer], ceilings: [Ceiling], n: Size) -> List<Integer> {
 
   var row: List<Integer> = [Integer.from_int(1)]
   for k in 1..above.size + 1 {
-    invariant row.size == k and every i in 0..k { row[i].value() == path_count(ceilings, n, i) }
-
     if ceilings.any(ceiling => ceiling.tasters == n and k > ceiling.score) { break }
     row.push(if k < above.size { above[k - 1].add(above[k]) } else { above[k - 1] })
   }

@@ -119,6 +119,7 @@ pub fn ending_a_round_tells_nothing_more(
   in_a = reply_to(edit a, (edit state) => seller.judge_round(edit state, user, id))
   in_b = reply_to(edit b, (edit state) => seller.judge_round(edit state, user, id))
 
+  // As in closing, both count the same score, so they save the same outcome, or none.
   prove (in_a is :sent(_)) == (in_b is :sent(_))
   prove a.outcome(id)?.tasters == b.outcome(id)?.tasters
   prove a.outcome(id)?.correct == b.outcome(id)?.correct

@@ -74,8 +74,6 @@ fn SequentialTest.find_ceilings(self, ended: RoundSizes) -> List<Ceiling> {
 
   var ceilings = List<Ceiling>()
   for at, tasters in ended {
-    invariant ceilings == @ceilings_of(ended[..at])
-
     var tail = Tail(@odds, ceilings, tasters, 0)
     @climb(edit tail, at + 1)
     proof is_highest_failing(self, ceilings, at + 1, tasters, tail.score, tasters)
@@ -98,8 +96,6 @@ fn SequentialTest.climb(self, edit tail: Tail, parts: Rounds) {
   claim tail.tasters == old tail.tasters and @is_at_threshold(tail, parts)
 
   while not @allows(parts, tail.above()) {
-    invariant tail.odds == @odds and tail.ceilings == old tail.ceilings
-    invariant tail.tasters == old tail.tasters
     invariant not @passes_under(tail.ceilings, parts, tail.tasters, tail.score)
 
     tail.raise_score()

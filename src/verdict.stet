@@ -197,8 +197,6 @@ pub fn further_tasters(design: Design, ended: RoundSizes, tasters: Size) -> Size
   var most_right = Threshold(difference_test(design), ended, design.rounds, tasters)
   var most_wrong = Threshold(similarity_test(design), ended, design.rounds, tasters)
   loop {
-    invariant are_thresholds(design, ended, :closing, most_right, most_wrong)
-
     // Every size that the search has passed leaves some score undecided.
     invariant every size in tasters..most_right.tail.tasters {
       not always_decides(design, ended, size)

@@ -12,10 +12,13 @@ proof fn paths_weigh_the_same(odds: Odds, ceilings: [Ceiling], n: Int, k: Int) {
   if n > 0 {
     paths_weigh_the_same(odds, ceilings, n - 1, k - 1)
     paths_weigh_the_same(odds, ceilings, n - 1, k)
+
+    // The last taster multiplies a path's weight by her ways to be right,
     prove if k > 0 {
       weight_of(odds, n, k) == odds.right * weight_of(odds, n - 1, k - 1)
     }
 
+    // or by her ways to be wrong.
     prove if k < n {
       weight_of(odds, n, k) == odds.wrong * weight_of(odds, n - 1, k)
     }

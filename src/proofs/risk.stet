@@ -44,13 +44,8 @@ pub proof fn luck_rarely_passes(test: SequentialTest, plan: Plan) {
   spec all = all_ways(test.odds, plan.closed_at)
   claim 1_000 * (all - ways_never_passed(test, plan, plan.closed_at)) <= test.risk.units * all
 
-  (ceilings, n) = (test.ceilings_of(plan.ended), plan.closed_at)
-  top = test.highest_failing(ceilings, test.rounds, n, n)
-  never_passed_is_at_most(test, plan, n)
-  stays_within_parts(test, plan.ended, test.rounds, n)
-  prove 1_000 * ways_at_least(test.odds, ceilings, n, top + 1) <= test.risk.units * all by {
-    cases test.rounds
-  }
+  never_passed_is_at_most(test, plan, plan.closed_at)
+  stays_within_parts(test, plan.ended, test.rounds, plan.closed_at)
 }
 
 // Even if every score fails a try, the rounds before it haven't used more than it's allowed.
@@ -63,8 +58,6 @@ proof fn stays_within_parts(test: SequentialTest, ended: [Size], parts: Int, n: 
   decreases (ended.size, n, 1)
 
   earlier_rounds_fit(test, ended, n)
-  prove ended.size * test.risk.units * all_ways(test.odds, n)
-    <= parts * test.risk.units * all_ways(test.odds, n)
   passes_above_highest(test, ceilings, parts, n, n)
 }
 
@@ -101,25 +94,10 @@ proof fn passes_above_highest(
 }
 
 // A new ceiling takes away just the scores above it.
-proof fn cuts_one_row(odds: Odds, earlier: [Ceiling], added: Ceiling, n: Int, k: Int) {
-  require n <= added.tasters
-  claim ways_exactly(odds, earlier + [added], n, k)
-    == if n == added.tasters and k > added.score { 0 } else { ways_exactly(odds, earlier, n, k) }
-
-  prove is_over(earlier + [added], n, k)
-    == (is_over(earlier, n, k) or (n == added.tasters and k > added.score))
-
-  if n > 0 {
-    cuts_one_row(odds, earlier, added, n - 1, k - 1)
-    cuts_one_row(odds, earlier, added, n - 1, k)
-  }
-}
-
 proof fn cuts_the_total(odds: Odds, earlier: [Ceiling], added: Ceiling, k: Int) {
   claim ways_at_most(odds, earlier + [added], added.tasters, k)
     == ways_at_most(odds, earlier, added.tasters, min(k, added.score))
 
-  cuts_one_row(odds, earlier, added, added.tasters, k)
   if k >= 0 { cuts_the_total(odds, earlier, added, k - 1) }
 }
 

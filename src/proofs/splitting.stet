@@ -15,20 +15,11 @@ proof fn splitting_loses_none(ceilings: [Ceiling], split: Int, limit: Int, more:
   require every score in limit..=split { path_count(ceilings, split, score) == 0 }
   claim split_count(ceilings, split, limit, more, k) == path_count(ceilings, split + more, k)
 
-  if more == 0 {
-    split_at_the_end(ceilings, split, limit, k)
-  } else {
+  if more > 0 {
     split_with_one_more(ceilings, split, limit, more, k)
     splitting_loses_none(ceilings, split, limit, more - 1, k - 1)
     splitting_loses_none(ceilings, split, limit, more - 1, k)
   }
-}
-
-proof fn split_at_the_end(ceilings: [Ceiling], split: Int, limit: Int, k: Int) {
-  claim split_count(ceilings, split, limit, 0, k)
-    == if k < limit { path_count(ceilings, split, k) } else { 0 }
-
-  if limit > 0 { split_at_the_end(ceilings, split, limit - 1, k) }
 }
 
 proof fn split_with_one_more(ceilings: [Ceiling], split: Int, limit: Int, more: Int, k: Int) {
@@ -54,6 +45,4 @@ proof fn along_a_row(n: Int, k: Int) {
 proof fn down_a_column(n: Int, k: Int) {
   require n >= 1
   claim choose(n, k) * (n - k) == choose(n - 1, k) * n
-
-  along_a_row(n - 1, k - 1)
 }

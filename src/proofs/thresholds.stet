@@ -12,8 +12,6 @@ proof fn higher_scores_pass(
   claim if low <= high and test.passes_under(ceilings, parts, n, low) {
     test.passes_under(ceilings, parts, n, high)
   }
-
-  binomial.at_most_grows(test.odds, ceilings, n, low - 1, high - 1)
 }
 
 pub proof fn passes_above(threshold: Threshold, score: Int) {
@@ -37,10 +35,7 @@ proof fn is_highest_failing(
   require not test.passes_under(ceilings, parts, n, k), test.passes_under(ceilings, parts, n, k + 1)
   claim test.highest_failing(ceilings, parts, n, top) == k
 
-  if top > k {
-    higher_scores_pass(test, ceilings, parts, n, k + 1, top)
-    is_highest_failing(test, ceilings, parts, n, k, top - 1)
-  }
+  if top > k { is_highest_failing(test, ceilings, parts, n, k, top - 1) }
 }
 
 // A taster who doesn't score can't make the test pass.
