@@ -108,14 +108,6 @@ pub fn Tail.new(odds: Odds, ceilings: [Ceiling], tasters: Size, score: Size) -> 
   tail
 }
 
-// The chance of this score or a lower one.
-pub fn Tail.at_most(self) -> Chance {
-  claim result.ways.value() == ways_at_most(@odds, @ceilings, @tasters, @score)
-  claim result.out_of.value() == all_ways(@odds, @tasters)
-
-  Chance { ways: @up_to_score, out_of: @all }
-}
-
 // The chance of this score or a higher one, or of having gone over a ceiling.
 pub fn Tail.at_least(self) -> Chance {
   claim result.ways.value() == ways_at_least(@odds, @ceilings, @tasters, @score)

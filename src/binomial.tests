@@ -14,7 +14,6 @@ test "the chances are those found by listing every way to guess" {
     scores = every_score(tasters)
     for score in 0..=tasters {
       tail = Tail(one_in_three, [], tasters, score)
-      expect fraction(tail.at_most()) == "{scores.count(it => it <= score)}/{scores.size}"
       expect fraction(tail.at_least()) == "{scores.count(it => it >= score)}/{scores.size}"
       expect fraction(tail.above()) == "{scores.count(it => it > score)}/{scores.size}"
     }
@@ -37,7 +36,7 @@ test "going over a ceiling counts toward the chance of any later score" {
 }
 
 test "a chance is compared exactly, and a tie is within the limit" {
-  eighth = Tail(Odds { right: 1, wrong: 1 }, [], 3, 0).at_most()
+  eighth = Tail(Odds { right: 1, wrong: 1 }, [], 3, 3).at_least()
   expect eighth.is_at_most(125, 1_000) and not eighth.is_at_most(124, 1_000)
   expect eighth.to_float() == 0.125
 }
