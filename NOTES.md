@@ -1,7 +1,7 @@
 # Notes
 
 ## Open questions
-There are none.
+- Should a helper be able to cancel a plate that has been answered, say on finding only then that its codes were wrong? The ticket for canceling doesn't leave such plates out, but dropping the answer would break rule 4, and serving its taster again would break rule 8. So the request gets 409 `already_answered`, and the answer still counts.
 
 ## Rules that must always hold
 1. I'm told that my cheeses are different only if guessing would rarely do so well, by exact binomial probabilities.
@@ -16,6 +16,8 @@ There are none.
 10. Where I've set an invitation, nobody gets an account without it.
 11. Over all rounds together, whenever I end them or close, the chance of a wrong `different` is at most `alpha`, and of a wrong `similar_enough` at most `beta`.
 12. Every try at a verdict counts: once I can know how a round ended, it's saved, and is never lost or changed.
+13. A canceled plate stays canceled for good, through new keys, rounds and restarts, and its ticket takes no answer.
+14. Canceling a plate changes no other plate or ticket, and the helper's key goes on working.
 
 ## Other rules
 - With an invitation set, a `POST /join` whose body can't be read, or whose `invitation` isn't text, gets 403 `not_invited` too.
@@ -28,12 +30,13 @@ There are none.
 - Whoever holds a ticket can answer with it. The seller and her helper can see them all, and are trusted not to answer for tasters.
 - Revoking a key always cancels its unanswered tickets for good, even if it was only lost. While the tasting is open, an answer to one gets 409 `ticket_canceled`. Answers that came before still count.
 - A request for a plate that repeats an idempotency key gets its first reply again, even if that plate has since been canceled. Serving the taster again takes another idempotency key.
+- A request to cancel a plate ignores its idempotency key, so a repeat after closing gets 409 `closed` too.
 - No tasters can be added to a tasting that closed undecided, even if it had rounds left, since closing uses up the risks that the seller chose.
 - An answer belongs to the round in which it's sent, whenever its plate was served.
 - A request to end a round that repeats an idempotency key gets its first reply again, and ends no other round.
 - When both tests pass, the verdict is `different`, and the result shows that the similarity test passed too.
 - After closing, the seller sees each answer with its plate's number. The helper's list gives the name for that number, so answers aren't anonymous from then on.
 - A tasting has at most 3,000 plates. A seller has at most 20,000 in all her tastings, open or closed, and after that her helpers get 409 `seller_full`.
-- When the server's memory is full, new tastings, plates and answers get 507. A seller who is signed in can still revoke a key, end a round and close, while the store's reserve lasts.
+- When the server's memory is full, new tastings, plates and answers get 507, and so does canceling a waiting plate. A seller who is signed in can still revoke a key, end a round and close, while the store's reserve lasts.
 - A garbled `?from=` gives the first page. A query that can't be decoded as text at all gets 400.
 - Nothing is ever deleted, including tasters' names.
