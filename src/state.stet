@@ -85,6 +85,9 @@ pub type State {
   pub tastings: store.Table<Text, Tasting, store.InMemory, TastingIndexes> = store.Table(),
   pub plates: store.Table<PlateKey, Plate, store.InMemory, PlateIndexes> = store.Table(),
 
+  // The plates that a helper canceled. Revoking a key cancels plates without adding rows here.
+  pub spoiled: store.Table<PlateKey, ()> = store.Table(),
+
   // Only the methods that src/main.stet lists can reach these, so no route shows a running score.
   answers: Answers = Sealed(store.Table()),
 
@@ -127,14 +130,16 @@ pub fn State.is_answered(self, key: PlateKey) -> Bool {
   @answers.unseal().has(key)
 }
 
-// A plate is canceled when it has no answer, and the key that served it has been revoked.
+// A plate is canceled when it has no answer, and it's spoiled or the key that served it has been
+// revoked.
 pub fn State.is_canceled(self, key: PlateKey) -> Bool {
   claim result
     == (@saved_answer(key) is none
-      and not (@tastings.row(key.0) is some(tasting) and tasting.is_ticket_in_force(key.1)))
+      and (@spoiled.row(key) is not none
+        or not (@tastings.row(key.0) is some(tasting) and tasting.is_ticket_in_force(key.1))))
 
   is_in_force = @tastings.get(key.0) is some(tasting) and tasting.is_ticket_in_force(key.1)
-  not is_in_force and not @is_answered(key)
+  (not is_in_force or @spoiled.has(key)) and not @is_answered(key)
 }
 
 // Whether this taster has a plate in the tasting that isn't canceled.
@@ -254,7 +259,7 @@ pub State is saved_state.Stored {
 
   fn rules(before: State, after: State, edit tx: Tx) {
     // A new table won't compile until it's listed here.
-    State { tastings, plates, answers, outcomes } = after
+    State { tastings, plates, spoiled, answers, outcomes } = after
 
     by_its_seller = tastings.all_old_rows(before.tastings, row => row.seller == tx.user_id)
       and tastings.all_new_values(before.tastings, row => row.seller, id => id == tx.user_id)
@@ -357,6 +362,26 @@ pub State is saved_state.Stored {
     kept_none_is_revived = tx.keeps_rule("a key covers just the plates after it", none_is_revived)
     proved require kept_none_is_revived
 
+    stays_spoiled = spoiled.all_old_rows(before.spoiled, _ => false)
+    kept_stays_spoiled = tx.keeps_rule("a spoiled plate stays spoiled", stays_spoiled)
+    proved require kept_stays_spoiled
+
+    canceled_by_helper = spoiled.all_changes(before.spoiled, (key, _, _) => {
+      before.plates.has(key) and tx.user_id == "{helper_prefix}{key.0}"
+    })
+
+    kept_canceled_by_helper =
+      tx.keeps_rule("only its helper cancels a plate, once it's served", canceled_by_helper)
+    proved require kept_canceled_by_helper
+
+    spoiled_is_unanswered = spoiled.all_changes(
+      before.spoiled,
+      (key, _, _) => not after.is_answered(key),
+    ) and all_changed_keys(answers, before.answers, key => not spoiled.has(key))
+    kept_spoiled_is_unanswered =
+      tx.keeps_rule("no plate is both spoiled and answered", spoiled_is_unanswered)
+    proved require kept_spoiled_is_unanswered
+
     closed_by_seller = outcomes.all_changes(before.outcomes, (id, _, _) => {
       before.tastings.get(id) is some(tasting) and tasting.seller == tx.user_id
     })
@@ -391,6 +416,7 @@ pub State is saved_state.Stored {
 
     closing_is_final = outcomes.all_old_rows(before.outcomes, _ => false)
       and plates.all_changes(before.plates, ((id, _), _, _) => not outcomes.has(id))
+      and spoiled.all_changes(before.spoiled, ((id, _), _, _) => not outcomes.has(id))
       and all_changed_keys(answers, before.answers, ((id, _)) => not outcomes.has(id))
     kept_closing_is_final = tx.keeps_rule("closing is final", closing_is_final)
     proved require kept_closing_is_final

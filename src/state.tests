@@ -185,6 +185,35 @@ test "a taster's earlier plates are all canceled" {
   expect is_served_again == (is_key_replaced and not is_answered)
 }
 
+fn spoil(edit state: State, number: Int) { state.spoiled.insert(("t", number), ()) }
+
+fn spoiled_stall() -> State {
+  var state = open_stall()
+  spoil(edit state, 1)
+  state
+}
+
+test "a spoiled plate stays spoiled" {
+  for user_id in ["helper:t", "ann", ""] {
+    expect not is_allowed(spoiled_stall(), user_id, state => state.spoiled.remove(("t", 1)))
+  }
+}
+
+test "only its helper cancels a plate, once it's served" {
+  (user_id, number) = (each("helper:t", "helper:u", "ann", ""), each(0, 1, 2))
+  expect is_allowed(open_stall(), user_id, state => spoil(edit state, number))
+    == (user_id == "helper:t" and number == 1)
+}
+
+test "no plate is both spoiled and answered" {
+  expect not is_allowed(answered_stall(), "helper:t", state => spoil(edit state, 1))
+  expect not is_allowed(
+    spoiled_stall(),
+    "",
+    state => state.answers.change(it => it.put(("t", 1), first_answer)),
+  )
+}
+
 fn closed_stall() -> State {
   var state = open_stall()
   state.close("t")
@@ -202,6 +231,7 @@ test "closing is final" {
   expect not is_allowed(closed_stall(), "ann", state => state.outcomes.remove("t"))
   expect not is_allowed(closed_stall(), "ann", state => state.outcomes.put("t", other_outcome))
   expect not is_allowed(closed_stall(), "helper:t", state => add_plate(edit state, 2, :bba))
+  expect not is_allowed(closed_stall(), "helper:t", state => spoil(edit state, 1))
   expect not is_allowed(
     closed_stall(),
     "",
