@@ -3,6 +3,7 @@ import codec
 import error
 import json { Json }
 import server/http { Created, Reply, Request, Response, SignedIn }
+import server/rules
 import server/store
 import server/verbs { Verbs }
 import ./access
@@ -18,6 +19,7 @@ pub fn add_routes(edit router: http.Router<Text>) {
     group.read("GET /helper/tasting", show_tasting)
     group.write("POST /helper/plates", serve)
     group.read("GET /helper/plates", list_plates)
+    group.write("POST /helper/plates/:number/cancel", cancel)
   })
 }
 
@@ -149,6 +151,26 @@ fn unfinished_block(state: State, id: Str, served: Size) -> List<Layout> {
   }
 
   block
+}
+
+fn cancel(caller: SignedIn<Text>, request: Request, number: Int) -> Response {
+  // A repeat is harmless, and a stored reply would hide that the tasting has closed.
+  database.write(request, rules.caller(caller).ignore_idempotency_key(), (state, tx) => {
+    http.json_of(200, cancel_plate(edit state, tx.user_id, number))
+  })
+}
+
+pub fn cancel_plate(edit state: State, helper: Str, number: Int) -> PlateView {
+  (id, tasting) = access.helped_tasting(state, helper)
+  key = (id, number)
+  plate = error.found(state.plates.get(key))
+  access.check_open(state, id)
+  if state.is_answered(key) {
+    fail error.conflict("This plate has an answer, which has to count.", code: "already_answered")
+  }
+
+  if not state.is_canceled(key) { state.spoiled.insert(key, ()) }
+  view_of(state, tasting, key, plate)
 }
 
 fn list_plates(caller: SignedIn<Text>, request: Request, wanted: Wanted) -> Page<PlateView> {

@@ -4,7 +4,8 @@ import tasks
 import unicode
 import server/scenarios { anonymous, kill, start }
 import ./stall {
-  answer, hire_helper, odd_code, open_stall, sign_up, Stall, ticket_path, two_cheeses, with_server,
+  answer, expect_whole_blocks, hire_helper, odd_code, open_stall, sign_up, Stall, ticket_path,
+  two_cheeses, with_server,
 }
 
 with scenarios
@@ -195,16 +196,6 @@ test "a plate tells the helper which cheese goes under each code" {
       expect ann.helper.get("/helper/plates").json_at("items.0") == plate.body
     }
   })
-}
-
-// Expects plates 1 to `count`, with all six orders in each block.
-fn expect_whole_blocks(stall: Stall, count: Int) {
-  plates = stall.helper.get("/helper/plates")
-  expect plates.int_at("items.size") == count and plates.int_at("items.0.number") == count
-  for first in 0..count by 6 {
-    orders = List.filled_by(6, at => plates.text_at("items.{first + at}.order"))
-    expect orders.sorted() == ["aab", "aba", "abb", "baa", "bab", "bba"]
-  }
 }
 
 test "each block has all six orders, across a restart and beside another tasting" {

@@ -50,6 +50,7 @@ claim never uses state.State.answer_count except [
 claim never uses state.State.is_answered except [
   helper.add_plate,
   helper.block_to_join,
+  helper.cancel_plate,
   helper.plates_page,
   state.State.rules,
   taster.save_answer,

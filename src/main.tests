@@ -21,6 +21,8 @@ fn set_up_seller(name: Str) -> Customer {
 
   id = seller.post("/tastings", tasting).text_at("id")
   helper = hire_helper(seller, id)
+  _ = helper.post("/helper/plates", taster)
+  _ = helper.post("/helper/plates/1/cancel", "")
   plate = helper.post("/helper/plates", taster)
   _ = answer(plate, odd_code(plate), "{name} nutty")
 
@@ -101,10 +103,12 @@ test "nor can they after many answers, on a full block, or through another tasti
         expect ann.seller.get("{ann.path}/answers").status() == 409
         expect ann.end_round().status() == 409
         expect ann.helper.get("/helper/plates").status() == 200
+        expect ann.cancel(number).status() == 409
         expect anonymous().get(ticket_path(plate)).status() == 200
         expect answer(plate, odd_code(plate)).status() == 409
       }
 
+      expect ann.cancel(ann.serve("Max").int_at("number")).status() == 200
       expect other.end_round().status() == 200 and other.close().status() == 200
       worlds.also_get(["{other.path}/answers?limit=2", "/helper/plates?limit=6"])
     },

@@ -1,31 +1,16 @@
 // Scenes of a tasting that's run in rounds.
 import json
 import tasks
-import server/scenarios { kill, power_loss, Reply, set_disk_fault, start }
+import server/scenarios { kill, power_loss, set_disk_fault, start }
 import ./stall {
-  answer, open_stall, sign_up, Stall, stall_of, with_design, with_server, wrong_code,
+  answer, chance_at, is_refused, open_stall, sign_up, Stall, stall_of, verdict_of, with_design,
+  with_server, wrong_code,
 }
 
 with scenarios
 
 fn stall_in_rounds(rounds: Int) -> Stall {
   open_stall(tasting: with_design("\{\"rounds\":{rounds}}"))
-}
-
-fn is_refused(reply: Reply, code: Str) -> Bool {
-  reply.status() == 409 and reply.text_at("error") == code
-}
-
-fn chance_at(reply: Reply, path: Str) -> Text {
-  (reply.json_at("result.{path}").to_float() else panic("a chance is a number")).to_fixed(7)
-}
-
-// The verdict, and the p-value of the test that gave it, which is the difference test if neither
-// did.
-fn verdict_of(reply: Reply) -> Text {
-  verdict = reply.text_at("result.verdict")
-  name = if verdict == "similar_enough" { "similarity" } else { "difference" }
-  "{verdict} {chance_at(reply, "{name}_test.p_value")}"
 }
 
 test "a round that has a verdict closes the tasting for good" {

@@ -48,6 +48,20 @@ pub fn Stall.serve(self, taster: Str) -> Reply {
   @helper.post("/helper/plates", json.object().put("taster", taster).finish())
 }
 
+pub fn Stall.cancel(self, number: Int) -> Reply {
+  @helper.post("/helper/plates/{number}/cancel", "")
+}
+
+// Expects plates 1 to `count`, with all six orders in each block.
+pub fn expect_whole_blocks(stall: Stall, count: Int) {
+  plates = stall.helper.get("/helper/plates")
+  expect plates.int_at("items.size") == count and plates.int_at("items.0.number") == count
+  for first in 0..count by 6 {
+    orders = List.filled_by(6, at => plates.text_at("items.{first + at}.order"))
+    expect orders.sorted() == ["aab", "aba", "abb", "baa", "bab", "bba"]
+  }
+}
+
 // These take the reply that served a plate, and find its odd sample from the cheeses' names alone.
 fn code_where(plate: Reply, copies: Int) -> Int {
   cheeses = List.filled_by(3, at => plate.text_at("samples.{at}.cheese"))
@@ -80,3 +94,19 @@ pub fn Stall.taste(self, right: Int, wrong: Int) {
 pub fn Stall.close(self) -> Reply { @seller.post("{@path}/close", "") }
 
 pub fn Stall.end_round(self) -> Reply { @seller.post("{@path}/end-round", "") }
+
+pub fn is_refused(reply: Reply, code: Str) -> Bool {
+  reply.status() == 409 and reply.text_at("error") == code
+}
+
+pub fn chance_at(reply: Reply, path: Str) -> Text {
+  (reply.json_at("result.{path}").to_float() else panic("a chance is a number")).to_fixed(7)
+}
+
+// The verdict, and the p-value of the test that gave it, which is the difference test if neither
+// did.
+pub fn verdict_of(reply: Reply) -> Text {
+  verdict = reply.text_at("result.verdict")
+  name = if verdict == "similar_enough" { "similarity" } else { "difference" }
+  "{verdict} {chance_at(reply, "{name}_test.p_value")}"
+}

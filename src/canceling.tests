@@ -1,0 +1,131 @@
+// Scenes in which a helper cancels one plate.
+import server/scenarios { anonymous, kill, start, stored_rows }
+import ./stall {
+  answer, expect_whole_blocks, is_refused, odd_code, open_stall, Stall, stall_of, ticket_path,
+  verdict_of, with_design, with_server,
+}
+
+with scenarios
+
+test "a helper cancels one plate, and serves its taster again with the same key" {
+  with_server(() => {
+    ann = open_stall()
+    (zoe, dropped, ida) = (ann.serve("Zoe"), ann.serve("Max"), ann.serve("Ida"))
+    canceled = ann.cancel(2)
+    expect canceled.status() == 200 and canceled.json_at("is_canceled") == "true"
+    expect canceled.body == dropped.body.replace(`"is_canceled":false`, `"is_canceled":true`)
+    expect ann.helper.get("/helper/plates").json_at("items")
+      == "[{ida.body},{canceled.body},{zoe.body}]"
+    expect anonymous().get(ticket_path(dropped)).json_at("is_canceled") == "true"
+    expect is_refused(answer(dropped, odd_code(dropped)), "ticket_canceled")
+    for plate in [zoe, ida] { expect answer(plate, odd_code(plate)).status() == 204 }
+    tasting = ann.seller.get(ann.path)
+    expect tasting.int_at("plates") == 3 and tasting.int_at("answers") == 2
+
+    fresh = ann.serve("Max")
+    expect fresh.int_at("number") == 4 and fresh.text_at("ticket") != dropped.text_at("ticket")
+    again = ann.cancel(2)
+    expect again.status() == 200 and again.body == canceled.body
+    expect anonymous().get(ticket_path(fresh)).json_at("is_canceled") == "false"
+    expect is_refused(ann.serve("Max"), "already_served")
+    for name in ["Xia", "Wim"] { expect ann.serve(name).status() == 201 }
+    expect_whole_blocks(ann, 6)
+  })
+}
+
+test "a canceled plate isn't in the verdict, and none is canceled after closing" {
+  with_server(() => {
+    ann = open_stall()
+    plates = List.filled_by(4, at => ann.serve("taster {at}"))
+    expect ann.cancel(2).status() == 200
+    for at in [0, 2, 3] {
+      expect answer(plates[at], odd_code(plates[at])).status() == 204
+    }
+
+    closed = ann.close()
+    expect verdict_of(closed) == "different 0.0370370"
+    expect closed.int_at("result.correct") == 3 and closed.int_at("result.tasters") == 3
+    answers = ann.seller.get("{ann.path}/answers")
+    expect List.filled_by(answers.int_at("items.size"), at => answers.int_at("items.{at}.plate"))
+      == [1, 3, 4]
+    for number in 1..=4 { expect is_refused(ann.cancel(number), "closed") }
+    expect ann.cancel(5).status() == 404
+  })
+}
+
+test "a plate from an earlier round stays canceled through a restart, and is no new answer" {
+  with_server(() => {
+    ann = open_stall(tasting: with_design(`{"rounds":3}`))
+    ann.taste(right: 10, wrong: 14)
+    (zoe, yan) = (ann.serve("Zoe"), ann.serve("Yan"))
+    expect ann.end_round().status() == 200 and ann.cancel(25).status() == 200
+    kill()
+    start([])
+
+    expect anonymous().get(ticket_path(zoe)).json_at("is_canceled") == "true"
+    tasting = ann.seller.get(ann.path)
+    expect tasting.json_at("undecided_rounds") == "[24]" and tasting.int_at("further_tasters") == 49
+    expect is_refused(ann.end_round(), "no_new_answers")
+    expect answer(yan, odd_code(yan)).status() == 204
+    expect ann.serve("Zoe").int_at("number") == 27
+  })
+}
+
+test "a helper can only cancel a plate of her own tasting" {
+  with_server(() => {
+    ann = open_stall()
+    other = stall_of(ann.seller)
+    for at in 0..3 { expect ann.serve("taster {at}").status() == 201 }
+    plates = List.filled_by(4, at => other.serve("taster {at}"))
+    for number in ["0", "4", "-1", "1.5", "one", "99999999999999999999"] {
+      refusal = ann.helper.post("/helper/plates/{number}/cancel", "")
+      expect refusal.status() == 404 and refusal.text_at("error") == "not_found"
+      expect not refusal.text_at("message").is_empty()
+    }
+
+    for client in [ann.seller, anonymous()] {
+      for number in ["1", "4", "one"] {
+        expect client.post("/helper/plates/{number}/cancel", "").status() == 401
+      }
+    }
+
+    expect stored_rows("spoiled").is_empty()
+    expect answer(plates[3], odd_code(plates[3])).status() == 204
+  })
+}
+
+test "canceling a revoked key's plate takes the new key, and changes nothing" {
+  with_server(() => {
+    var ann = open_stall()
+    expect ann.serve("Zoe").status() == 201
+    dismissed = ann
+    ann.replace_key()
+    expect dismissed.cancel(1).status() == 401
+    canceled = ann.cancel(1)
+    expect canceled.status() == 200 and canceled.json_at("is_canceled") == "true"
+    expect stored_rows("spoiled").is_empty()
+  })
+}
+
+// Otherwise a helper who overheard the picks could drop the wrong ones.
+test "an answered plate can't be canceled, whether it's right or wrong" {
+  with_server(() => {
+    ann = open_stall()
+    ann.taste(right: 1, wrong: 1)
+    (right, wrong) = (ann.cancel(1), ann.cancel(2))
+    expect is_refused(right, "already_answered") and right.body == wrong.body
+    expect is_refused(ann.serve("taster 1"), "already_served")
+    closed = ann.close()
+    expect closed.int_at("result.correct") == 1 and closed.int_at("result.tasters") == 2
+  })
+}
+
+test "a repeat under an idempotency key is refused too, once the tasting has closed" {
+  with_server(() => {
+    ann = open_stall()
+    retrying = Stall { ..ann, helper: ann.helper.with_header("idempotency-key", "1") }
+    expect ann.serve("Zoe").status() == 201
+    for _ in 0..2 { expect retrying.cancel(1).status() == 200 }
+    expect ann.close().status() == 200 and is_refused(retrying.cancel(1), "closed")
+  })
+}
