@@ -1,5 +1,6 @@
 // Scenes in which a helper cancels one plate.
-import server/scenarios { anonymous, kill, start, stored_rows }
+import tasks
+import server/scenarios { anonymous, kill, power_loss, start, stored_rows }
 import ./stall {
   answer, expect_whole_blocks, is_refused, odd_code, open_stall, Stall, stall_of, ticket_path,
   verdict_of, with_design, with_server,
@@ -127,5 +128,62 @@ test "a repeat under an idempotency key is refused too, once the tasting has clo
     expect ann.serve("Zoe").status() == 201
     for _ in 0..2 { expect retrying.cancel(1).status() == 200 }
     expect ann.close().status() == 200 and is_refused(retrying.cancel(1), "closed")
+  })
+}
+
+test "a taster whose answer races with two cancels and a new plate still has one turn" {
+  with_server(() => {
+    ann = open_stall()
+    plate = ann.serve("Zoe")
+    (answered, canceled, served) = simulate(
+      only: [],
+      () => tasks.all(
+        () => answer(plate, odd_code(plate)).status(),
+        () => ann.cancel(1).status(),
+        () => (ann.cancel(1).status(), ann.serve("Zoe").status()),
+      ),
+    )
+
+    counted = ann.close().int_at("result.tasters")
+    expect (answered, canceled, served, counted) is (204, 409, (409, 409), 1)
+      | (409, 200, (200, 201), 0)
+  })
+}
+
+test "no plate is canceled once a revocation or a closing has been saved" {
+  is_closing = each(false, true)
+  with_server(() => {
+    ann = open_stall()
+    expect ann.serve("Zoe").status() == 201
+    (reply, canceled_by_then) = simulate(
+      only: [],
+      () => tasks.all(
+        () => ann.cancel(1),
+        () => {
+          if is_closing { expect ann.close().status() == 200 } else { ann.revoke_key() }
+          stored_rows("spoiled").size
+        },
+      ),
+    )
+
+    expect reply.status()
+      == if canceled_by_then == 1 { 200 } else if is_closing { 409 } else { 401 }
+  })
+}
+
+// The second request writes nothing if it finds the first one's change, which may not be saved yet.
+test "whatever fails, a plate that the helper was told is canceled stays so" {
+  with_server(() => {
+    ann = open_stall()
+    (zoe, yan) = (ann.serve("Zoe"), ann.serve("Yan"))
+    replies = simulate(() => tasks.map_index(2, _ => ann.cancel(1)))
+    power_loss()
+    start([])
+
+    if replies.any(reply => reply.end is :status(200)) {
+      expect is_refused(answer(zoe, odd_code(zoe)), "ticket_canceled")
+    }
+
+    expect ann.cancel(1).status() == 200 and answer(yan, odd_code(yan)).status() == 204
   })
 }

@@ -108,11 +108,11 @@ test "a ticket and the helper's list show which plates were canceled" {
   })
 }
 
-type Step = serve | revoke | replace_key | try_every_ticket | restart
+type Step = serve | cancel(u8) | revoke | replace_key | try_every_ticket | restart
 type Steps = List<Step> where it.size <= 12
 
-// `waiting` has the plates of the helper who is at work, until they're answered.
-test "a first answer counts if, and only if, its plate's key is still in force" (steps: Steps) {
+// `waiting` has the plates of the helper who is at work, until they're answered or canceled.
+test "a first answer counts if, and only if, its plate hasn't been canceled" (steps: Steps) {
   with_server(() => {
     var ann = open_stall(), has_key = true, counted = 0
     var plates: List<scenarios.Reply> = [ann.serve("Zoë")], waiting = Set.of([1])
@@ -121,6 +121,11 @@ test "a first answer counts if, and only if, its plate's key is still in force" 
         :serve => if has_key {
           plates.push(ann.serve("taster {plates.size}"))
           waiting.add(plates.size)
+        }
+        :cancel(choice) => {
+          number = Int(choice) % plates.size + 1
+          _ = ann.cancel(number)
+          waiting.retain(other => other != number)
         }
         :revoke | :replace_key => {
           expect ann.seller.delete("{ann.path}/helper-key").status() == 204
@@ -149,7 +154,7 @@ test "a first answer counts if, and only if, its plate's key is still in force" 
 }
 
 type Regular = zoe | yan
-type Visit = asks(Regular) | answers(Regular) | finds_new_helper | finds_restart
+type Visit = asks(Regular) | answers(Regular) | drops(Regular) | finds_new_helper | finds_restart
 type Visits = List<Visit> where it.size <= 12
 
 // A taster's plate stays in `held` until it's canceled, which it never is once she has answered.
@@ -165,6 +170,11 @@ test "a taster is served if, and only if, she has no answer and no live ticket" 
         }
         :answers(taster) => if held.get(taster) is some(plate) and answered.add(taster) {
           expect answer(plate, odd_code(plate)).status() == 204
+        }
+        :drops(taster) => if held.get(taster) is some(plate) {
+          expect ann.cancel(plate.int_at("number")).status()
+            == if answered.has(taster) { 409 } else { 200 }
+          held.retain((other, _) => other != taster or answered.has(taster))
         }
         :finds_new_helper => {
           ann.replace_key()
