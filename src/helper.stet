@@ -161,6 +161,34 @@ fn cancel(caller: SignedIn<Text>, request: Request, number: Int) -> Response {
 }
 
 pub fn cancel_plate(edit state: State, helper: Str, number: Int) -> PlateView {
+  claim succeeds
+    == (helper.strip_prefix(helper_prefix) is some(id)
+      and (old state).tastings.row(id) is not none
+      and (old state).plates.row((id, number)) is not none
+      and not (old state).is_closed(id)
+      and (old state).saved_answer((id, number)) is none)
+  claim if succeeds {
+    helper.strip_prefix(helper_prefix) is some(id)
+      and result.is_as_saved(state, id)
+      and result.number == number
+      and result.is_canceled
+  }
+
+  // The helper's key, the plates and the answers stay as they were, and no other plate is canceled.
+  claim state.differs_only_in_spoiled(old state)
+  claim if helper.strip_prefix(helper_prefix) is some(id) {
+    every other: PlateKey {
+      other == (id, number) or state.is_canceled(other) == (old state).is_canceled(other)
+    }
+  }
+
+  // A refusal or a repeat changes nothing.
+  claim if fails
+      or (helper.strip_prefix(helper_prefix) is some(id)
+        and (old state).is_canceled((id, number))) {
+    identical(state, old state)
+  }
+
   (id, tasting) = access.helped_tasting(state, helper)
   key = (id, number)
   plate = error.found(state.plates.get(key))

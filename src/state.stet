@@ -110,6 +110,10 @@ pub spec fn State.saved_answer_count(self, id: Str) -> Int {
   @answers.unseal().count_in(:under(id))
 }
 
+pub spec fn State.differs_only_in_spoiled(self, other: State) -> Bool {
+  identical(self, State { ..other, spoiled: @spoiled })
+}
+
 pub fn State.is_closed(self, id: Str) -> Bool {
   claim result == (@outcomes.row(id) is not none)
 
@@ -421,8 +425,18 @@ pub State is saved_state.Stored {
     kept_closing_is_final = tx.keeps_rule("closing is final", closing_is_final)
     proved require kept_closing_is_final
 
-    // These are only proved, since testing them would work the verdict out a second time.
+    // These are only proved, since testing them would visit every plate, or work the verdict out a
+    // second time.
     if not tx.skips_proof {
+      // However a plate was canceled, it stays so, and never gets an answer.
+      proved require every key: PlateKey {
+        if before.tastings.row(key.0) is not none
+            and key.1 <= before.plates.count_in(:under(key.0))
+            and before.is_canceled(key) {
+          after.is_canceled(key) and after.saved_answer(key) is none
+        }
+      }
+
       proved require every id: Text {
         if after.is_closed(id) and not before.is_closed(id) {
           after.is_fairly_judged(id, :closing) or after.is_fairly_judged(id, :round)
