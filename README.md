@@ -39,9 +39,18 @@ The seller sees how many have answered, but no score. It's best to close when `f
 | Helper | `GET /helper/tasting` for the cheeses, and `GET /helper/plates` for the plates so far |
 | Anyone | `GET /healthz` |
 
-Revoking the helper's key cancels each plate that it served and that has no answer. The ticket and the helper's list show that as `is_canceled`. A taster whose plates are all canceled can be served again under her own name, and gets the tasting's next plate, with a new ticket. Anyone else who has had a plate gets 409 `already_served`.
-
 A list has `items` and `next`, and takes `?limit=` (up to 200) and `?from=` the last `next`. A refusal has an `error` code and a `message`.
+
+## A spoiled plate
+
+If Max's plate, number 2, is dropped or has its cheese under the wrong codes, the helper cancels it and serves him again.
+
+    curl 127.0.0.1:8080/helper/plates/2/cancel -H 'Authorization: Bearer KEY' -X POST
+    curl 127.0.0.1:8080/helper/plates -H 'Authorization: Bearer KEY' --json '{"taster": "Max"}'
+
+Canceling replies with the plate, and is safe to send twice. It gets 404 for a number that the tasting hasn't served, and otherwise 409 `closed` after closing. **Cancel a plate before its taster answers.** An accepted answer always counts, so after that the helper gets 409 `already_answered`.
+
+Revoking the helper's key cancels each plate that it served and that has no answer. Either way, a plate is canceled for good. Its ticket and the helper's list show `is_canceled`, and an answer to it gets 409 `ticket_canceled`. A taster whose plates are all canceled can be served again under her own name, and gets the tasting's next plate, with a new ticket. Anyone else who has had a plate gets 409 `already_served`.
 
 ## Names
 
@@ -121,10 +130,15 @@ The proofs cover calls that return, and trust Stet's store. Those about replies 
 **Proved of plates and picks:**
 - Every serving order has just one right pick, which is the sample unlike the other two. No block of six plates has an order twice, so a full one has all six, and each is filled before the next begins.
 - The helper is shown the saved cheese under each code, both on serving a plate and in the list. A ticket shows its own plate's codes, whether it's answered or canceled and whether the tasting has closed, and nothing else.
-- A plate is shown as canceled, to its taster and to the helper, if, and only if, it has no answer and wasn't served under the key that's now in force.
+- A plate is shown as canceled, to its taster and to the helper, if, and only if, it has no answer, and either a helper canceled it or it wasn't served under the key that's now in force.
 - No route adds a plate for a taster who has an answer in that tasting, or a ticket that can still give one.
-- A well-formed answer is accepted if, and only if, it's the first for its ticket, the tasting is open, the code is on the plate, and the plate was served under the helper's key that's now in force. The saved pick is the position of that code, and no other plate's answer changes.
+- A well-formed answer is accepted if, and only if, it's the first for its ticket, the tasting is open, the code is on the plate, and the plate isn't canceled. The saved pick is the position of that code, and no other plate's answer changes.
 - So a taster is counted as right if, and only if, they send the code of the cheese that the helper was told to put on the plate once (src/scoring.stet). Nothing can check that the helper did so.
+
+**Proved of canceling:**
+- A helper can cancel a plate if, and only if, it's one of her tasting's, it has no answer and the tasting is open. She's shown that plate as her list has it, canceled. Which refusal she's sent is only tested.
+- That changes no other plate or ticket, and no answer, tasting or key. A refusal changes nothing, and nor does canceling a plate that's already canceled.
+- No route brings back a plate that was canceled in either way, or saves an answer for it.
 
 **Proved of secrecy** (src/secrecy.stet):
 - No reply or refusal, to anyone, depends on the picks or descriptions in an open tasting, however many there are, until it closes, except to say that a round was undecided. All picks that leave a round undecided give the same replies, then and afterward. No route copies them to another table, and a taster gets the same reply for a right pick as for a wrong one.
@@ -133,8 +147,8 @@ The proofs cover calls that return, and trust Stet's store. Those about replies 
 - It says nothing of timing, the log, the store's own refusals, or someone who can read the data folder. Saving or looking up an answer never panics, but a panic in counting the answers, in closing, in ending a round or in the rules isn't ruled out. Judging takes longer for some scores than for others, even if the store then refuses to save it.
 
 **Proved of who may do what:**
-- A saved tasting, plate, answer or verdict is never removed. Plates, answers and verdicts never change, and nor do a tasting's seller, design and cheeses, which have different names. No plate or answer is added after closing.
-- Only its seller changes or closes a tasting, or ends a round, and only a caller who is signed in as its helper adds plates. Only the taster's route saves an answer.
+- A saved tasting, plate, answer or verdict is never removed. Plates, answers and verdicts never change, and nor do a tasting's seller, design and cheeses, which have different names. After closing, no plate or answer is added, and no helper cancels a plate.
+- Only its seller changes or closes a tasting, or ends a round, and only a caller who is signed in as its helper adds plates or cancels a single one. Only the taster's route saves an answer.
 - No route takes an answer for a plate that was served under a revoked key, even after a new key is issued. This leaves out a key that was replaced under the first layout in saved/, which didn't record when.
 - No account is made unless the invitation's check passed in that request. It passes if, and only if, none is set or it's given exactly that text. Reading the setting and the request's body is only tested.
 - No plate is added for a seller who has 20,000. Counting them is only tested.
@@ -153,6 +167,6 @@ The proofs cover calls that return, and trust Stet's store. Those about replies 
 - That the p-values and `allowed` are the nearest floats to the exact chances.
 - That orders and codes are random, so that a taster can't tell the odd sample from them, that a block repeats no code, and that tickets can't be guessed.
 - That `similar_enough` is no more frequent than `beta` when more than `noticing_share` can tell, and that a full tasting always has a verdict.
-- That an accepted answer survives a crash, a power loss or a failing disk, and that races count nothing twice.
+- That an accepted answer or cancellation survives a crash, a power loss or a failing disk, and that races count nothing twice.
 
-test/full_tasting.py runs the largest tasting through the built server, and compares its result with Python's exact fractions. test/long_rounds.py does so after three undecided rounds, and checks that the seller's replies take under two seconds. test/greedy_seller.py checks that one seller's largest plates and answers don't fill a server with 256 MB, and test/full_server.py that a seller can still end a round and get her verdict on a server whose memory is full. test/canceled_plates.py fills a tasting with one taster's canceled plates, and test/old_tastings.py opens data from an earlier release, whose names now match or would be refused. test/before_rounds.py opens data from before there were rounds.
+test/full_tasting.py runs the largest tasting through the built server, and compares its result with Python's exact fractions. test/long_rounds.py does so after three undecided rounds, and checks that the seller's replies take under two seconds. test/greedy_seller.py checks that one seller's largest plates and answers don't fill a server with 256 MB, and test/full_server.py that a seller can still end a round and get her verdict on a server whose memory is full. test/canceled_plates.py fills a tasting with one taster's canceled plates, and test/old_tastings.py opens data from an earlier release, whose names now match or would be refused. test/before_rounds.py opens data from before there were rounds, and test/before_canceling.py from before a helper could cancel.
