@@ -115,56 +115,61 @@ Ending a round gets 409, and changes nothing, with the first of these that appli
 
 ## What's proved, and what isn't
 
-The proofs cover calls that return, and trust Stet's store. Those about replies are about the function that works each reply out from the saved data. That a route passes it the real caller and request, and sends its result as JSON, is only tested. A request can also be refused by a server that's overloaded or full, or whose disk is failing.
+All the proofs have these limits:
+- They trust Stet's store, and don't rule out a request that crashes or never finishes. A server that's overloaded or full, or whose disk is failing, can also refuse a request.
+- They cover how a reply is worked out from the saved data. Signing in, issuing and revoking a key, reading a request and sending the reply are only tested.
+- Which `error` a refusal has is only tested.
 
 **Proved of the verdict:**
-- Any verdict that a route saves is the one described above, by exact binomial probabilities, for that tasting's design, its undecided rounds and the right picks among its saved answers. So `similar_enough` is never given unless the similarity test passes.
+- Every saved verdict is the one described above, by exact binomial probabilities, for that tasting's design, undecided rounds and answers. So `similar_enough` is never given unless the similarity test passes.
 - A tasting without answers is `undecided`, a perfect score is never `similar_enough`, and a score of zero is never `different`.
 - A seller who starts, looks at or closes a tasting, or ends a round, is shown its saved cheeses, design, counts, undecided rounds and result. Her `further_tasters` is the fewest more answers after which closing leaves no score undecided, or 0 after either of the other verdicts. She can always look at her own tasting, and close it if it's open.
 
 **Proved of rounds:**
-- At whatever numbers of answers the rounds end and the tasting closes, guessing passes the difference test at any of those tries with a chance of at most `alpha`. The same goes for the similarity test and `beta`, if exactly `noticing_share` can tell (src/proofs/risk.stet). This takes those numbers as chosen without knowing the score, beyond the undecided rounds.
-- A seller can end a round of her own tasting if, and only if, none of the five refusals applies, and a refusal changes nothing. Which one she's sent is only tested.
-- Ending a round saves the verdict if either test passes, and otherwise adds the number of answers to `undecided_rounds`. No route removes or changes an undecided round, or adds one that has a verdict, has no new answer, leaves no round for closing or comes after it.
+- Over all the rounds and closing together, guessing gives `different` with a chance of at most `alpha`. If exactly `noticing_share` can tell, the chance of `similar_enough` is at most `beta` (src/proofs/risk.stet).
+- Those chances suppose a fair stall: each taster answers alone, the seller knows no more of the score than the server tells her, and the helper doesn't choose which plates to cancel by their order or by a taster's likely pick.
+- A seller can end a round of her own tasting if, and only if, none of the five refusals applies, and a refusal changes nothing.
+- Ending a round saves the verdict if either test passes, and otherwise adds the number of answers to `undecided_rounds`.
+- An undecided round is never removed or changed. One is only added while the tasting is open, if it has a new answer, passes neither test and leaves a round for closing.
 
 **Proved of plates and picks:**
-- Every serving order has just one right pick, which is the sample unlike the other two. No block of six plates has an order twice, so a full one has all six, and each is filled before the next begins.
+- Every serving order has just one right pick, which is the sample unlike the other two. No block of six plates has an order twice, so a full one has all six, and each is filled before the next begins. That each order is laid out as its name says, so that the six really differ, is only tested.
 - The helper is shown the saved cheese under each code, both on serving a plate and in the list. A ticket shows its own plate's codes, whether it's answered or canceled and whether the tasting has closed, and nothing else.
-- A plate is shown as canceled, to its taster and to the helper, if, and only if, it has no answer, and either a helper canceled it or it wasn't served under the key that's now in force.
+- An unanswered plate is shown as canceled, to its taster and to the helper, once a helper has canceled it or the key that served it has been revoked. An answered plate never is. That no other plate is canceled, such as one that was just served, is only tested.
 - No route adds a plate for a taster who has an answer in that tasting, or a ticket that can still give one.
 - A well-formed answer is accepted if, and only if, it's the first for its ticket, the tasting is open, the code is on the plate, and the plate isn't canceled. The saved pick is the position of that code, and no other plate's answer changes.
 - So a taster is counted as right if, and only if, they send the code of the cheese that the helper was told to put on the plate once (src/scoring.stet). Nothing can check that the helper did so.
 
 **Proved of canceling:**
-- A helper can cancel a plate if, and only if, it's one of her tasting's, it has no answer and the tasting is open. She's shown that plate as her list has it, canceled. Which refusal she's sent is only tested.
+- A helper can cancel a plate if, and only if, it's one of her tasting's, it has no answer and the tasting is open. The reply is that plate as her list shows it, with `is_canceled` true.
 - That changes no other plate or ticket, and no answer, tasting or key. A refusal changes nothing, and nor does canceling a plate that's already canceled.
-- No route brings back a plate that was canceled in either way, or saves an answer for it.
+- A canceled plate stays canceled and never gets an answer, whether the helper canceled it or her key was revoked.
 
 **Proved of secrecy** (src/secrecy.stet):
-- No reply or refusal, to anyone, depends on the picks or descriptions in an open tasting, however many there are, until it closes, except to say that a round was undecided. All picks that leave a round undecided give the same replies, then and afterward. No route copies them to another table, and a taster gets the same reply for a right pick as for a wrong one.
-- This leaves out a seller's pages of a closed tasting's answers. It's proved that each item there is a saved answer of that tasting, but only tested that other tastings' picks don't decide which items are on a page.
-- It covers the routes that reach the answers, and the compiler keeps all others from the methods that read them. Nor can a new method of the State get hold of a saved answer, to read, compare or encode it (src/sealed.stet). The rules for every write are told which plates have answers, and not what those are.
-- It says nothing of timing, the log, the store's own refusals, or someone who can read the data folder. Saving or looking up an answer never panics, but a panic in counting the answers, in closing, in ending a round or in the rules isn't ruled out. Judging takes longer for some scores than for others, even if the store then refuses to save it.
+- While a tasting is open, no reply to anyone depends on its picks or descriptions, except to say that a round was undecided. Every score that leaves a round undecided gives the same replies, until the tasting closes.
+- A taster gets the same reply for a right pick as for a wrong one.
+- Each route that can reach the answers has its own proof, and the compiler keeps all other code from them (src/main.stet and src/sealed.stet).
+- One route is only partly covered. A seller's list of a closed tasting's answers holds only that tasting's. That picks in other tastings don't affect which of them are on a page is only tested.
+- Secrecy isn't proved of the log, a request that crashes, the store's own refusals or how long a reply takes. Judging takes longer for some scores than for others, even if saving then fails. Anyone who can read the data folder can read the picks.
 
 **Proved of who may do what:**
-- A saved tasting, plate, answer or verdict is never removed. Plates, answers and verdicts never change, and nor do a tasting's seller, design and cheeses, which have different names. After closing, no plate or answer is added, and no helper cancels a plate.
-- Only its seller changes or closes a tasting, or ends a round, and only a caller who is signed in as its helper adds plates or cancels a single one. Only the taster's route saves an answer.
-- No route takes an answer for a plate that was served under a revoked key, even after a new key is issued. This leaves out a key that was replaced under the first layout in saved/, which didn't record when.
-- No account is made unless the invitation's check passed in that request. It passes if, and only if, none is set or it's given exactly that text. Reading the setting and the request's body is only tested.
+- A saved tasting, plate, answer or verdict is never removed. Plates, answers and verdicts never change, and nor do a tasting's seller, design and cheeses. A new tasting's cheeses have different names. After closing, no plate or answer is added, and no helper cancels a plate.
+- Only its seller changes or closes a tasting, or ends a round, and only its helper serves plates or cancels a single one. Only the taster's route saves an answer.
+- No route takes an answer for a plate that was served under a revoked key, even after a new key is issued. The exception is a key that was replaced while the server ran its first release. That key's tickets still work.
+- Where an invitation is set, nobody gets an account without giving exactly that text. Reading the setting is only tested.
 - No plate is added for a seller who has 20,000. Counting them is only tested.
 - The seller's routes show a tasting and its answers to no other seller, and a helper's list has only that tasting's plates. Each item in a list is as it was saved.
 
 **Checked on every write:** no two plates have one ticket, a plate's three codes differ, and a seller has at most 1,000 tastings.
 
 **Only tested:**
-- That the whole server sends the same replies on every route but closing, whether 1, 6 or 13 tasters are all right or all wrong, and that a closing which isn't saved shows no score. The round that's ended there is undecided either way.
+- That the running server's replies before closing are the same whether 1, 6 or 13 tasters are all right or all wrong, even after an undecided round, and that a closing which isn't saved shows no score.
 - That no reply says how a round ended unless that was saved, through races, crashes and a failing disk.
 - That `GET /helper/tasting` is the same whether 31 tasters are all right or all wrong.
 - That the log has no name, ticket or description of a taster's, and that neither the log nor a reply has the invitation.
-- Signing in, and issuing and revoking a key.
 - That a list leaves nothing out, that a taster is served if she's new or her plates are all canceled, and the names in `GET /helper/tasting`.
 - That names are compared as described above. The proofs about one taster, or two different cheeses, take that comparison as given.
-- That the p-values and `allowed` are the nearest floats to the exact chances.
+- That the numbers shown as `p_value` and `allowed` are right. The verdict is worked out from exact fractions, and not from these.
 - That orders and codes are random, so that a taster can't tell the odd sample from them, that a block repeats no code, and that tickets can't be guessed.
 - That `similar_enough` is no more frequent than `beta` when more than `noticing_share` can tell, and that a full tasting always has a verdict.
 - That an accepted answer or cancellation survives a crash, a power loss or a failing disk, and that races count nothing twice.
