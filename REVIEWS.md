@@ -1,5 +1,33 @@
 # Reviews
 
+## 2027-01-08, of 8176db6
+I looked where the review below didn't, and found two more bugs, which both take unusual conditions. No code has changed since that review, so its bugs are still open too.
+
+### Bugs
+**1. A full server can tell the seller how a round ended without saving it.**
+- Input: with `STET_MEMORY=64M`, start four tastings with the design `{"rounds": 3}`, and take 24 answers in each, with 7, 8, 13 and 14 right. Have five other sellers start 990 tastings each, and fill the server until it gives 507, as test/full_server.py does. Use up the reserve by closing their tastings, each under an idempotency key. About 2,000 of them close. Then end the round in each of the four.
+- Right answer: the same refusal for all four, or else all four saved. Rule 12 in NOTES.md says that "once I can know how a round ended, it's saved", and rule 5 that an open tasting tells no more than that its ended rounds were undecided. README.md leaves the store's refusals out of the proof, but the rules have no such exception.
+- What it did, in both of two runs: 8 and 13 got 200, with `undecided_rounds` `[24]`. 7 and 14 got 507 `memory`, and stayed open with `[]`. So that refusal says that the round had a verdict, and the try isn't counted. After a restart with more memory, the tasting that had been `different` with 14 of 24 took 24 more answers with 2 right, and ended its "first" round as `similar_enough`.
+- With almost no room to write, it's the other way round. In place of a full disk, I limited the server's file size (`RLIMIT_FSIZE`) to 115 bytes past the last byte that wasn't zero in data/state.1. The cheeses were `12 months` and `8 months`. Then 8 and 13 got 507 `full`, and after them 7 or 14 got its verdict. Once there was room, the one with 13 took another answer and ended a round with `[25]`, so its undecided try at 24 was free. With 100 bytes, all were refused alike.
+
+**2. A revoked helper can read the next helper's tickets, for up to three seconds.**
+- Input: with the first helper's key, send the headers of `GET /helper/plates` with `Content-Length: 1`, and hold back the body. Revoke the key, issue another, and serve Zoe, Max and Ida with the new one. Then send the body's one byte, within three seconds of the headers. A chunked body does as well.
+- Right answer: 401, or a list with no plate that was served after the key was revoked. Rule 7 in NOTES.md lets nobody else see the tasting. A `POST /helper/plates` that's held in the same way gets 401 `key_revoked`.
+- What it did: it replied 200 with the three new plates, their live tickets and their odd samples, though a fresh request with that key had already got 401. I answered all three from that reply, the real tasters got 409 `already_answered`, and closing gave `different`. A request that's held for 3.1 s or more gets 503, and I found no way to stretch that. So it takes a key that's replaced and used at once, as by an app. A seller's `GET /tastings/ID` that's held across her signing out gets 200 too.
+
+### For the owner to decide
+- **Should other sellers be able to use up the reserve that lets a seller close on a full server?** NOTES.md promises closing only "while the store's reserve lasts". Other sellers' closings used it up, after 800 to 2,100 of them with 64M and about 3,900 with 256M. A signed-in seller's closing then got 507, so she had no verdict or answers. She could still revoke a key.
+
+### What I tried
+All of this was on the built server. Apart from the above, it behaved as README.md and NOTES.md say.
+- **Held requests:** late headers, late and trickled bodies, open connections and a guessed idempotency key, across revoking a key. Writes that were held across signing out got 401. An answer whose body came 40 s late was saved.
+- **The log and the invitation:** 28 odd requests, such as a ticket in the wrong path, left no ticket, name or description in the log. No invitation that was blank, very long or not UTF-8 let anyone in without it.
+- **Names:** 5,734 pairs of a character and its other case, its decomposed form or a plain space. By Unicode's default pairs, the only letter that didn't match is the Turkish `ı` below. Control characters in names and descriptions survived a restart.
+- **Plates and lists:** 18,000 plates were laid out as their orders say, with orders and odd codes evenly spread, and no code twice in a block. Paging lost none of 1,000 tastings, or of three answers among 3,000 plates.
+- **Load:** five spacings of rounds under each of two strict designs, where ten closings at once took at most 1.1 s. While one seller kept 64 slow requests going, another's plates took at most 0.04 s.
+- **One seller on a 256M server:** 20,000 of the largest plates and answers, 997 tastings and 100,000 idempotency keys didn't stop another seller.
+- **Releases:** data from 024588c and b2d8494 opened after a kill, with its stored replies. Once a plate was canceled, both of those releases refused to start on it, so going back didn't revive the ticket.
+
 ## 2027-01-07, of b10c5f1
 I found two small bugs, and none in canceling a plate or in the verdict's arithmetic.
 
