@@ -1,7 +1,7 @@
 // Scenes in which a key or a token ends while its request is still arriving.
 import tasks
-import server/scenarios { Reply, TestClient, wait }
-import ./stall { open_stall, with_server }
+import server/scenarios { Reply, TestClient, served_routes, wait }
+import ./stall { hire_helper, log_in, open_stall, two_cheeses, with_design, with_server }
 
 with scenarios
 
@@ -47,5 +47,41 @@ test "a signed-out token doesn't show a later plate" {
     })
 
     expect reply.status() == 401
+  })
+}
+
+const public_paths = ["/join", "/login", "/healthz", "/tickets/:ticket", "/tickets/:ticket/answer"]
+
+// Meanwhile her successor sends the same request, so a write also finds a stored reply to repeat.
+test "every route refuses a key or a token that ended while its request was arriving" {
+  with_server(() => {
+    for at, (method, pattern) in served_routes() {
+      if public_paths.has(pattern) { continue }
+      ann = open_stall("ann{at}", with_design(`{"rounds":3}`))
+      ann.taste(right: 1, wrong: 1)
+      is_for_helper = pattern.starts_with("/helper/")
+      path = pattern.replace(":id", ann.id).replace(":number", "1")
+      body = match pattern {
+        "/tastings" => two_cheeses
+        "/helper/plates" => `{"taster":"Zoe"}`
+        else => "\{}"
+      }
+
+      leaver = if is_for_helper { ann.helper } else { ann.seller }
+      reply = held(leaver.with_header("idempotency-key", "1"), method, path, body, () => {
+        successor = if is_for_helper {
+          ann.revoke_key()
+          hire_helper(ann.seller, ann.id)
+        } else {
+          expect ann.seller.post("/logout", "").status() == 204
+          log_in(ann.seller.name)
+        }
+
+        expect successor.with_header("idempotency-key", "1").call(method, path, body).status()
+          != 401
+      })
+
+      expect "{method} {pattern} {reply.status()}" == "{method} {pattern} 401"
+    }
   })
 }
