@@ -18,6 +18,7 @@
 12. Every try at a verdict counts: once I can know how a round ended, it's saved, and is never lost or changed.
 13. A canceled plate stays canceled for good, through new keys, rounds and restarts, and its ticket takes no answer.
 14. Canceling a plate changes no other plate or ticket, and the helper's key goes on working.
+15. A revoked key or a signed-out token shows nothing that happened afterwards.
 
 ## Other rules
 - With an invitation set, a `POST /join` whose body can't be read, or whose `invitation` isn't text, gets 403 `not_invited` too.

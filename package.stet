@@ -10,6 +10,6 @@ limits src/main.stet
   nobody may use saved_state.Tx.skip_proof
   only src/invitation may use settings.Secret.expose
   // So an account can only come from `sign_up_by_name`, which src/main.stet has a claim about.
-  nobody may use server/members except members.sign_up_by_name, members.log_in_by_name, members.log_out, members.identify_caller
+  nobody may use server/members except members.sign_up_by_name, members.log_in_by_name, members.log_out, members.identify_caller, members.Members.list_sessions
   // This measures any value, so it would give away the length of a sealed description.
   nobody may use bytes.memory_size

@@ -4,6 +4,8 @@ import error
 import server/auth
 import server/http
 import server/members
+import server/rules
+import server/saved_state
 import ./state { database, helper_prefix, Plate, PlateKey, State, Tasting }
 
 // A bearer token is a helper's key or a seller's session. Only the routes that list the kind
@@ -17,6 +19,28 @@ pub fn sign_in(request: http.SignInRequest) -> auth.SignIn<Text> {
 
   if helper is :known(_) { return auth.restrict_to_routes_of_kind("helper", helper) }
   members.identify_caller(request, database.members())
+}
+
+// `sign_in` runs when a request's headers arrive, and the key or token may have ended since. The
+// store checks that for a write, but not for a read.
+pub fn read_as<T: Copy + Owned>(
+  request: http.Request,
+  caller: http.SignedIn<Text>,
+  look: pure fn(State) -> T fails error.Error,
+) -> T {
+  // This comes first, so that a session which is live below was also live in this State.
+  saved = database.state()
+  actor = rules.caller(caller)
+  if caller.id.starts_with(helper_prefix) {
+    (_, tasting) = helped_tasting(saved, caller.id)
+    if not actor.is_key_valid(hash => tasting.helper_key_hash == codec.hex(hash)) {
+      fail error.new(401, code: "key_revoked")
+    }
+  } else if not database.members().list_sessions(actor).any(session => session.is_current) {
+    fail error.new(401, code: "bad_key")
+  }
+
+  saved_state.read(request, saved, look)
 }
 
 // Someone else's tasting gets 404, as if it didn't exist.

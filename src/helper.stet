@@ -26,7 +26,7 @@ pub fn add_routes(edit router: http.Router<Text>) {
 data CheesesView is Json { cheese_a: Text, cheese_b: Text }
 
 fn show_tasting(caller: SignedIn<Text>, request: Request) -> CheesesView {
-  database.read(request, state => {
+  access.read_as(request, caller, state => {
     (_, tasting) = access.helped_tasting(state, caller.id)
     CheesesView { cheese_a: tasting.cheese_a, cheese_b: tasting.cheese_b }
   })
@@ -202,7 +202,7 @@ pub fn cancel_plate(edit state: State, helper: Str, number: Int) -> PlateView {
 }
 
 fn list_plates(caller: SignedIn<Text>, request: Request, wanted: Wanted) -> Page<PlateView> {
-  database.read(request, state => plates_page(state, caller.id, wanted))
+  access.read_as(request, caller, state => plates_page(state, caller.id, wanted))
 }
 
 pub fn plates_page(state: State, helper: Str, wanted: Wanted) -> Page<PlateView> {

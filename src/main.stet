@@ -71,6 +71,10 @@ claim never uses seller.close_tasting except [seller.close]
 claim never uses state.State.end_round except [seller.judge_round]
 claim never uses seller.judge_round except [seller.end_round]
 
+// A route that has a caller can't read the State without checking her again.
+claim never uses saved_state.Database.read except [taster.show]
+claim never uses saved_state.Database.state except [access.read_as, access.sign_in, taster.show]
+
 // Nobody gets an account unless the invitation admitted them in that request. package.stet rules
 // out the other ways to make one.
 claim before members.sign_up_by_name(_, _) inside accounts.join { Invitation.admits returned true }

@@ -177,7 +177,7 @@ pub data TastingSummary { id: Text, cheese_a: Text, cheese_b: Text, verdict: Ver
 pub TastingSummary is Json { writes_null = true }
 
 fn list(caller: SignedIn<Text>, request: Request, wanted: Wanted) -> Page<TastingSummary> {
-  database.read(request, state => tastings_page(state, caller.id, wanted))
+  access.read_as(request, caller, state => tastings_page(state, caller.id, wanted))
 }
 
 pub fn tastings_page(state: State, seller: Str, wanted: Wanted) -> Page<TastingSummary> {
@@ -198,7 +198,7 @@ pub fn tastings_page(state: State, seller: Str, wanted: Wanted) -> Page<TastingS
 }
 
 fn show(caller: SignedIn<Text>, request: Request, id: Str) -> TastingView {
-  database.read(request, state => tasting_view(state, caller.id, id))
+  access.read_as(request, caller, state => tasting_view(state, caller.id, id))
 }
 
 pub fn tasting_view(state: State, seller: Str, id: Str) -> TastingView {
@@ -363,7 +363,7 @@ fn list_answers(
   id: Str,
   wanted: Wanted,
 ) -> Page<AnswerView> {
-  database.read(request, state => answers_page(state, caller.id, id, wanted))
+  access.read_as(request, caller, state => answers_page(state, caller.id, id, wanted))
 }
 
 pub fn answers_page(state: State, seller: Str, id: Str, wanted: Wanted) -> Page<AnswerView> {
