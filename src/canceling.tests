@@ -2,8 +2,8 @@
 import tasks
 import server/scenarios { anonymous, kill, power_loss, start, stored_rows }
 import ./stall {
-  answer, expect_whole_blocks, is_refused, odd_code, open_stall, Stall, stall_of, ticket_path,
-  verdict_of, with_design, with_server,
+  answer, expect_whole_blocks, is_refused, odd_code, open_stall, stall_of, ticket_path, verdict_of,
+  with_design, with_server,
 }
 
 with scenarios
@@ -124,7 +124,7 @@ test "an answered plate can't be canceled, whether it's right or wrong" {
 test "a repeat under an idempotency key is refused too, once the tasting has closed" {
   with_server(() => {
     ann = open_stall()
-    retrying = Stall { ..ann, helper: ann.helper.with_header("idempotency-key", "1") }
+    retrying = ann.under_key("1")
     expect ann.serve("Zoe").status() == 201
     for _ in 0..2 { expect retrying.cancel(1).status() == 200 }
     expect ann.close().status() == 200 and is_refused(retrying.cancel(1), "closed")
@@ -185,5 +185,22 @@ test "whatever fails, a plate that the helper was told is canceled stays so" {
     }
 
     expect ann.cancel(1).status() == 200 and answer(yan, odd_code(yan)).status() == 204
+  })
+}
+
+test "a repeated request for a plate doesn't hand out its canceled ticket" {
+  with_server(() => {
+    var ann = open_stall()
+    expect ann.under_key("zoe").serve("Zoe").status() == 201
+    first = ann.under_key("max").serve("Max")
+    expect ann.cancel(1).status() == 200
+    expect is_refused(ann.under_key("zoe").serve("Zoe"), "ticket_canceled")
+    expect ann.under_key("max").serve("Max").body == first.body
+    expect ann.seller.get(ann.path).int_at("plates") == 2
+
+    ann.replace_key()
+    expect is_refused(ann.under_key("max").serve("Max"), "ticket_canceled")
+    fresh = ann.under_key("zoe again").serve("Zoe")
+    expect fresh.int_at("number") == 3 and answer(fresh, odd_code(fresh)).status() == 204
   })
 }

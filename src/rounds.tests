@@ -168,7 +168,7 @@ test "a round needs its seller, a round to follow it, and from 1 to 300 answers"
 test "a repeated request doesn't end another round" {
   with_server(() => {
     ann = stall_in_rounds(4)
-    retrying = Stall { ..ann, seller: ann.seller.with_header("idempotency-key", "monday") }
+    retrying = ann.under_key("monday")
     ann.taste(right: 1, wrong: 1)
     first = retrying.end_round()
     ann.taste(right: 1, wrong: 1)

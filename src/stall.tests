@@ -37,6 +37,15 @@ pub fn stall_of(seller: TestClient, tasting: Str = two_cheeses) -> Stall {
   Stall { seller, helper: hire_helper(seller, id), id, path: "/tastings/{id}" }
 }
 
+// The same stall, whose seller and helper send this idempotency key.
+pub fn Stall.under_key(self, key: Str) -> Stall {
+  Stall {
+    ..self,
+    seller: @seller.with_header("idempotency-key", key),
+    helper: @helper.with_header("idempotency-key", key),
+  }
+}
+
 pub fn Stall.revoke_key(self) { expect @seller.delete("{@path}/helper-key").status() == 204 }
 
 pub fn Stall.replace_key(edit self) {
