@@ -2,8 +2,8 @@
 import tasks
 import server/scenarios { anonymous, kill, power_loss, start, stored_rows }
 import ./stall {
-  answer, expect_whole_blocks, is_refused, odd_code, open_stall, stall_of, ticket_path, verdict_of,
-  with_design, with_server,
+  Stall, answer, expect_whole_blocks, is_refused, odd_code, open_stall, stall_of, ticket_path,
+  verdict_of, with_design, with_server,
 }
 
 with scenarios
@@ -202,5 +202,51 @@ test "a repeated request for a plate doesn't hand out its canceled ticket" {
     expect is_refused(ann.under_key("max").serve("Max"), "ticket_canceled")
     fresh = ann.under_key("zoe again").serve("Zoe")
     expect fresh.int_at("number") == 3 and answer(fresh, odd_code(fresh)).status() == 204
+  })
+}
+
+type Event = serves | cancels(u8) | answers(u8) | replaces_key | closes | restarts
+type Events = List<Event> where it.size <= 10
+
+fn request_plate(stall: Stall, at: Int) -> scenarios.Reply {
+  stall.under_key("{at}").serve("taster {at}")
+}
+
+test "a repeat is refused if its ticket is canceled, and otherwise gets its first reply" (
+  events: Events,
+) {
+  with_server(() => {
+    var ann = open_stall()
+    var plates = List.filled_by(2, at => request_plate(ann, at))
+    for event in events {
+      match event {
+        :serves => {
+          plate = request_plate(ann, plates.size)
+          if not is_refused(plate, "closed") { plates.push(plate) }
+        }
+        :cancels(choice) => _ = ann.cancel(Int(choice) % plates.size + 1)
+        :answers(choice) => {
+          plate = plates[Int(choice) % plates.size]
+          _ = answer(plate, odd_code(plate))
+        }
+        :replaces_key => ann.replace_key()
+        :closes => _ = ann.close()
+        :restarts => {
+          kill()
+          start([])
+        }
+      }
+
+      for at, first in plates {
+        repeat = request_plate(ann, at)
+        if anonymous().get(ticket_path(first)).json_at("is_canceled") == "true" {
+          expect is_refused(repeat, "ticket_canceled")
+        } else {
+          expect repeat.status() == 201 and repeat.body == first.body
+        }
+      }
+
+      expect ann.seller.get(ann.path).int_at("plates") == plates.size
+    }
   })
 }
