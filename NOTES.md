@@ -16,7 +16,7 @@
 10. Where I've set an invitation, nobody gets an account without it.
 11. Over all rounds together, whenever I end them or close, the chance of a wrong `different` is at most `alpha`, and of a wrong `similar_enough` at most `beta`.
 12. Every try at a verdict counts: once I can know how a round ended, it's saved, and is never lost or changed.
-13. A canceled plate stays canceled for good, through new keys, rounds and restarts, and its ticket takes no answer.
+13. A canceled plate stays canceled for good, through new keys, rounds and restarts, and its ticket takes no answer. No reply shows that ticket as live.
 14. Canceling a plate changes no other plate or ticket, and the helper's key goes on working.
 15. A revoked key or a signed-out token shows nothing that happened afterwards.
 
@@ -30,7 +30,8 @@
 - A taster is never told whether they were right. Sending an answer again gets 409 `already_answered`, even under the same idempotency key.
 - Whoever holds a ticket can answer with it. The seller and her helper can see them all, and are trusted not to answer for tasters.
 - Revoking a key always cancels its unanswered tickets for good, even if it was only lost. While the tasting is open, an answer to one gets 409 `ticket_canceled`. Answers that came before still count.
-- A request for a plate that repeats an idempotency key gets its first reply again, even if that plate has since been canceled. Serving the taster again takes another idempotency key.
+- A request for a plate that repeats an idempotency key gets its first reply again, or 409 `ticket_canceled` if that plate has since been canceled in either way, even after closing. Serving the taster again takes another idempotency key.
+- On a server whose memory is half full, a plate's reply isn't kept if it's over 2,000 bytes, which takes names full of control characters. Its repeat gets 409 `already_done`, whether or not the plate was canceled.
 - A request to cancel a plate ignores its idempotency key, so a repeat after closing gets 409 `closed` too.
 - No tasters can be added to a tasting that closed undecided, even if it had rounds left, since closing uses up the risks that the seller chose.
 - An answer belongs to the round in which it's sent, whenever its plate was served.

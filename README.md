@@ -166,6 +166,7 @@ All the proofs have these limits:
 - That the running server's replies before closing are the same whether 1, 6 or 13 tasters are all right or all wrong, even after an undecided round, and that a closing which isn't saved shows no score.
 - That no reply says how a round ended unless that was saved, through races, crashes and a failing disk.
 - That every route gives 401 to a key or a token that ended while its request was arriving. The compiler keeps the seller's and helper's reads from skipping that check (src/main.stet).
+- That a repeated request for a plate is refused once that plate is canceled.
 - That `GET /helper/tasting` is the same whether 31 tasters are all right or all wrong.
 - That the log has no name, ticket or description of a taster's, and that neither the log nor a reply has the invitation.
 - That a list leaves nothing out, that a taster is served if she's new or her plates are all canceled, and the names in `GET /helper/tasting`.

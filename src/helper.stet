@@ -94,11 +94,29 @@ fn view_of(state: State, tasting: Tasting, key: PlateKey, plate: Plate) -> Plate
 data NewPlate is Json { taster: NewName }
 
 fn serve(caller: SignedIn<Text>, request: Request, new: NewPlate) -> Response {
-  database.write(request, caller, (state, tx) => {
+  reply = database.write(request, caller, (state, tx) => {
     layout = triangle.deal(block_to_join(state, tx.user_id, new.taster))
     plate = Plate { taster: new.taster, layout, ticket: codec.hex(Random.bytes(16)) }
     Created(add_plate(edit state, tx.user_id, plate)).respond()
   })
+
+  // A stored reply shows the plate as it was when it was served.
+  if reply.is_repeat {
+    number = json.parse(reply.bytes() else panic("a plate's reply has no token")).at("number").int()
+    access.read_as(request, caller, state => check_not_canceled(state, caller.id, number))
+  }
+
+  reply
+}
+
+pub fn check_not_canceled(state: State, helper: Str, number: Int) {
+  (id, _) = access.helped_tasting(state, helper)
+  if state.is_canceled((id, number)) {
+    fail error.conflict(
+      "That plate was canceled. Ask for a new one, under a new idempotency key.",
+      code: "ticket_canceled",
+    )
+  }
 }
 
 // The plates so far in the block that this taster's will be in. Someone who has had their turn is

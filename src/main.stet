@@ -51,6 +51,7 @@ claim never uses state.State.is_answered except [
   helper.add_plate,
   helper.block_to_join,
   helper.cancel_plate,
+  helper.check_not_canceled,
   helper.plates_page,
   state.State.rules,
   taster.save_answer,

@@ -168,6 +168,18 @@ pub fn serving_tells_nothing(
   are_alike(edit a, edit b, (edit state) => helper.add_plate(edit state, user, plate))
 }
 
+pub fn repeating_a_plate_tells_nothing(
+  edit a: State,
+  edit b: State,
+  user: Str,
+  number: Int,
+) -> ProofOnly<Bool> fails nothing {
+  proved require a.differs_only_under_seal(b)
+  claim result
+
+  are_alike(edit a, edit b, (edit state) => helper.check_not_canceled(state, user, number))
+}
+
 pub fn canceling_tells_nothing(
   edit a: State,
   edit b: State,
