@@ -4,8 +4,8 @@ import tasks
 import unicode
 import server/scenarios { anonymous, kill, start }
 import ./stall {
-  answer, expect_whole_blocks, hire_helper, odd_code, open_stall, sign_up, Stall, ticket_path,
-  two_cheeses, with_server,
+  answer, expect_whole_blocks, hire_helper, is_refused, odd_code, open_stall, sign_up, Stall,
+  ticket_path, two_cheeses, with_server,
 }
 
 with scenarios
@@ -286,6 +286,24 @@ test "a slip in typing doesn't make another taster, and another spelling does" {
       plate = ann.serve(name)
       expect plate.status() == 201 and plate.text_at("taster") == name
     }
+  })
+}
+
+test "a Turkish name is one taster, or one cheese, in any case" {
+  with_server(() => {
+    ann = open_stall()
+    for name in ["Yılmaz", "Işık", "İpek"] { expect ann.serve(name).status() == 201 }
+    for name in ["YILMAZ", "Yilmaz", "IŞIK", "ipek", "IPEK", "I\u{307}pek"] {
+      expect is_refused(ann.serve(name), "already_served")
+    }
+
+    expect ann.serve("Isik").status() == 201
+    newest_first = ann.helper.get("/helper/plates")
+    expect List.filled_by(4, at => newest_first.text_at("items.{at}.taster"))
+      == ["Isik", "İpek", "Işık", "Yılmaz"]
+
+    refusal = ann.seller.post("/tastings", `{"cheese_a":"Işık","cheese_b":"IŞIK"}`)
+    expect refusal.status() == 400 and refusal.text_at("error") == "same_cheese"
   })
 }
 
