@@ -11,7 +11,7 @@
 5. While a tasting is open, all that anyone learns of its picks is that the rounds which I ended were undecided. A taster isn't told which sample is odd.
 6. I can't move the goalposts: the risks and the number of rounds are fixed before the first plate, and closing is final.
 7. Nobody else sees or changes my tastings, apart from my helper and my tasters doing their parts.
-8. A taster gets no new plate while she has an answer, or a ticket that can still give one, in that tasting.
+8. A taster gets no new plate while she has an answer, or a ticket that can still give one, in that tasting, whatever case her name is typed in.
 9. My saved tastings open with the same plates, tickets, answers and verdicts, even where their names now match or would be refused.
 10. Where I've set an invitation, nobody gets an account without it.
 11. Over all rounds together, whenever I end them or close, the chance of a wrong `different` is at most `alpha`, and of a wrong `similar_enough` at most `beta`.

@@ -59,6 +59,7 @@ Tasters have no accounts, so a taster is known by the name that the helper types
 2. reads the curly apostrophes U+2018 and U+2019 as `'`
 3. reads each run of white space as one space
 4. ignores case, spaces at either end, and whether an accented letter was typed as one character or two
+5. reads `i`, `I`, `ı` and `İ` as one letter, so that Turkish names match in any case
 
 A name that's then blank gets 400. Names are shown as they were typed. **Any other spelling is another taster,** so only the helper can stop `Mary O'Neill` from coming back as `Mary ONeill`.
 
@@ -176,4 +177,4 @@ All the proofs have these limits:
 - That `similar_enough` is no more frequent than `beta` when more than `noticing_share` can tell, and that a full tasting always has a verdict.
 - That an accepted answer or cancellation survives a crash, a power loss or a failing disk, and that races count nothing twice.
 
-test/full_tasting.py runs the largest tasting through the built server, and compares its result with Python's exact fractions. test/long_rounds.py does so after three undecided rounds, and checks that the seller's replies take under two seconds. test/greedy_seller.py checks that one seller's largest plates and answers don't fill a server with 256 MB, and test/full_server.py that a seller can still end a round and get her verdict on a server whose memory is full. test/canceled_plates.py fills a tasting with one taster's canceled plates, and test/old_tastings.py opens data from an earlier release, whose names now match or would be refused. test/before_rounds.py opens data from before there were rounds, and test/before_canceling.py from before a helper could cancel.
+test/full_tasting.py runs the largest tasting through the built server, and compares its result with Python's exact fractions. test/long_rounds.py does so after three undecided rounds, and checks that the seller's replies take under two seconds. test/greedy_seller.py checks that one seller's largest plates and answers don't fill a server with 256 MB, and test/full_server.py that a seller can still end a round and get her verdict on a server whose memory is full. test/canceled_plates.py fills a tasting with one taster's canceled plates, and test/old_tastings.py opens data from an earlier release, whose names now match or would be refused. test/before_rounds.py opens data from before there were rounds, test/before_canceling.py from before a helper could cancel, and test/before_turkish.py from before Turkish names matched.

@@ -28,7 +28,28 @@ pub fn name_key(name: Str) -> Text {
     }
   }
 
-  unicode.name_key(plain)
+  with_one_i(unicode.name_key(plain))
+}
+
+const dot_above = "\u{307}"
+
+// Turkish pairs i with İ, and ı with I. In a key, I has become i, and İ an i with a dot above.
+fn with_one_i(take key: Text) -> Text {
+  if not key.contains("ı") and not key.contains(dot_above) { return key }
+
+  var merged = "", is_on_i = false
+  for char in unicode.nfd(key.replace("ı", "i")).chars {
+    if is_on_i and "{char}" == dot_above { continue }
+    is_on_i = char == 'i' or (is_on_i and sorts_before_dot(char))
+    merged.push_char(char)
+  }
+
+  unicode.nfc(merged)
+}
+
+// Whether Unicode puts this mark between a letter and its dot, as it does one that goes below.
+fn sorts_before_dot(char: Char) -> Bool {
+  not unicode.nfd("{dot_above}{char}").starts_with(dot_above)
 }
 
 pub data Tasting {
