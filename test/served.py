@@ -52,6 +52,16 @@ def pick(helper, taster, is_right):
     call("POST", f"/tickets/{plate['ticket']}/answer", body={"code": code}, status=204)
 
 
+def stall_with_score(seller, right):
+    """Returns the path of a tasting in three rounds that has 24 answers."""
+    new = {"cheese_a": "12 months", "cheese_b": "8 months", "design": {"rounds": 3}}
+    path = "/tastings/" + call("POST", "/tastings", seller, new, 201)["id"]
+    helper = call("POST", f"{path}/helper-key", seller, status=201)["key"]
+    for taster in range(24):
+        pick(helper, taster, taster < right)
+    return path
+
+
 def taste(helper, plates):
     """Returns how many plates were served and answered before one was refused."""
     for number in range(plates):
