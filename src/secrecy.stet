@@ -65,6 +65,32 @@ pub fn showing_a_tasting_tells_nothing(
   are_alike(edit a, edit b, (edit state) => seller.tasting_view(state, user, id))
 }
 
+// The store may refuse a write for its size. So the write that makes a try count has to save the
+// same rows, and the same reply, whatever the score is.
+pub fn asking_to_close_tells_nothing(
+  edit a: State,
+  edit b: State,
+  user: Str,
+  id: Str,
+) -> ProofOnly<Bool> fails nothing {
+  proved require a.differs_only_under_seal(b)
+  claim result
+
+  are_alike(edit a, edit b, (edit state) => seller.close_tasting(edit state, user, id))
+}
+
+pub fn asking_to_end_a_round_tells_nothing(
+  edit a: State,
+  edit b: State,
+  user: Str,
+  id: Str,
+) -> ProofOnly<Bool> fails nothing {
+  proved require a.differs_only_under_seal(b)
+  claim result
+
+  are_alike(edit a, edit b, (edit state) => seller.judge_round(edit state, user, id))
+}
+
 // Its seller learns that tasting's score, and nothing about any other.
 pub fn closing_tells_nothing_more(
   edit a: State,

@@ -3,6 +3,7 @@
 counts. Each try is made on a server of its own, with a copy of the same data."""
 import resource
 import shutil
+from bisect import bisect_left
 from contextlib import contextmanager
 from pathlib import Path
 
@@ -43,3 +44,12 @@ shutil.copytree("data", "prepared")
 for attempt in [("end-round", None, 150), ("close", "monday", 850)]:
     counted = {right: counts(path, *attempt) for right, path in zip(SCORES, paths)}
     assert len(set(counted.values())) == 1, (attempt, counted)
+
+# The store writes each change's checksum in 1 to 10 digits, so equal changes can differ by 9 bytes.
+for attempt in [("end-round", None), ("end-round", "monday"), ("close", None), ("close", "monday")]:
+    least_rooms = [
+        bisect_left(range(2048), True, key=lambda room: counts(path, *attempt, room))
+        for path in paths
+    ]
+    assert 0 < min(least_rooms) and max(least_rooms) < 2048, "the limit made no difference"
+    assert max(least_rooms) - min(least_rooms) <= 9, (attempt, least_rooms)
