@@ -15,7 +15,7 @@
 9. My saved tastings open with the same plates, tickets, answers and verdicts, even where their names now match or would be refused.
 10. Where I've set an invitation, nobody gets an account without it.
 11. Over all rounds together, whenever I end them or close, the chance of a wrong `different` is at most `alpha`, and of a wrong `similar_enough` at most `beta`.
-12. Every try at a verdict counts: once I can know how a round ended, it's saved, and is never lost or changed.
+12. Every try at a verdict counts: once I can know how a round ended, that try is saved, and its ending is never lost or changed. No refusal tells me anything of the score unless that try counts.
 13. A canceled plate stays canceled for good, through new keys, rounds and restarts, and its ticket takes no answer. No reply shows that ticket as live.
 14. Canceling a plate changes no other plate or ticket, and the helper's key goes on working.
 15. A revoked key or a signed-out token shows nothing that happened afterwards.
@@ -39,6 +39,7 @@
 - When both tests pass, the verdict is `different`, and the result shows that the similarity test passed too.
 - After closing, the seller sees each answer with its plate's number. The helper's list gives the name for that number, so answers aren't anonymous from then on.
 - A tasting has at most 3,000 plates. A seller has at most 20,000 in all her tastings, open or closed, and after that her helpers get 409 `seller_full`.
-- When the server's memory is full, new tastings, plates and answers get 507, and so does canceling a waiting plate. A seller who is signed in can still revoke a key, end a round and close, while the store's reserve lasts.
+- When the server's memory is full, new tastings, plates and answers get 507, and so do canceling a waiting plate and ending a round. A seller who is signed in can still revoke a key and close, while the store's reserve lasts.
+- If there's room to save a try at a verdict but not how it ended, the try counts, and its reply and every read show how it ended. Until there's room for that too, the tasting's plates, answers, cancellations and further tries get 507, even where they'd get 409.
 - A garbled `?from=` gives the first page. A query that can't be decoded as text at all gets 400.
 - Nothing is ever deleted, including tasters' names.

@@ -13,6 +13,8 @@ It listens on http://127.0.0.1:8080, and keeps its data in data/. `HOST`, `PORT`
 
 `POST /join` then needs exactly that text as `"invitation"` in its body, and otherwise gets 403 `not_invited`. Sellers who have accounts, helpers and tasters don't need it.
 
+**If the server's memory fills up, restart it with a larger `STET_MEMORY`,** as in `STET_MEMORY=1G tmp/main`. A full server gives 507 for new tastings, plates and answers and for ending a round, and may refuse sign-in. A seller who is signed in can still close a tasting or revoke a key while a small reserve lasts. All sellers share that reserve, so others can use it up.
+
 ## A tasting
 
 The seller signs up, starts a tasting and gets a key for her helper. The words in capitals come from earlier replies.
@@ -122,7 +124,7 @@ All the proofs have these limits:
 - Which `error` a refusal has is only tested.
 
 **Proved of the verdict:**
-- Every saved verdict is the one described above, by exact binomial probabilities, for that tasting's design, undecided rounds and answers. So `similar_enough` is never given unless the similarity test passes.
+- Every verdict that's given or saved is the one described above, by exact binomial probabilities, for that tasting's design, undecided rounds and answers. So `similar_enough` is never given unless the similarity test passes.
 - A tasting without answers is `undecided`, a perfect score is never `similar_enough`, and a score of zero is never `different`.
 - A seller who starts, looks at or closes a tasting, or ends a round, is shown its saved cheeses, design, counts, undecided rounds and result. Her `further_tasters` is the fewest more answers after which closing leaves no score undecided, or 0 after either of the other verdicts. She can always look at her own tasting, and close it if it's open.
 
@@ -131,7 +133,8 @@ All the proofs have these limits:
 - Those chances suppose a fair stall: each taster answers alone, the seller knows no more of the score than the server tells her, and the helper doesn't choose which plates to cancel by their order or by a taster's likely pick.
 - A seller can end a round of her own tasting if, and only if, none of the five refusals applies, and a refusal changes nothing.
 - Ending a round saves the verdict if either test passes, and otherwise adds the number of answers to `undecided_rounds`.
-- An undecided round is never removed or changed. One is only added while the tasting is open, if it has a new answer, passes neither test and leaves a round for closing.
+- A try at a verdict is saved in a change of its own, before how it ended (src/judging.stet). It stands until it's judged, and meanwhile the tasting gets no plate or answer, and no helper cancels a plate.
+- An undecided round is never removed or changed. One is only added while the tasting is open, if it has a new answer, passes neither test and leaves a round for closing. Apart from the tests, that's proved of the try, and checked again when it's judged.
 
 **Proved of plates and picks:**
 - Every serving order has just one right pick, which is the sample unlike the other two. No block of six plates has an order twice, so a full one has all six, and each is filled before the next begins. That each order is laid out as its name says, so that the six really differ, is only tested.
@@ -148,10 +151,11 @@ All the proofs have these limits:
 
 **Proved of secrecy** (src/secrecy.stet):
 - While a tasting is open, no reply to anyone depends on its picks or descriptions, except to say that a round was undecided. Every score that leaves a round undecided gives the same replies, until the tasting closes.
+- The write that makes a try at a verdict count saves the same rows and the same stored reply for every score. So the score can't decide whether there's room for it.
 - A taster gets the same reply for a right pick as for a wrong one.
 - Each route that can reach the answers has its own proof, and the compiler keeps all other code from them (src/main.stet and src/sealed.stet).
 - One route is only partly covered. A seller's list of a closed tasting's answers holds only that tasting's. That picks in other tastings don't affect which of them are on a page is only tested.
-- Secrecy isn't proved of the log, a request that crashes, the store's own refusals or how long a reply takes. Judging takes longer for some scores than for others, even if saving then fails. Anyone who can read the data folder can read the picks.
+- Secrecy isn't proved of the log, a request that crashes, the store's own refusals or how long a reply takes. Judging takes longer for some scores than for others, but only begins once the try counts. Anyone who can read the data folder can read the picks.
 
 **Proved of who may do what:**
 - A saved tasting, plate, answer or verdict is never removed. Plates, answers and verdicts never change, and nor do a tasting's seller, design and cheeses. A new tasting's cheeses have different names. After closing, no plate or answer is added, and no helper cancels a plate.
@@ -165,7 +169,8 @@ All the proofs have these limits:
 
 **Only tested:**
 - That the running server's replies before closing are the same whether 1, 6 or 13 tasters are all right or all wrong, even after an undecided round, and that a closing which isn't saved shows no score.
-- That no reply says how a round ended unless that was saved, through races, crashes and a failing disk.
+- That no reply says how a round ended unless that try was saved, through races, crashes and a failing disk.
+- That a try whose ending couldn't be saved is judged for each read, and before the tasting's next write. The proofs about replies take that as given.
 - That every route gives 401 to a key or a token that ended while its request was arriving. The compiler keeps the seller's and helper's reads from skipping that check (src/main.stet).
 - That a repeated request for a plate is refused once that plate is canceled.
 - That `GET /helper/tasting` is the same whether 31 tasters are all right or all wrong.
@@ -177,4 +182,4 @@ All the proofs have these limits:
 - That `similar_enough` is no more frequent than `beta` when more than `noticing_share` can tell, and that a full tasting always has a verdict.
 - That an accepted answer or cancellation survives a crash, a power loss or a failing disk, and that races count nothing twice.
 
-test/full_tasting.py runs the largest tasting through the built server, and compares its result with Python's exact fractions. test/long_rounds.py does so after three undecided rounds, and checks that the seller's replies take under two seconds. test/greedy_seller.py checks that one seller's largest plates and answers don't fill a server with 256 MB, and test/full_server.py that a seller can still end a round and get her verdict on a server whose memory is full. test/canceled_plates.py fills a tasting with one taster's canceled plates, and test/old_tastings.py opens data from an earlier release, whose names now match or would be refused. test/before_rounds.py opens data from before there were rounds, test/before_canceling.py from before a helper could cancel, and test/before_turkish.py from before Turkish names matched.
+test/full_tasting.py runs the largest tasting through the built server, and compares its result with Python's exact fractions. test/long_rounds.py does so after three undecided rounds, and checks that the seller's replies take under two seconds. test/greedy_seller.py checks that one seller's largest plates and answers don't fill a server with 256 MB, and test/full_server.py that a seller can still revoke a key and get her verdict on a server whose memory is full. test/spent_reserve.py and test/full_disk.py check that the score doesn't decide whether a try counts, as memory or the disk runs out. test/canceled_plates.py fills a tasting with one taster's canceled plates, and test/old_tastings.py opens data from an earlier release, whose names now match or would be refused. test/before_rounds.py opens data from before there were rounds, test/before_canceling.py from before a helper could cancel, and test/before_turkish.py from before Turkish names matched.

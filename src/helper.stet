@@ -7,10 +7,10 @@ import server/rules
 import server/store
 import server/verbs { Verbs }
 import ./access
+import ./judging
 import ./paging { Page, Wanted }
 import ./state {
-  database, helper_prefix, max_plates, max_plates_per_seller, NewName, Plate, PlateKey, State,
-  Tasting,
+  helper_prefix, max_plates, max_plates_per_seller, NewName, Plate, PlateKey, State, Tasting,
 }
 import ./triangle { block_size, Layout, Order, Position }
 
@@ -91,10 +91,12 @@ fn view_of(state: State, tasting: Tasting, key: PlateKey, plate: Plate) -> Plate
   }
 }
 
+fn helped_id(state: State, helper: Str) -> Text { access.helped_tasting(state, helper).0 }
+
 data NewPlate is Json { taster: NewName }
 
 fn serve(caller: SignedIn<Text>, request: Request, new: NewPlate) -> Response {
-  reply = database.write(request, caller, (state, tx) => {
+  reply = judging.write(request, rules.caller(caller), helped_id, (state, tx) => {
     layout = triangle.deal(block_to_join(state, tx.user_id, new.taster))
     plate = Plate { taster: new.taster, layout, ticket: codec.hex(Random.bytes(16)) }
     Created(add_plate(edit state, tx.user_id, plate)).respond()
@@ -173,7 +175,7 @@ fn unfinished_block(state: State, id: Str, served: Size) -> List<Layout> {
 
 fn cancel(caller: SignedIn<Text>, request: Request, number: Int) -> Response {
   // A repeat is harmless, and a stored reply would hide that the tasting has closed.
-  database.write(request, rules.caller(caller).ignore_idempotency_key(), (state, tx) => {
+  judging.write(request, rules.caller(caller).ignore_idempotency_key(), helped_id, (state, tx) => {
     http.json_of(200, cancel_plate(edit state, tx.user_id, number))
   })
 }

@@ -14,6 +14,7 @@ import ./accounts
 import ./answer
 import ./helper
 import ./invitation { Invitation }
+import ./judging
 import ./scoring
 import ./sealed
 import ./secrecy
@@ -43,8 +44,8 @@ claim never uses taster.save_answer except [taster.take_answer]
 claim never uses state.State.answer_count except [
   seller.start_tasting,
   seller.tasting_view,
-  seller.close_tasting,
-  seller.judge_round,
+  seller.add_try,
+  seller.view_after,
 ]
 
 claim never uses state.State.is_answered except [
@@ -64,17 +65,31 @@ claim never uses state.State.unsealed_answer except [seller.answers_page]
 claim never uses answer.Answer.reveal_pick except [state.State.judge, seller.answers_page]
 claim never uses answer.Answer.reveal_description except [seller.answers_page]
 
-// No other route can learn the score, by judging a copy of the State or in a write that it gives
-// up.
-claim never uses state.State.judge except [state.State.close, state.State.end_round]
-claim never uses state.State.close except [seller.close_tasting]
-claim never uses seller.close_tasting except [seller.close]
-claim never uses state.State.end_round except [seller.judge_round]
-claim never uses seller.judge_round except [seller.end_round]
+// Only a try that's saved is judged, so no route can learn the score from a try that it puts in a
+// copy of the State, or in a write that's given up.
+claim never uses state.State.record_try except [seller.add_try]
+claim never uses seller.add_try except [seller.try_for_verdict]
+claim never uses state.State.judge except [state.State.judge_try]
+claim never uses state.State.judge_try except [judging.save_judgment, state.State.as_judged]
 
-// A route that has a caller can't read the State without checking her again.
-claim never uses saved_state.Database.read except [taster.show]
-claim never uses saved_state.Database.state except [access.read_as, access.sign_in, taster.show]
+claim never uses state.State.as_judged except [
+  seller.list,
+  seller.list_answers,
+  seller.show,
+  seller.try_for_verdict,
+  taster.show,
+]
+
+// A caller is checked again before she's shown the State, unless it's to say how her try ended.
+claim never uses saved_state.Database.read except [seller.try_for_verdict, taster.show]
+
+claim never uses saved_state.Database.state except [
+  access.read_as,
+  access.sign_in,
+  judging.save_judgment,
+  judging.write,
+  saved_state.Database.read,
+]
 
 // Nobody gets an account unless the invitation admitted them in that request. package.stet rules
 // out the other ways to make one.

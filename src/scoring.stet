@@ -2,8 +2,10 @@
 // calls this code, and `stet prove` proves it.
 import ./answer { Description }
 import ./helper { PlateView }
+import ./seller
 import ./state { helper_prefix, PlateKey, State }
 import ./taster { NewAnswer }
+import ./verdict { Ending }
 
 pub type SampleIndex = Int where 0 <= it < 3
 
@@ -50,4 +52,25 @@ pub fn no_taster_scores_twice(
   _ = helper.block_to_join(state, user, plate.taster) catch _ { return proof_only(true) }
   taster.save_answer(edit state, plate.ticket, sent) catch _ {}
   proof_only(state.saved_answer(key) is none)
+}
+
+// Every try ends either as one more undecided round or as the outcome, and its reply shows which.
+pub fn every_try_counts(
+  edit state: State,
+  user: Str,
+  id: Str,
+  ending: Ending,
+) -> seller.TastingView {
+  claim if succeeds { result.is_as_saved(state, id) }
+  claim if succeeds and (old state).tastings.row(id) is some(was) {
+    if ending is :round and (old state).is_round_undecided(id) {
+      not state.is_closed(id) and result.undecided_rounds == was.undecided_rounds + [result.answers]
+    } else {
+      state.is_fairly_judged(id, ending) and result.undecided_rounds == was.undecided_rounds
+    }
+  }
+
+  tried = seller.add_try(edit state, user, id, ending)
+  state.judge_try(id)
+  seller.view_after(state, user, id, tried)
 }

@@ -2,13 +2,15 @@
 // except that a round was undecided. Nothing calls this code, and `stet prove` proves it.
 //
 // Each function makes one route's call, with any arguments and as any user, on two States that
-// differ only under the seal. src/main.stet keeps the other routes away from the answers.
+// differ only under the seal. Judging a try is a step of its own, with its own proofs.
+// src/main.stet keeps the other routes away from the answers.
 import error
 import ./helper
 import ./paging { Wanted }
 import ./seller { NewTasting }
-import ./state { Plate, PlateKey, State }
+import ./state { Plate, PlateKey, State, Try }
 import ./taster { NewAnswer }
+import ./verdict { Ending }
 
 type Reply<T> = sent(T) | refused(error.Error)
 
@@ -67,91 +69,68 @@ pub fn showing_a_tasting_tells_nothing(
 
 // The store may refuse a write for its size. So the write that makes a try count has to save the
 // same rows, and the same reply, whatever the score is.
-pub fn asking_to_close_tells_nothing(
+pub fn trying_tells_nothing(
   edit a: State,
   edit b: State,
   user: Str,
   id: Str,
+  ending: Ending,
 ) -> ProofOnly<Bool> fails nothing {
   proved require a.differs_only_under_seal(b)
   claim result
 
-  are_alike(edit a, edit b, (edit state) => seller.close_tasting(edit state, user, id))
+  are_alike(edit a, edit b, (edit state) => seller.add_try(edit state, user, id, ending))
 }
 
-pub fn asking_to_end_a_round_tells_nothing(
-  edit a: State,
-  edit b: State,
-  user: Str,
-  id: Str,
-) -> ProofOnly<Bool> fails nothing {
+// Without a try nothing is judged, and an undecided round is the same for every score that leaves
+// it undecided.
+pub fn staying_open_tells_nothing_more(edit a: State, edit b: State, id: Str) -> ProofOnly<Bool>
+    fails nothing {
   proved require a.differs_only_under_seal(b)
+  proved require if a.unjudged.row(id) is some(tried) {
+    tried.ending is :round and a.is_round_undecided(id) and b.is_round_undecided(id)
+  }
+
   claim result
 
-  are_alike(edit a, edit b, (edit state) => seller.judge_round(edit state, user, id))
+  a.judge_try(id)
+  b.judge_try(id)
+
+  // Neither saves an outcome, and both add the same round.
+  prove identical(a.outcome(id), (old a).outcome(id))
+    and identical(b.outcome(id), (old b).outcome(id))
+  prove identical(a.tastings.row(id), b.tastings.row(id))
+  proof_only(a.differs_only_under_seal(b))
 }
 
-// Its seller learns that tasting's score, and nothing about any other.
-pub fn closing_tells_nothing_more(
-  edit a: State,
-  edit b: State,
-  user: Str,
-  id: Str,
-) -> ProofOnly<Bool> fails nothing {
-  proved require a.differs_only_under_seal(b)
-  proved require a.has_same_answers(b, id) or not a.is_seller_of(user, id)
-  claim result
-
-  proof if a.has_same_answers(b, id) { state.same_answers_are_listed_alike(a, b, id) }
-  in_a = reply_to(edit a, (edit state) => seller.close_tasting(edit state, user, id))
-  in_b = reply_to(edit b, (edit state) => seller.close_tasting(edit state, user, id))
-
-  // Both count the same score, so they save the same outcome.
-  prove (in_a is :sent(_)) == (in_b is :sent(_))
-  prove a.outcome(id)?.tasters == b.outcome(id)?.tasters
-  prove a.outcome(id)?.correct == b.outcome(id)?.correct
-  prove identical(a.outcome(id), b.outcome(id))
-  prove a.differs_only_under_seal(b)
-  proof_only(identical(in_a, in_b) and a.differs_only_under_seal(b))
-}
-
-// A refusal is the same whatever the score, and an undecided round is the same for every score that
-// leaves it undecided.
-pub fn staying_open_tells_nothing_more(
-  edit a: State,
-  edit b: State,
-  user: Str,
-  id: Str,
-) -> ProofOnly<Bool> fails nothing {
-  proved require a.differs_only_under_seal(b)
-  proved require not seller.may_end_round(a, user, id)
-    or (a.is_round_undecided(id) and b.is_round_undecided(id))
-  claim result
-
-  are_alike(edit a, edit b, (edit state) => seller.judge_round(edit state, user, id))
-}
-
-// If a round has a verdict, its seller learns that tasting's score, and nothing about any other.
-pub fn ending_a_round_tells_nothing_more(
-  edit a: State,
-  edit b: State,
-  user: Str,
-  id: Str,
-) -> ProofOnly<Bool> fails nothing {
+// If a try closes a tasting, that brings out its score, and nothing about any other.
+pub fn judging_tells_nothing_more(edit a: State, edit b: State, id: Str) -> ProofOnly<Bool>
+    fails nothing {
   proved require a.differs_only_under_seal(b) and a.has_same_answers(b, id)
   claim result
 
   proof state.same_answers_are_listed_alike(a, b, id)
-  in_a = reply_to(edit a, (edit state) => seller.judge_round(edit state, user, id))
-  in_b = reply_to(edit b, (edit state) => seller.judge_round(edit state, user, id))
+  a.judge_try(id)
+  b.judge_try(id)
 
-  // As in closing, both count the same score, so they save the same outcome, or none.
-  prove (in_a is :sent(_)) == (in_b is :sent(_))
+  // Both count the same score, so they save the same outcome, or none.
   prove a.outcome(id)?.tasters == b.outcome(id)?.tasters
   prove a.outcome(id)?.correct == b.outcome(id)?.correct
   prove identical(a.outcome(id), b.outcome(id))
-  prove a.differs_only_under_seal(b)
-  proof_only(identical(in_a, in_b) and a.differs_only_under_seal(b))
+  proof_only(a.differs_only_under_seal(b))
+}
+
+pub fn replying_to_a_try_tells_nothing(
+  edit a: State,
+  edit b: State,
+  user: Str,
+  id: Str,
+  tried: Try,
+) -> ProofOnly<Bool> fails nothing {
+  proved require a.differs_only_under_seal(b)
+  claim result
+
+  are_alike(edit a, edit b, (edit state) => seller.view_after(state, user, id, tried))
 }
 
 // This leaves out a closed tasting's own seller. `answers_page` claims that she's shown only that

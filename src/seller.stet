@@ -4,13 +4,15 @@ import error
 import json { Json }
 import server/auth
 import server/http { Created, Reply, Request, Response, SignedIn }
+import server/rules
 import server/verbs { Verbs }
 import ./access
 import ./design { Design, Risk, RoundSizes, Rounds }
+import ./judging
 import ./paging { Page, Wanted }
-import ./state { database, name_key, NewName, State, Tasting }
+import ./state { database, name_key, NewName, State, Tasting, Try }
 import ./triangle { Order, Position }
-import ./verdict { Outcome, Test, Verdict }
+import ./verdict { Ending, Outcome, Test, Verdict }
 
 pub fn add_routes(edit router: http.Router<Text>) {
   router.write("POST /tastings", create)
@@ -20,8 +22,7 @@ pub fn add_routes(edit router: http.Router<Text>) {
   router.write("DELETE /tastings/:id/helper-key", revoke_helper_key)
   router.read("GET /tastings/:id/answers", list_answers)
 
-  // The score affects how long these take. If a slow machine gave up on one, that would tell the
-  // seller something, and save nothing.
+  // A slow machine mustn't give up on judging a large tasting.
   router.with(http.Options { cpu: 10s }, group => {
     group.write("POST /tastings/:id/end-round", end_round)
     group.write("POST /tastings/:id/close", close)
@@ -83,7 +84,7 @@ pub data TastingView {
 
 pub TastingView is Json { writes_null = true }
 
-spec fn TastingView.is_as_saved(self, state: State, id: Str) -> Bool {
+pub spec fn TastingView.is_as_saved(self, state: State, id: Str) -> Bool {
   state.tastings.row(id) is some(tasting)
     and @plates == state.plates.count_in(:under(id))
     and @answers == state.saved_answer_count(id)
@@ -177,7 +178,10 @@ pub data TastingSummary { id: Text, cheese_a: Text, cheese_b: Text, verdict: Ver
 pub TastingSummary is Json { writes_null = true }
 
 fn list(caller: SignedIn<Text>, request: Request, wanted: Wanted) -> Page<TastingSummary> {
-  access.read_as(request, caller, state => tastings_page(state, caller.id, wanted))
+  access.read_as(request, caller, state => {
+    ids = state.unjudged.all().keys().filter(id => state.tastings.get(id)?.seller == caller.id)
+    tastings_page(state.as_judged(ids), caller.id, wanted)
+  })
 }
 
 pub fn tastings_page(state: State, seller: Str, wanted: Wanted) -> Page<TastingSummary> {
@@ -198,7 +202,7 @@ pub fn tastings_page(state: State, seller: Str, wanted: Wanted) -> Page<TastingS
 }
 
 fn show(caller: SignedIn<Text>, request: Request, id: Str) -> TastingView {
-  access.read_as(request, caller, state => tasting_view(state, caller.id, id))
+  access.read_as(request, caller, state => tasting_view(state.as_judged([id]), caller.id, id))
 }
 
 pub fn tasting_view(state: State, seller: Str, id: Str) -> TastingView {
@@ -233,29 +237,38 @@ fn revoke_helper_key(caller: SignedIn<Text>, request: Request, id: Str) -> Respo
 }
 
 fn close(caller: SignedIn<Text>, request: Request, id: Str) -> Response {
-  database.write(request, caller, (state, tx) => {
-    tx.allow_when_full()  // It adds one small row, and is her only way to the answers.
-    http.json_of(200, close_tasting(edit state, tx.user_id, id))
-  })
-}
-
-pub fn close_tasting(edit state: State, seller: Str, id: Str) -> TastingView {
-  claim succeeds == ((old state).is_seller_of(seller, id) and not (old state).is_closed(id))
-  claim if succeeds {
-    state.is_fairly_judged(id, :closing) and result.is_as_saved(state, id)
-  }
-
-  tasting = access.own_tasting(state, seller, id)
-  access.check_open(state, id)
-  state.close(id)
-  view_of(state, id, tasting)
+  try_for_verdict(caller, request, id, :closing)
 }
 
 fn end_round(caller: SignedIn<Text>, request: Request, id: Str) -> Response {
-  database.write(request, caller, (state, tx) => {
-    tx.allow_when_full()  // It adds one number, or one small row.
-    http.json_of(200, judge_round(edit state, tx.user_id, id))
-  })
+  try_for_verdict(caller, request, id, :round)
+}
+
+fn try_for_verdict(caller: SignedIn<Text>, request: Request, id: Str, ending: Ending) -> Response {
+  // This reply is stored under any idempotency key, so it mustn't depend on the score either.
+  receipt = judging.write(
+    request,
+    rules.caller(caller),
+    (state, seller) => {
+      _ = access.own_tasting(state, seller, id)
+      id
+    },
+    (state, tx) => {
+      if ending is :closing { tx.allow_when_full() }  // It's her only way to the answers.
+      http.json_of(202, add_try(edit state, tx.user_id, id, ending))
+    },
+  )
+
+  if receipt.status != 202 { return receipt }  // An earlier release stored the whole reply.
+
+  // allow(mass-assignment): the text is what the write above returned.
+  tried = json.decode<Try>(receipt.bytes() else panic("a try has no token"))
+
+  // The try counts even if this is refused, so she's told how it ended all the same.
+  judging.save_judgment(id) catch _ {}
+  view = database.read(request, state => view_after(state.as_judged([id]), caller.id, id, tried))
+  reply = http.json_of(200, view)
+  if receipt.is_repeat { reply.as_repeat() } else { reply }
 }
 
 // None of this depends on the picks.
@@ -271,32 +284,36 @@ pub spec fn may_end_round(state: State, seller: Str, id: Str) -> Bool {
       != 1
 }
 
-pub fn judge_round(edit state: State, seller: Str, id: Str) -> TastingView {
-  claim succeeds == may_end_round(old state, seller, id)
-  claim if succeeds { result.is_as_saved(state, id) } else { identical(state, old state) }
-
-  // Every try is saved, either as one more undecided round or as the verdict.
-  claim if succeeds and (old state).tastings.row(id) is some(was) {
-    if (old state).is_round_undecided(id) {
-      not state.is_closed(id) and result.undecided_rounds == was.undecided_rounds + [result.answers]
-    } else {
-      state.is_fairly_judged(id, :round) and result.undecided_rounds == was.undecided_rounds
-    }
+pub fn add_try(edit state: State, seller: Str, id: Str, ending: Ending) -> Try {
+  claim succeeds == match ending {
+    :round => may_end_round(old state, seller, id)
+    :closing => (old state).is_seller_of(seller, id) and not (old state).is_closed(id)
   }
 
+  claim if fails { identical(state, old state) }
+
   tasting = access.own_tasting(state, seller, id)
-  answers = state.answer_count(id)
-  check_round(tasting, state.is_closed(id), answers)
+  match ending {
+    :round => check_round(tasting, state.is_closed(id), state.answer_count(id))
+    :closing => access.check_open(state, id)
+  }
 
-  // This is the slow part, so it's done whatever the score is. Otherwise the time that a failed
-  // save took would say how the round had ended.
-  still_open = view_of(state, id, Tasting {
-    ..tasting,
-    undecided_rounds: tasting.undecided_rounds + [answers],
-  })
+  tried = Try {
+    ending,
+    round: tasting.undecided_rounds.size + 1,
+    plates: state.plates.count_under(id),
+  }
 
-  state.end_round(id)
-  if state.is_closed(id) { view_of(state, id, tasting) } else { still_open }
+  state.record_try(id, tried)
+  tried
+}
+
+// The tasting as a try left it, once that's judged. If it stayed open, it may have gone on since.
+pub fn view_after(state: State, seller: Str, id: Str, tried: Try) -> TastingView {
+  var tasting = access.own_tasting(state, seller, id)
+  answers = tasting.undecided_rounds.get(tried.round - 1) else return view_of(state, id, tasting)
+  tasting.undecided_rounds.truncate(tried.round)
+  TastingView(id, tasting, tried.plates, answers, none)
 }
 
 const max_answers_to_end_round = 300
@@ -363,7 +380,11 @@ fn list_answers(
   id: Str,
   wanted: Wanted,
 ) -> Page<AnswerView> {
-  access.read_as(request, caller, state => answers_page(state, caller.id, id, wanted))
+  access.read_as(
+    request,
+    caller,
+    state => answers_page(state.as_judged([id]), caller.id, id, wanted),
+  )
 }
 
 pub fn answers_page(state: State, seller: Str, id: Str, wanted: Wanted) -> Page<AnswerView> {

@@ -2,11 +2,12 @@
 part proofs/seal
 
 import error
+import json { Json }
 import unicode
 import server/saved_state { Tx }
 import server/store
 import ./answer { Answer }
-import ./design { Design, RoundSizes }
+import ./design { Design, Rounds, RoundSizes }
 import ./sealed { Sealed }
 import ./triangle { block_size, Layout, Position }
 import ./verdict { Ending, Outcome }
@@ -100,6 +101,9 @@ PlateIndexes is store.Indexes<PlateKey, Plate> {
 
 fn taster_key(id: Str, name: Str) -> (Text, Text) { (id, name_key(name)) }
 
+// A try at a verdict: which round it ends and how, and how many plates had been served by then.
+pub data Try is Json { ending: Ending, round: Rounds, plates: Size }
+
 type Answers = Sealed<store.Table<PlateKey, Answer>>
 
 pub type State {
@@ -108,6 +112,9 @@ pub type State {
 
   // The plates that a helper canceled. Revoking a key cancels plates without adding rows here.
   pub spoiled: store.Table<PlateKey, ()> = store.Table(),
+
+  // A tasting's latest try, until how it ended is saved. See src/judging.stet.
+  pub readonly unjudged: store.Table<Text, Try> = store.Table(),
 
   // Only the methods that src/main.stet lists can reach these, so no route shows a running score.
   answers: Answers = Sealed(store.Table()),
@@ -240,20 +247,44 @@ inline fn State.judge(self, id: Str, ending: Ending) -> Outcome {
   verdict.judge(tasting.design, tasting.undecided_rounds, ending, answers.size, correct)
 }
 
-pub fn State.close(edit self, id: Str) {
-  claim @is_fairly_judged(id, :closing)
+pub fn State.record_try(edit self, id: Str, tried: Try) { @unjudged.insert(id, tried) }
 
-  @outcomes.insert(id, @judge(id, :closing))
+// Replaces the tasting's unjudged try, if it has one, with its outcome or its undecided round.
+pub fn State.judge_try(edit self, id: Str) {
+  claim if (old self).unjudged.row(id) is some(tried) and (old self).tastings.row(id) is some(was) {
+    if tried.ending is :round and (old self).is_round_undecided(id) {
+      identical(@outcomes, old @outcomes)
+        and @tastings.row(id) is some(now)
+        and now.undecided_rounds == was.undecided_rounds + [@saved_answer_count(id)]
+    } else {
+      @is_fairly_judged(id, tried.ending)
+    }
+  }
+
+  Try { ending, .. } = @unjudged.get(id) else return
+  outcome = @judge(id, ending)
+  @unjudged.remove(id)
+  if ending is :closing or outcome.verdict is not :undecided {
+    return @outcomes.insert(id, outcome)
+  }
+
+  var tasting = @tastings.get(id) else panic("a try is for a tasting")
+  ended = tasting.undecided_rounds
+  if @is_closed(id)
+      or ended.size + 1 >= tasting.design.rounds
+      or outcome.tasters <= (ended.last() else 0) {
+    panic("a round's try is only saved if that round may end")
+  }
+
+  tasting.undecided_rounds.push(outcome.tasters)
+  @tastings.put(id, tasting)
 }
 
-// Saves the verdict, which closes the tasting, or else that the round was undecided.
-pub fn State.end_round(edit self, id: Str) {
-  outcome = @judge(id, :round)
-  if outcome.verdict is :undecided {
-    _ = @tastings.update(id, tasting => tasting.undecided_rounds.push(outcome.tasters))
-  } else {
-    @outcomes.insert(id, outcome)
-  }
+// The State as it will be once these tastings' tries are judged.
+pub fn State.as_judged(self, ids: [Text]) -> State {
+  var judged = copy self
+  for id in ids { judged.judge_try(id) }
+  judged
 }
 
 // A helper is signed in as this prefix and the id of their tasting.
@@ -284,10 +315,17 @@ pub State is saved_state.Stored {
 
   fn rules(before: State, after: State, edit tx: Tx) {
     // A new table won't compile until it's listed here.
-    State { tastings, plates, spoiled, answers, outcomes } = after
+    State { tastings, plates, spoiled, unjudged, answers, outcomes } = after
 
-    by_its_seller = tastings.all_old_rows(before.tastings, row => row.seller == tx.user_id)
-      and tastings.all_new_values(before.tastings, row => row.seller, id => id == tx.user_id)
+    // Anyone may save how her try ended.
+    by_its_seller = tastings.all_changes(before.tastings, (id, old_row, new_row) => {
+      was = old_row else return true
+      was.seller == tx.user_id
+        or (before.unjudged.has(id)
+          and new_row is some(now)
+          and now == Tasting { ..was, undecided_rounds: now.undecided_rounds })
+    }) and tastings.all_new_values(before.tastings, row => row.seller, id => id == tx.user_id)
+
     kept_by_its_seller = tx.keeps_rule("only its seller changes a tasting", by_its_seller)
     proved require kept_by_its_seller
 
@@ -407,12 +445,41 @@ pub State is saved_state.Stored {
       tx.keeps_rule("no plate is both spoiled and answered", spoiled_is_unanswered)
     proved require kept_spoiled_is_unanswered
 
-    closed_by_seller = outcomes.all_changes(before.outcomes, (id, _, _) => {
-      before.tastings.get(id) is some(tasting) and tasting.seller == tx.user_id
+    tried_by_seller = unjudged.all_changes(before.unjudged, (id, _, new_row) => {
+      new_row is none or (before.tastings.get(id) is some(tasting) and tasting.seller == tx.user_id)
     })
 
-    kept_closed_by_seller = tx.keeps_rule("only its seller closes a tasting", closed_by_seller)
-    proved require kept_closed_by_seller
+    kept_tried_by_seller = tx.keeps_rule("only its seller tries for a verdict", tried_by_seller)
+    proved require kept_tried_by_seller
+
+    try_comes_first = outcomes.all_changes(before.outcomes, (id, _, new_row) => {
+      before.unjudged.get(id) is some(tried) and new_row?.ending == tried.ending
+    })
+      and tastings.all_changes(before.tastings, (id, old_row, new_row) => {
+        (some(was), some(now)) = (old_row, new_row) else return true
+        now.undecided_rounds == was.undecided_rounds
+          or before.unjudged.get(id)?.ending == Ending.round
+      })
+
+    kept_try_comes_first = tx.keeps_rule("a try is saved before how it ended", try_comes_first)
+    proved require kept_try_comes_first
+
+    try_stands = unjudged.all_changes(before.unjudged, (id, old_row, new_row) => {
+      has_new_round =
+        tastings.get(id)?.undecided_rounds != before.tastings.get(id)?.undecided_rounds
+      old_row is none or (new_row is none and (outcomes.has(id) or has_new_round))
+    })
+
+    kept_try_stands = tx.keeps_rule("a try stands until it's judged", try_stands)
+    proved require kept_try_stands
+
+    waiting = before.unjudged
+    waits_for_judging = plates.all_changes(before.plates, ((id, _), _, _) => not waiting.has(id))
+      and spoiled.all_changes(before.spoiled, ((id, _), _, _) => not waiting.has(id))
+      and all_changed_keys(answers, before.answers, ((id, _)) => not waiting.has(id))
+    kept_waits_for_judging =
+      tx.keeps_rule("a tasting waits for its try to be judged", waits_for_judging)
+    proved require kept_waits_for_judging
 
     rounds_stand = tastings.all_changes(before.tastings, (_, old_row, new_row) => {
       (some(was), some(now)) = (old_row, new_row) else return true

@@ -30,8 +30,9 @@ fn may_edit_tasting(before: State, user_id: Str, make_edit: fn(edit Tasting)) ->
 }
 
 test "only its seller changes a tasting" {
+  before = if each(false, true) { with_try(open_stall(), :round) } else { open_stall() }
   for user_id in ["ann", "bo", "helper:t", ""] {
-    is_edited = may_edit_tasting(open_stall(), user_id, it => { it.helper_key_hash = none })
+    is_edited = may_edit_tasting(before, user_id, it => { it.helper_key_hash = none })
     expect is_edited == (user_id == "ann")
   }
 
@@ -214,22 +215,58 @@ test "no plate is both spoiled and answered" {
   )
 }
 
-fn closed_stall() -> State {
-  var state = open_stall()
-  state.close("t")
+fn add_try(edit state: State, ending: Ending) {
+  state.unjudged.put("t", Try { ending, round: 1, plates: 1 })
+}
+
+fn with_try(before: State, ending: Ending) -> State {
+  var state = copy before
+  add_try(edit state, ending)
   state
 }
 
-test "only its seller closes a tasting" {
-  for user_id in ["ann", "bo", "helper:t", ""] {
-    expect is_allowed(open_stall(), user_id, state => state.close("t")) == (user_id == "ann")
+fn closed_stall() -> State { with_try(open_stall(), :closing).as_judged(["t"]) }
+
+test "only its seller tries for a verdict" {
+  (user_id, ending) = (each("ann", "bo", "helper:t", ""), each(Ending.all))
+  expect is_allowed(open_stall(), user_id, state => add_try(edit state, ending))
+    == (user_id == "ann")
+}
+
+test "a try is saved before how it ended" {
+  ending = each(Ending.all)
+  var before = stall_in_rounds(2, [])
+  _ = before.record_answer(("t", 1), first_answer)
+  expect is_allowed(with_try(before, ending), "", state => state.judge_try("t"))
+  for earlier in [before, with_try(before, if ending is :round { :closing } else { :round })] {
+    expect not is_allowed(earlier, "ann", state => {
+      add_try(edit state, ending)
+      state.judge_try("t")
+    })
   }
+}
+
+test "a try stands until it's judged" {
+  before = with_try(open_stall(), :round)
+  expect not is_allowed(before, "ann", state => state.unjudged.remove("t"))
+  expect not is_allowed(before, "ann", state => add_try(edit state, :closing))
+}
+
+test "a tasting waits for its try to be judged" {
+  before = with_try(open_stall(), each(Ending.all))
+  expect not is_allowed(before, "helper:t", state => add_plate(edit state, 2, :bba))
+  expect not is_allowed(before, "helper:t", state => spoil(edit state, 1))
+  expect not is_allowed(before, "", state => { _ = state.record_answer(("t", 1), first_answer) })
 }
 
 test "closing is final" {
   other_outcome = verdict.judge(Design {}, [], :closing, 6, 6)
   expect not is_allowed(closed_stall(), "ann", state => state.outcomes.remove("t"))
-  expect not is_allowed(closed_stall(), "ann", state => state.outcomes.put("t", other_outcome))
+  expect not is_allowed(
+    with_try(closed_stall(), :closing),
+    "ann",
+    state => state.outcomes.put("t", other_outcome),
+  )
   expect not is_allowed(closed_stall(), "helper:t", state => add_plate(edit state, 2, :bba))
   expect not is_allowed(closed_stall(), "helper:t", state => spoil(edit state, 1))
   expect not is_allowed(
@@ -251,7 +288,7 @@ fn stall_in_rounds(rounds: design.Rounds, undecided_rounds: RoundSizes) -> State
 }
 
 fn may_save_rounds(before: State, ended: RoundSizes) -> Bool {
-  may_edit_tasting(before, "ann", tasting => { tasting.undecided_rounds = ended })
+  may_edit_tasting(with_try(before, :round), "ann", tasting => { tasting.undecided_rounds = ended })
 }
 
 test "an undecided round is never lost or changed" {
@@ -268,20 +305,11 @@ test "an undecided round has new answers, and leaves another open" {
   expect not may_save_rounds(stall_in_rounds(3, []), [24, 48])
   expect not may_save_rounds(stall_in_rounds(2, [24]), [24, 48])
 
-  var closed = stall_in_rounds(2, [])
-  closed.close("t")
+  closed = with_try(stall_in_rounds(2, []), :closing).as_judged(["t"])
   expect not may_save_rounds(closed, [1])
 
   begun = Tasting { ..tasting_of("ann"), design: Design { rounds: 2 }, undecided_rounds: [1] }
   expect not is_allowed(State {}, "ann", state => state.tastings.insert("t", begun))
-}
-
-test "only its seller ends a round" {
-  var before = stall_in_rounds(2, [])
-  _ = before.record_answer(("t", 1), first_answer)
-  for user_id in ["ann", "bo", "helper:t", ""] {
-    expect is_allowed(before, user_id, state => state.end_round("t")) == (user_id == "ann")
-  }
 }
 
 test "no character's case or form makes another name" {

@@ -10,6 +10,7 @@ import server/rules
 import server/verbs { Verbs }
 import ./access
 import ./answer { Answer, Description }
+import ./judging
 import ./state { database, PlateKey, State }
 import ./triangle { Codes, Position }
 
@@ -29,8 +30,13 @@ pub data TicketView is Json {
   is_closed: Bool,
 }
 
+fn tasting_id(state: State, ticket: Str) -> Text {
+  ((id, _), _) = access.ticketed_plate(state, ticket)
+  id
+}
+
 fn show(_: Anyone, request: Request, ticket: Str) -> TicketView {
-  database.read(request, state => ticket_view(state, ticket))
+  database.read(request, state => ticket_view(state.as_judged([tasting_id(state, ticket)]), ticket))
 }
 
 pub fn ticket_view(state: State, ticket: Str) -> TicketView {
@@ -65,10 +71,16 @@ pub data NewAnswer is Json { code: Int, description: Description = "" }
 // The ticket is the limit, since it saves just one answer.
 fn take_answer(_: Anyone<NoLimit>, request: Request, ticket: Str, new: NewAnswer) -> Response {
   // Whether a request matches the one that's stored under its key would give the pick away.
-  database.write(request, rules.no_caller().ignore_idempotency_key(), (state, _) => {
-    save_answer(edit state, ticket, new)
-    http.empty(204)
-  })
+  nobody = rules.no_caller().ignore_idempotency_key()
+  judging.write(
+    request,
+    nobody,
+    (state, _) => tasting_id(state, ticket),
+    (state, _) => {
+      save_answer(edit state, ticket, new)
+      http.empty(204)
+    },
+  )
 }
 
 pub fn save_answer(edit state: State, ticket: Str, new: NewAnswer) {

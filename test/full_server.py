@@ -1,6 +1,6 @@
 #!/usr/bin/env python3
-"""Fills a tiny server's memory. A seller still has to be able to dismiss her helper, to end a round
-whatever its score, and to get the verdict for the answers that were saved."""
+"""Fills a tiny server's memory. A seller still has to be able to dismiss her helper, and to get the
+verdict for the answers that were saved. Ending a round is refused, whatever its score."""
 import os
 
 from served import call, open_stall, pick, sign_up, start, taste
@@ -22,8 +22,11 @@ try:
     keys = [open_stall(bo)[1] for _ in range(6)]
     assert sum(taste(key, 3000) for key in keys) < 18_000, "the server isn't full"
 
-    undecided, decided = [call("POST", f"{each}/end-round", ann) for each in in_rounds]
-    assert undecided["undecided_rounds"] == [4] and decided["result"]["verdict"] == "different"
+    undecided, decided = [call("POST", f"{each}/end-round", ann, status=507) for each in in_rounds]
+    assert undecided == decided
+    for each, verdict in zip(in_rounds, ["undecided", "different"]):
+        closed = call("POST", f"{each}/close", ann)
+        assert closed["undecided_rounds"] == [] and closed["result"]["verdict"] == verdict
 
     call("DELETE", f"{path}/helper-key", ann, status=204)
     assert call("POST", f"{path}/close", ann)["result"]["tasters"] == 66

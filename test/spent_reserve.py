@@ -14,7 +14,7 @@ try:
     paths = [stall_with_score(ann, right) for right in ENDINGS]
     before = [call("GET", path, ann) for path in paths]
 
-    others = [sign_up(f"seller{number}") for number in range(5)]
+    others = [sign_up(f"seller{number}") for number in range(20)]
     new = {"cheese_a": "a", "cheese_b": "b"}
     spare = [(other, call("POST", "/tastings", other, new, 201)["id"]) for other in others * 990]
     keys = [open_stall(bo)[1] for _ in range(6)]
