@@ -1,16 +1,24 @@
 // Scenes of a tasting that's run in rounds.
 import json
 import tasks
-import server/scenarios { kill, power_loss, set_disk_fault, start }
+import server/scenarios { kill, power_loss, set_disk_fault, start, wait }
 import ./stall {
-  answer, chance_at, is_refused, open_stall, sign_up, Stall, stall_of, verdict_of, with_design,
-  with_server, wrong_code,
+  answer, chance_at, is_refused, log_in, open_stall, sign_up, Stall, stall_of, verdict_of,
+  with_design, with_server, wrong_code,
 }
 
 with scenarios
 
 fn stall_in_rounds(rounds: Int) -> Stall {
   open_stall(tasting: with_design("\{\"rounds\":{rounds}}"))
+}
+
+fn progress(tasting: scenarios.Reply) -> (Int, Text, Int) {
+  (
+    tasting.int_at("answers"),
+    tasting.json_at("undecided_rounds"),
+    tasting.int_at("further_tasters"),
+  )
 }
 
 test "a round that has a verdict closes the tasting for good" {
@@ -174,6 +182,28 @@ test "a repeated request doesn't end another round" {
     ann.taste(right: 1, wrong: 1)
     expect retrying.end_round().body == first.body
     expect ann.seller.get(ann.path).json_at("undecided_rounds") == "[2]"
+  })
+}
+
+test "nor does one that comes days late" {
+  with_server(() => {
+    var ann = stall_in_rounds(3)
+    ann.taste(right: 10, wrong: 14)
+    first = ann.under_key("monday").end_round()
+    expect progress(first) == (24, "[24]", 49)
+    wait(25h)
+    ann.taste(right: 1, wrong: 1)
+    expect ann.under_key("monday").end_round().body == first.body
+    expect progress(ann.seller.get(ann.path)) == (26, "[24]", 47)
+
+    kill()
+    start([])
+    wait(30 * 24h)
+    ann.seller = log_in("ann")
+    expect ann.under_key("monday").end_round().body == first.body
+    expect progress(ann.seller.get(ann.path)) == (26, "[24]", 47)
+    expect progress(ann.under_key("tuesday").end_round()) == (26, "[24,26]", 56)
+    expect ann.under_key("monday").end_round().body == first.body
   })
 }
 
