@@ -207,6 +207,61 @@ test "nor does one that comes days late" {
   })
 }
 
+type Day = monday | tuesday | wednesday
+type Step = ends_round(Day) | takes_answers(Bool) | serves | closes | waits_a_day | restarts
+type Steps = List<Step> where it.size <= 10
+
+// A key is in `replies` once a round has been ended under it.
+test "whatever has happened since, a repeat gets its first reply and changes nothing" (
+  steps: Steps,
+) {
+  with_server(() => {
+    ann = stall_in_rounds(4)
+    ann.taste(right: 2, wrong: 2)
+    var replies = Map<Day, Text>()
+    for at, step in [Step.ends_round(:monday)] + steps + [:waits_a_day] {
+      match step {
+        :ends_round(day) => {
+          reply = ann.under_key(day.name).end_round()
+          if reply.status() != 409 and not replies.has(day) { replies[day] = reply.body }
+        }
+        :takes_answers(are_right) => if ann.seller.get(ann.path).json_at("result") == "null" {
+          ann.taste(right: if are_right { 6 } else { 1 }, wrong: 1)
+        }
+        :serves => _ = ann.serve("visitor {at}")
+        :closes => _ = ann.close()
+        :waits_a_day => wait(25h)
+        :restarts => {
+          kill()
+          start([])
+        }
+      }
+
+      before = ann.seller.get(ann.path).body
+      for day, first in replies { expect ann.under_key(day.name).end_round().body == first }
+      expect ann.seller.get(ann.path).body == before
+    }
+  })
+}
+
+test "whatever fails, twin requests and a late repeat end one round between them" {
+  with_server(() => {
+    ann = stall_in_rounds(4)
+    ann.taste(right: 1, wrong: 1)
+    twins = simulate(() => tasks.map_index(2, _ => ann.under_key("monday").end_round()))
+    power_loss()
+    start([])
+    wait(25h)
+
+    ann.taste(right: 1, wrong: 1)
+    late = ann.under_key("monday").end_round()
+    expect ann.seller.get(ann.path).int_at("undecided_rounds.size") == 1
+    for twin in twins {
+      expect twin.end is not :status(200) or twin.body == late.body
+    }
+  })
+}
+
 test "each try that races with an answer and with closing is saved, or else refused" {
   with_server(() => {
     ann = stall_in_rounds(4)
