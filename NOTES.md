@@ -19,6 +19,7 @@
 13. A canceled plate stays canceled for good, through new keys, rounds and restarts, and its ticket takes no answer. No reply shows that ticket as live.
 14. Canceling a plate changes no other plate or ticket, and the helper's key goes on working.
 15. A revoked key or a signed-out token shows nothing that happened afterwards.
+16. One request never spends two rounds.
 
 ## Other rules
 - With an invitation set, a `POST /join` whose body can't be read, or whose `invitation` isn't text, gets 403 `not_invited` too.
@@ -35,7 +36,7 @@
 - A request to cancel a plate ignores its idempotency key, so a repeat after closing gets 409 `closed` too.
 - No tasters can be added to a tasting that closed undecided, even if it had rounds left, since closing uses up the risks that the seller chose.
 - An answer belongs to the round in which it's sent, whenever its plate was served.
-- A request to end a round that repeats an idempotency key gets its first reply again, and ends no other round.
+- A request to end a round that repeats an idempotency key gets its first reply again, however late it comes. With another body or query, it gets 409 `key_reused`. After a day, that key may also be used for another tasting or route.
 - When both tests pass, the verdict is `different`, and the result shows that the similarity test passed too.
 - After closing, the seller sees each answer with its plate's number. The helper's list gives the name for that number, so answers aren't anonymous from then on.
 - A tasting has at most 3,000 plates. A seller has at most 20,000 in all her tastings, open or closed, and after that her helpers get 409 `seller_full`.

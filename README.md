@@ -116,6 +116,12 @@ Ending a round gets 409, and changes nothing, with the first of these that appli
 | `too_many_answers` | The tasting has more than 300 answers | Close it |
 | `would_show_score` | Just one score would be undecided, so staying open would give it away. This doesn't depend on the real score | Take more answers, or close |
 
+## Sending a request again
+
+To retry a seller's or helper's request safely, send it with an `Idempotency-Key` header, and repeat it under the same key. A repeat gets the first reply and changes nothing, though a helper's key is never shown twice. If the request served a plate that has since been canceled, the repeat gets 409 `ticket_canceled`, and serving that taster again takes a new idempotency key.
+
+**A key that ended a round lasts for good. Any other lapses after a day,** and its repeat then runs as a new request. So does the key of a round that was ended by a release from before this rule.
+
 ## What's proved, and what isn't
 
 All the proofs have these limits:
@@ -172,6 +178,7 @@ All the proofs have these limits:
 - That no reply says how a round ended unless that try was saved, through races, crashes and a failing disk.
 - That a try whose ending couldn't be saved is judged for each read, and before the tasting's next write. The proofs about replies take that as given.
 - That every route gives 401 to a key or a token that ended while its request was arriving. The compiler keeps the seller's and helper's reads from skipping that check (src/main.stet).
+- That a repeated request to end a round gets its first reply and spends no other round, however late it comes.
 - That a repeated request for a plate is refused once that plate is canceled.
 - That `GET /helper/tasting` is the same whether 31 tasters are all right or all wrong.
 - That the log has no name, ticket or description of a taster's, and that neither the log nor a reply has the invitation.

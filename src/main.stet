@@ -75,13 +75,13 @@ claim never uses state.State.judge_try except [judging.save_judgment, state.Stat
 claim never uses state.State.as_judged except [
   seller.list,
   seller.list_answers,
+  seller.reply_to_try,
   seller.show,
-  seller.try_for_verdict,
   taster.show,
 ]
 
 // A caller is checked again before she's shown the State, unless it's to say how her try ended.
-claim never uses saved_state.Database.read except [seller.try_for_verdict, taster.show]
+claim never uses saved_state.Database.read except [seller.reply_to_try, taster.show]
 
 claim never uses saved_state.Database.state except [
   access.read_as,

@@ -207,6 +207,27 @@ test "nor does one that comes days late" {
   })
 }
 
+test "a round's key belongs to one request, in one seller's tasting" {
+  with_server(() => {
+    ann = stall_in_rounds(3)
+    other = stall_of(ann.seller, with_design(`{"rounds":3}`))
+    for each_stall in [ann, other] { each_stall.taste(right: 1, wrong: 1) }
+    monday = ann.under_key("monday")
+    first = monday.end_round()
+    for reply in [other.under_key("monday").end_round(), monday.close()] {
+      expect is_refused(reply, "key_reused")
+    }
+
+    wait(25h)
+    ann.taste(right: 1, wrong: 1)
+    expect is_refused(monday.seller.post("{ann.path}/end-round", "\{}"), "key_reused")
+    expect Stall { ..ann, seller: sign_up("bo") }.under_key("monday").end_round().status() == 404
+    expect other.under_key("monday").end_round().text_at("id") == other.id
+    repeat = monday.end_round()
+    expect repeat.body == first.body and repeat.header("x-already-done") == "1"
+  })
+}
+
 type Day = monday | tuesday | wednesday
 type Step = ends_round(Day) | takes_answers(Bool) | serves | closes | waits_a_day | restarts
 type Steps = List<Step> where it.size <= 10

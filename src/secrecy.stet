@@ -117,6 +117,7 @@ pub fn judging_tells_nothing_more(edit a: State, edit b: State, id: Str) -> Proo
   prove a.outcome(id)?.tasters == b.outcome(id)?.tasters
   prove a.outcome(id)?.correct == b.outcome(id)?.correct
   prove identical(a.outcome(id), b.outcome(id))
+  prove identical(a.tastings, b.tastings) and identical(a.unjudged, b.unjudged)
   proof_only(a.differs_only_under_seal(b))
 }
 

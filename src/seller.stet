@@ -10,7 +10,7 @@ import ./access
 import ./design { Design, Risk, RoundSizes, Rounds }
 import ./judging
 import ./paging { Page, Wanted }
-import ./state { database, name_key, NewName, State, Tasting, Try }
+import ./state { database, name_key, NewName, RoundRequest, State, Tasting, Try }
 import ./triangle { Order, Position }
 import ./verdict { Ending, Outcome, Test, Verdict }
 
@@ -237,14 +237,50 @@ fn revoke_helper_key(caller: SignedIn<Text>, request: Request, id: Str) -> Respo
 }
 
 fn close(caller: SignedIn<Text>, request: Request, id: Str) -> Response {
-  try_for_verdict(caller, request, id, :closing)
+  try_for_verdict(caller, request, id, :closing, none)
 }
 
-fn end_round(caller: SignedIn<Text>, request: Request, id: Str) -> Response {
-  try_for_verdict(caller, request, id, :round)
+// The hashes of an idempotency key, and of the request that it came with.
+data Fingerprint { key: Text, request: Text }
+
+fn fingerprint_of(request: Request, body: http.Body) -> Fingerprint? {
+  key = try request.header("idempotency-key")
+  Fingerprint {
+    key: rules.hash_key(key),
+    request: rules.hash_key("{request.target()} {codec.hex(body.bytes)}"),
+  }
 }
 
-fn try_for_verdict(caller: SignedIn<Text>, request: Request, id: Str, ending: Ending) -> Response {
+fn end_round(caller: SignedIn<Text>, request: Request, id: Str, body: http.Body) -> Response {
+  fingerprint = fingerprint_of(request, body)
+
+  // A twin that's still being saved isn't found here, but the store's own key catches that.
+  if fingerprint is some(sent)
+      and access.read_as(request, caller, state => earlier_try(state, caller.id, id, sent))
+        is some(tried) {
+    return reply_to_try(caller, request, id, tried).as_repeat()
+  }
+
+  try_for_verdict(caller, request, id, :round, fingerprint)
+}
+
+fn earlier_try(state: State, seller: Str, id: Str, sent: Fingerprint) -> Try? {
+  if state.tastings.get(id)?.seller != seller { return none }
+  earlier = try state.round_requests.get((id, sent.key))
+  if earlier.hash != sent.request {
+    fail error.conflict("this key was already used for a different request", code: "key_reused")
+  }
+
+  earlier.tried
+}
+
+fn try_for_verdict(
+  caller: SignedIn<Text>,
+  request: Request,
+  id: Str,
+  ending: Ending,
+  to_remember: Fingerprint?,
+) -> Response {
   // This reply is stored under any idempotency key, so it mustn't depend on the score either.
   receipt = judging.write(
     request,
@@ -255,7 +291,12 @@ fn try_for_verdict(caller: SignedIn<Text>, request: Request, id: Str, ending: En
     },
     (state, tx) => {
       if ending is :closing { tx.allow_when_full() }  // It's her only way to the answers.
-      http.json_of(202, add_try(edit state, tx.user_id, id, ending))
+      tried = add_try(edit state, tx.user_id, id, ending)
+      if to_remember is some(sent) {
+        state.round_requests.insert((id, sent.key), RoundRequest { hash: sent.request, tried })
+      }
+
+      http.json_of(202, tried)
     },
   )
 
@@ -263,12 +304,15 @@ fn try_for_verdict(caller: SignedIn<Text>, request: Request, id: Str, ending: En
 
   // allow(mass-assignment): the text is what the write above returned.
   tried = json.decode<Try>(receipt.bytes() else panic("a try has no token"))
+  reply = reply_to_try(caller, request, id, tried)
+  if receipt.is_repeat { reply.as_repeat() } else { reply }
+}
 
+fn reply_to_try(caller: SignedIn<Text>, request: Request, id: Str, tried: Try) -> Response {
   // The try counts even if this is refused, so she's told how it ended all the same.
   judging.save_judgment(id) catch _ {}
   view = database.read(request, state => view_after(state.as_judged([id]), caller.id, id, tried))
-  reply = http.json_of(200, view)
-  if receipt.is_repeat { reply.as_repeat() } else { reply }
+  http.json_of(200, view)
 }
 
 // None of this depends on the picks.
@@ -310,6 +354,8 @@ pub fn add_try(edit state: State, seller: Str, id: Str, ending: Ending) -> Try {
 
 // The tasting as a try left it, once that's judged. If it stayed open, it may have gone on since.
 pub fn view_after(state: State, seller: Str, id: Str, tried: Try) -> TastingView {
+  claim succeeds == state.is_seller_of(seller, id)
+
   var tasting = access.own_tasting(state, seller, id)
   answers = tasting.undecided_rounds.get(tried.round - 1) else return view_of(state, id, tasting)
   tasting.undecided_rounds.truncate(tried.round)

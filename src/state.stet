@@ -104,6 +104,9 @@ fn taster_key(id: Str, name: Str) -> (Text, Text) { (id, name_key(name)) }
 // A try at a verdict: which round it ends and how, and how many plates had been served by then.
 pub data Try is Json { ending: Ending, round: Rounds, plates: Size }
 
+// A request that ended a round under an idempotency key. The hash is of its target and body.
+pub data RoundRequest { hash: Text, tried: Try }
+
 type Answers = Sealed<store.Table<PlateKey, Answer>>
 
 pub type State {
@@ -115,6 +118,9 @@ pub type State {
 
   // A tasting's latest try, until how it ended is saved. See src/judging.stet.
   pub readonly unjudged: store.Table<Text, Try> = store.Table(),
+
+  // By a tasting's id and the hash of an idempotency key. The store's own keys lapse after a day.
+  pub round_requests: store.Table<(Text, Text), RoundRequest> = store.Table(),
 
   // Only the methods that src/main.stet lists can reach these, so no route shows a running score.
   answers: Answers = Sealed(store.Table()),
@@ -315,7 +321,7 @@ pub State is saved_state.Stored {
 
   fn rules(before: State, after: State, edit tx: Tx) {
     // A new table won't compile until it's listed here.
-    State { tastings, plates, spoiled, unjudged, answers, outcomes } = after
+    State { tastings, plates, spoiled, unjudged, round_requests, answers, outcomes } = after
 
     // Anyone may save how her try ended.
     by_its_seller = tastings.all_changes(before.tastings, (id, old_row, new_row) => {
@@ -480,6 +486,11 @@ pub State is saved_state.Stored {
     kept_waits_for_judging =
       tx.keeps_rule("a tasting waits for its try to be judged", waits_for_judging)
     proved require kept_waits_for_judging
+
+    requests_stand = round_requests.all_old_rows(before.round_requests, _ => false)
+    kept_requests_stand =
+      tx.keeps_rule("a round's idempotency key is kept for good", requests_stand)
+    proved require kept_requests_stand
 
     rounds_stand = tastings.all_changes(before.tastings, (_, old_row, new_row) => {
       (some(was), some(now)) = (old_row, new_row) else return true

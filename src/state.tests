@@ -259,6 +259,18 @@ test "a tasting waits for its try to be judged" {
   expect not is_allowed(before, "", state => { _ = state.record_answer(("t", 1), first_answer) })
 }
 
+test "a round's idempotency key is kept for good" {
+  key: (Text, Text) = ("t", "monday")
+  first = RoundRequest { hash: "", tried: Try { ending: :round, round: 1, plates: 1 } }
+  var before = open_stall()
+  expect is_allowed(before, "ann", state => state.round_requests.insert(key, first))
+
+  before.round_requests.insert(key, first)
+  second = RoundRequest { ..first, tried: Try { ..first.tried, round: 2 } }
+  expect not is_allowed(before, "ann", state => state.round_requests.put(key, second))
+  expect not is_allowed(before, "ann", state => state.round_requests.remove(key))
+}
+
 test "closing is final" {
   other_outcome = verdict.judge(Design {}, [], :closing, 6, 6)
   expect not is_allowed(closed_stall(), "ann", state => state.outcomes.remove("t"))
