@@ -1,8 +1,5 @@
 # Notes
 
-## Open questions
-- Should a helper be able to cancel a plate that has been answered, say on finding only then that its codes were wrong? The ticket for canceling doesn't leave such plates out, but dropping the answer would break rule 4, and serving its taster again would break rule 8. So the request gets 409 `already_answered`, and the answer still counts.
-
 ## Rules that must always hold
 1. I'm told that my cheeses are different only if guessing would rarely do so well, by exact binomial probabilities.
 2. I'm never told that they're similar enough unless the separate similarity test passes.
