@@ -118,7 +118,7 @@ Ending a round gets 409, and changes nothing, with the first of these that appli
 
 ## Sending a request again
 
-To retry a seller's or helper's request safely, send it with an `Idempotency-Key` header, and repeat it under the same key. A repeat gets the first reply and changes nothing, though a helper's key is never shown twice. If the request served a plate that has since been canceled, the repeat gets 409 `ticket_canceled`, and serving that taster again takes a new idempotency key.
+To retry a seller's or helper's request safely, send it with an `Idempotency-Key` header, and repeat it under the same key. A repeat gets the first reply and changes nothing, though a helper's key is never shown twice, and canceling a plate just runs again. If the request served a plate that has since been canceled, the repeat gets 409 `ticket_canceled`, and serving that taster again takes a new idempotency key.
 
 **A key that ended a round lasts for good. Any other lapses after a day,** and its repeat then runs as a new request. So does the key of a round that was ended by a release from before this rule.
 
@@ -140,7 +140,7 @@ All the proofs have these limits:
 - A seller can end a round of her own tasting if, and only if, none of the five refusals applies, and a refusal changes nothing.
 - Ending a round saves the verdict if either test passes, and otherwise adds the number of answers to `undecided_rounds`.
 - A try at a verdict is saved in a change of its own, before how it ended (src/judging.stet). It stands until it's judged, and meanwhile the tasting gets no plate or answer, and no helper cancels a plate.
-- An undecided round is never removed or changed. One is only added while the tasting is open, if it has a new answer, passes neither test and leaves a round for closing. Apart from the tests, that's proved of the try, and checked again when it's judged.
+- An undecided round is never removed or changed. One is only added while the tasting is open, if it has a new answer, passes neither test and leaves a round for closing. The parts that don't depend on the score are proved when its try is saved, and checked again when that's judged.
 
 **Proved of plates and picks:**
 - Every serving order has just one right pick, which is the sample unlike the other two. No block of six plates has an order twice, so a full one has all six, and each is filled before the next begins. That each order is laid out as its name says, so that the six really differ, is only tested.
@@ -157,7 +157,7 @@ All the proofs have these limits:
 
 **Proved of secrecy** (src/secrecy.stet):
 - While a tasting is open, no reply to anyone depends on its picks or descriptions, except to say that a round was undecided. Every score that leaves a round undecided gives the same replies, until the tasting closes.
-- The write that makes a try at a verdict count saves the same rows and the same stored reply for every score. So the score can't decide whether there's room for it.
+- The write that makes a try at a verdict count saves the same rows and the same stored reply for every score. That the store then takes or refuses them alike is only tested.
 - A taster gets the same reply for a right pick as for a wrong one.
 - Each route that can reach the answers has its own proof, and the compiler keeps all other code from them (src/main.stet and src/sealed.stet).
 - One route is only partly covered. A seller's list of a closed tasting's answers holds only that tasting's. That picks in other tastings don't affect which of them are on a page is only tested.
@@ -178,7 +178,7 @@ All the proofs have these limits:
 - That no reply says how a round ended unless that try was saved, through races, crashes and a failing disk.
 - That a try whose ending couldn't be saved is judged for each read, and before the tasting's next write. The proofs about replies take that as given.
 - That every route gives 401 to a key or a token that ended while its request was arriving. The compiler keeps the seller's and helper's reads from skipping that check (src/main.stet).
-- That a repeated request to end a round gets its first reply and spends no other round, however late it comes.
+- That a repeated request to end a round gets its first reply and spends no other round, however late it comes. A round's reply is only proved right if the tasting hasn't changed since it ended.
 - That a repeated request for a plate is refused once that plate is canceled.
 - That `GET /helper/tasting` is the same whether 31 tasters are all right or all wrong.
 - That the log has no name, ticket or description of a taster's, and that neither the log nor a reply has the invitation.
