@@ -1,9 +1,9 @@
 #!/usr/bin/env python3
 """Fills a tiny server's memory. A seller still has to be able to dismiss her helper, and to get the
-verdict for the answers that were saved. Ending a round is refused, whatever its score."""
+verdict for the answers that were saved. A round has to count, or be refused and left unchanged."""
 import os
 
-from served import call, open_stall, pick, sign_up, start, taste
+from served import call, ending_of, open_stall, pick, send, sign_up, start, taste
 
 os.environ["STET_MEMORY"] = "64M"
 server = start()
@@ -22,11 +22,15 @@ try:
     keys = [open_stall(bo)[1] for _ in range(6)]
     assert sum(taste(key, 3000) for key in keys) < 18_000, "the server isn't full"
 
-    undecided, decided = [call("POST", f"{each}/end-round", ann, status=507) for each in in_rounds]
-    assert undecided == decided
-    for each, verdict in zip(in_rounds, ["undecided", "different"]):
-        closed = call("POST", f"{each}/close", ann)
-        assert closed["undecided_rounds"] == [] and closed["result"]["verdict"] == verdict
+    # Memory wavers around the limit here. spent_reserve.py ends rounds well past it.
+    for each, ending in zip(in_rounds, [(None, [4]), ("different", [])]):
+        before = call("GET", each, ann)
+        status, reply = send("POST", f"{each}/end-round", ann)
+        after = call("GET", each, ann)
+        if status == 507:
+            assert after == before
+        else:
+            assert (status, reply) == (200, after) and ending_of(after) == ending
 
     call("DELETE", f"{path}/helper-key", ann, status=204)
     assert call("POST", f"{path}/close", ann)["result"]["tasters"] == 66

@@ -62,6 +62,10 @@ def stall_with_score(seller, right):
     return path
 
 
+def ending_of(tasting):
+    return (tasting["result"] or {}).get("verdict"), tasting["undecided_rounds"]
+
+
 def taste(helper, plates):
     """Returns how many plates were served and answered before one was refused."""
     for number in range(plates):

@@ -3,7 +3,7 @@
 to be refused alike and left unchanged, or else all count."""
 import os
 
-from served import call, open_stall, send, sign_up, stall_with_score, start, taste
+from served import call, ending_of, open_stall, send, sign_up, stall_with_score, start, taste
 
 ENDINGS = {7: ("similar_enough", []), 8: (None, [24]), 13: (None, [24]), 14: ("different", [])}
 
@@ -32,7 +32,7 @@ try:
     if after == before:
         assert replies[0][0] == 507 and replies == [replies[0]] * 4, replies
         after = [call("POST", f"{path}/end-round", ann) for path in paths]
-    endings = [((each["result"] or {}).get("verdict"), each["undecided_rounds"]) for each in after]
+    endings = [ending_of(each) for each in after]
     assert endings == list(ENDINGS.values()), endings
 finally:
     server.kill()
