@@ -13,7 +13,7 @@ It listens on http://127.0.0.1:8080, and keeps its data in data/. `HOST`, `PORT`
 
 `POST /join` then needs exactly that text as `"invitation"` in its body, and otherwise gets 403 `not_invited`. Sellers who have accounts, helpers and tasters don't need it.
 
-**If the server's memory fills up, restart it with a larger `STET_MEMORY`,** as in `STET_MEMORY=1G tmp/main`. A full server gives 507 for new tastings, plates and answers and for ending a round, and may refuse sign-in. A seller who is signed in can still close a tasting or revoke a key while a small reserve lasts. All sellers share that reserve, so others can use it up.
+**If the server's memory fills up, restart it with a larger `STET_MEMORY`,** as in `STET_MEMORY=1G tmp/main`. A full server gives 507 for new tastings, plates and answers, for canceling a waiting plate and for ending a round, and may refuse sign-in. A seller who is signed in can still close a tasting or revoke a key while a small reserve lasts. All sellers share that reserve, so others can use it up.
 
 ## A tasting
 
@@ -63,7 +63,7 @@ Tasters have no accounts, so a taster is known by the name that the helper types
 4. ignores case, spaces at either end, and whether an accented letter was typed as one character or two
 5. reads `i`, `I`, `ı` and `İ` as one letter, so that Turkish names match in any case
 
-A name that's then blank gets 400. Names are shown as they were typed. **Any other spelling is another taster,** so only the helper can stop `Mary O'Neill` from coming back as `Mary ONeill`.
+A name that's then blank gets 400, and so do two cheeses whose names match. Names are shown as they were typed. **Any other spelling is another taster,** so only the helper can stop `Mary O'Neill` from coming back as `Mary ONeill`.
 
 ## The verdict
 
@@ -82,7 +82,7 @@ A new tasting may have a `design`, as in `"design": {"alpha": 0.01, "noticing_sh
 
 The result shows each test's chance as `p_value`, and the most that it could be to pass as `allowed`.
 
-`further_tasters` is the fewest more answers after which closing couldn't be undecided, whatever the score, and is 0 after either of the other verdicts. The defaults need 66 answers in all. Scores are whole numbers, so it can rise again just after it reaches 0: 66 answers always decide, 67 to 70 may not, and 71 do. Closing is final, so after `undecided`, run a new tasting, and close that when its own `further_tasters` is 0. To be able to go on instead, plan rounds.
+`further_tasters` is the fewest more answers after which closing couldn't be undecided, whatever the score, and is 0 after either of the other verdicts. The defaults need 66 answers in all. Scores are whole numbers, so it can rise again just after it reaches 0: 66 answers always decide, 67 to 70 may not, and 71 do. Closing is final, even if rounds were left, so after `undecided`, run a new tasting, and close that when its own `further_tasters` is 0. To be able to go on instead, plan rounds.
 
 ## A tasting in rounds
 
@@ -118,7 +118,7 @@ Ending a round gets 409, and changes nothing, with the first of these that appli
 
 ## Sending a request again
 
-To retry a seller's or helper's request safely, send it with an `Idempotency-Key` header, and repeat it under the same key. A repeat gets the first reply and changes nothing, though a helper's key is never shown twice, and canceling a plate just runs again. If the request served a plate that has since been canceled, the repeat gets 409 `ticket_canceled`, and serving that taster again takes a new idempotency key.
+To retry a seller's or helper's request safely, send it with an `Idempotency-Key` header, and repeat it under the same key. A repeat gets the first reply and changes nothing, though a helper's key is never shown twice, and canceling a plate just runs again. If the request served a plate that has since been canceled in either way, the repeat gets 409 `ticket_canceled`, even after closing. Serving that taster again takes a new idempotency key.
 
 **A key that ended a round lasts for good. Any other lapses after a day,** and its repeat then runs as a new request. So does the key of a round that was ended by a release from before this rule.
 
