@@ -1,7 +1,7 @@
 // Scenes in which a key or a token ends while its request is still arriving.
 import tasks
 import server/scenarios { Reply, TestClient, served_routes, wait }
-import ./stall { hire_helper, log_in, open_stall, two_cheeses, with_design, with_server }
+import ./stall { hire_helper, in_rounds, log_in, open_stall, two_cheeses, with_server }
 
 with scenarios
 
@@ -57,7 +57,7 @@ test "every route refuses a key or a token that ended while its request was arri
   with_server(() => {
     for at, (method, pattern) in served_routes() {
       if public_paths.has(pattern) { continue }
-      ann = open_stall("ann{at}", with_design(`{"rounds":3}`))
+      ann = open_stall("ann{at}", in_rounds(3))
       ann.taste(right: 1, wrong: 1)
       is_for_helper = pattern.starts_with("/helper/")
       path = pattern.replace(":id", ann.id).replace(":number", "1")

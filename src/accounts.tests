@@ -2,7 +2,7 @@ import json
 import server/scenarios {
   Reply, anonymous, checkpoint, kill, run_command, start, stored_rows, wait,
 }
-import ./stall { sign_up, stall_of, with_server }
+import ./stall { is_refused, sign_up, stall_of, with_server }
 
 with scenarios
 
@@ -24,12 +24,12 @@ test "with an invitation set, only a new seller needs it" {
     expect ann.close().int_at("result.tasters") == 3
 
     refusal = join_with("bob", none)
-    expect refusal.status() == 403 and refusal.text_at("error") == "not_invited"
+    expect is_refused(refusal, "not_invited", status: 403)
     expect join_with("bob", `"Curds-and-whey-2027"`).body == refusal.body
     expect join_with("ann", none).body == refusal.body
     expect anonymous().post("/login", "name=bob&password=bob+password", :form).status() == 401
 
-    expect join_with("ann", json.quote(right_text)).text_at("error") == "taken"
+    expect is_refused(join_with("ann", json.quote(right_text)), "taken")
     expect join_with("bob", json.quote(right_text)).status() == 200
     expect stall.log_in("bob").get("/tastings").status() == 200
   })
@@ -41,10 +41,10 @@ test "nothing but the exact text makes an account" (drawn: Text) {
     before = stored_rows()
     near_misses: List<Text> = ["", right_text[..18], "{right_text} ", "{right_text}\u{0}", drawn]
     for sent in near_misses.map(text => json.quote(text)) + not_text {
-      expect join_with("bob", sent).text_at("error") == "not_invited"
+      expect is_refused(join_with("bob", sent), "not_invited", status: 403)
     }
 
-    expect anonymous().post("/join", drawn).text_at("error") == "not_invited"
+    expect is_refused(anonymous().post("/join", drawn), "not_invited", status: 403)
     expect stored_rows() == before
     form = "name=bob&password=bob+password&invitation={right_text}"
     expect anonymous().post("/join", form, :form).status() == 200

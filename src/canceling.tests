@@ -2,8 +2,8 @@
 import tasks
 import server/scenarios { anonymous, kill, power_loss, start, stored_rows }
 import ./stall {
-  Stall, answer, expect_whole_blocks, is_refused, odd_code, open_stall, stall_of, ticket_path,
-  verdict_of, with_design, with_server,
+  answer, expect_whole_blocks, is_refused, odd_code, open_stall, restart, restart_after_power_loss,
+  Stall, stall_in_rounds, stall_of, ticket_path, verdict_of, with_server,
 }
 
 with scenarios
@@ -56,12 +56,11 @@ test "a canceled plate isn't in the verdict, and none is canceled after closing"
 
 test "a plate from an earlier round stays canceled through a restart, and is no new answer" {
   with_server(() => {
-    ann = open_stall(tasting: with_design(`{"rounds":3}`))
+    ann = stall_in_rounds(3)
     ann.taste(right: 10, wrong: 14)
     (zoe, yan) = (ann.serve("Zoe"), ann.serve("Yan"))
     expect ann.end_round().status() == 200 and ann.cancel(25).status() == 200
-    kill()
-    start([])
+    restart()
 
     expect anonymous().get(ticket_path(zoe)).json_at("is_canceled") == "true"
     tasting = ann.seller.get(ann.path)
@@ -80,7 +79,7 @@ test "a helper can only cancel a plate of her own tasting" {
     plates = List.filled_by(4, at => other.serve("taster {at}"))
     for number in ["0", "4", "-1", "1.5", "one", "99999999999999999999"] {
       refusal = ann.helper.post("/helper/plates/{number}/cancel", "")
-      expect refusal.status() == 404 and refusal.text_at("error") == "not_found"
+      expect is_refused(refusal, "not_found", status: 404)
       expect not refusal.text_at("message").is_empty()
     }
 
@@ -177,8 +176,7 @@ test "whatever fails, a plate that the helper was told is canceled stays so" {
     ann = open_stall()
     (zoe, yan) = (ann.serve("Zoe"), ann.serve("Yan"))
     replies = simulate(() => tasks.map_index(2, _ => ann.cancel(1)))
-    power_loss()
-    start([])
+    restart_after_power_loss()
 
     if replies.any(reply => reply.end is :status(200)) {
       expect is_refused(answer(zoe, odd_code(zoe)), "ticket_canceled")
@@ -231,10 +229,7 @@ test "a repeat is refused if its ticket is canceled, and otherwise gets its firs
         }
         :replaces_key => ann.replace_key()
         :closes => _ = ann.close()
-        :restarts => {
-          kill()
-          start([])
-        }
+        :restarts => restart()
       }
 
       for at, first in plates {

@@ -4,8 +4,8 @@ import tasks
 import unicode
 import server/scenarios { anonymous, kill, start }
 import ./stall {
-  answer, expect_whole_blocks, hire_helper, is_refused, odd_code, open_stall, sign_up, Stall,
-  ticket_path, two_cheeses, with_server,
+  answer, expect_whole_blocks, hire_helper, is_refused, odd_code, open_stall, restart, sign_up,
+  Stall, ticket_path, two_cheeses, with_server,
 }
 
 with scenarios
@@ -26,7 +26,7 @@ test "only the seller issues a key, and it works until she revokes it" {
     ann = open_stall()
     (bo, key_path) = (sign_up("bo"), "{ann.path}/helper-key")
     expect bo.post(key_path, "").status() == 404 and bo.delete(key_path).status() == 404
-    expect ann.seller.post(key_path, "").text_at("error") == "key_exists"
+    expect is_refused(ann.seller.post(key_path, ""), "key_exists")
     expect ann.helper.get("/helper/tasting").status() == 200
 
     expect ann.seller.delete(key_path).status() == 204
@@ -51,7 +51,7 @@ test "a dismissed helper can't make up a verdict with the tickets that they kept
   with_server(() => {
     ann = open_stall()
     kept = List.filled_by(6, at => ann.serve("nobody {at}"))
-    expect ann.seller.delete("{ann.path}/helper-key").status() == 204
+    ann.revoke_key()
     for plate in kept { _ = answer(plate, odd_code(plate)) }
     expect ann.close().text_at("result.verdict") == "undecided"
   })
@@ -64,19 +64,17 @@ test "a taster whose plate was canceled is served again under her own name" {
     expect answer(yan, odd_code(yan)).status() == 204
 
     ann.replace_key()
-    expect ann.serve("Yan").text_at("error") == "already_served"
+    expect is_refused(ann.serve("Yan"), "already_served")
     second = ann.serve("zoe")
     expect second.status() == 201 and second.int_at("number") == 3
-    expect ann.serve("zoe").text_at("error") == "already_served"
+    expect is_refused(ann.serve("zoe"), "already_served")
 
     ann.replace_key()
-    kill()
-    start([])
+    restart()
     third = ann.serve("Zoe")
     expect third.int_at("number") == 4
     for canceled in [zoe, second] {
-      refusal = answer(canceled, odd_code(canceled))
-      expect refusal.status() == 409 and refusal.text_at("error") == "ticket_canceled"
+      expect is_refused(answer(canceled, odd_code(canceled)), "ticket_canceled")
     }
 
     expect answer(third, odd_code(third)).status() == 204
@@ -128,7 +126,7 @@ test "a first answer counts if, and only if, its plate hasn't been canceled" (st
           waiting.retain(other => other != number)
         }
         :revoke | :replace_key => {
-          expect ann.seller.delete("{ann.path}/helper-key").status() == 204
+          ann.revoke_key()
           waiting.clear()
           has_key = step is :replace_key
           if has_key { ann.helper = hire_helper(ann.seller, ann.id) }
@@ -142,10 +140,7 @@ test "a first answer counts if, and only if, its plate hasn't been canceled" (st
           counted += waiting.size
           waiting.clear()
         }
-        :restart => {
-          kill()
-          start([])
-        }
+        :restart => restart()
       }
     }
 
@@ -180,10 +175,7 @@ test "a taster is served if, and only if, she has no answer and no live ticket" 
           ann.replace_key()
           held.retain((taster, _) => answered.has(taster))
         }
-        :finds_restart => {
-          kill()
-          start([])
-        }
+        :finds_restart => restart()
       }
     }
 
@@ -214,10 +206,7 @@ test "each block has all six orders, across a restart and beside another tasting
     for number in 1..=18 {
       expect ann.serve("taster {number}").status() == 201
       expect bo.serve("taster {number}").status() == 201
-      if number == 8 {
-        kill()
-        start([])
-      }
+      if number == 8 { restart() }
     }
 
     expect_whole_blocks(ann, 18)
@@ -258,7 +247,7 @@ test "a taster gets one plate, however their name is typed" {
     ann = open_stall()
     expect ann.serve("Zoë").status() == 201
     for name in ["Zoë", " ZOË ", "zoe\u{308}"] {
-      expect ann.serve(name).text_at("error") == "already_served"
+      expect is_refused(ann.serve(name), "already_served")
     }
 
     expect ann.serve("\u{a0}").status() == 400
@@ -278,8 +267,7 @@ test "a slip in typing doesn't make another taster, and another spelling does" {
       "Mary \u{200b} O'Neill",
       "\u{feff} Mary O'Neill",
     ] {
-      refusal = ann.serve(name)
-      expect refusal.status() == 409 and refusal.text_at("error") == "already_served"
+      expect is_refused(ann.serve(name), "already_served")
     }
 
     for name in ["Mary ONeill", "MaryO'Neill", "Jo  Lee"] {
@@ -303,7 +291,7 @@ test "a Turkish name is one taster, or one cheese, in any case" {
       == ["Isik", "İpek", "Işık", "Yılmaz"]
 
     refusal = ann.seller.post("/tastings", `{"cheese_a":"Işık","cheese_b":"IŞIK"}`)
-    expect refusal.status() == 400 and refusal.text_at("error") == "same_cheese"
+    expect is_refused(refusal, "same_cheese", status: 400)
   })
 }
 

@@ -2,14 +2,15 @@
 import tasks
 import server/scenarios { Reply, anonymous, power_loss, set_disk_fault, start, stored_rows }
 import ./stall {
-  answer, is_refused, open_stall, Stall, ticket_path, with_design, with_server, wrong_code,
+  answer, is_refused, restart_after_power_loss, Stall, stall_in_rounds, ticket_path, with_server,
+  wrong_code,
 }
 
 with scenarios
 
 // A round is undecided with 2 right, and different with 4. Zoe's plate is waiting.
 fn stall_with_four_answers(right: Int) -> (Stall, Reply) {
-  ann = open_stall(tasting: with_design(`{"rounds":3}`))
+  ann = stall_in_rounds(3)
   ann.taste(right, wrong: 4 - right)
   (ann, ann.serve("Zoe"))
 }
@@ -77,8 +78,7 @@ test "whatever fails, an answer that races with a round is in its verdict if it 
     (ann, zoe) = stall_with_four_answers(right: 4)
     (_, answered) =
       simulate(() => tasks.all(() => ann.end_round(), () => answer(zoe, stall.odd_code(zoe))))
-    power_loss()
-    start([])
+    restart_after_power_loss()
 
     _ = ann.end_round()
     saved = ann.seller.get(ann.path)

@@ -5,8 +5,8 @@ import server/request_search
 import server/scenarios { Reply, TestClient, anonymous }
 import server/two_worlds
 import ./stall {
-  answer, hire_helper, log_in, odd_code, open_stall, wrong_code, sign_up, stall_of, ticket_path,
-  with_design, with_server,
+  answer, hire_helper, in_rounds, log_in, odd_code, open_stall, sign_up, stall_in_rounds, stall_of,
+  ticket_path, with_server, wrong_code,
 }
 
 with scenarios
@@ -62,7 +62,7 @@ test "nobody can learn a pick or a score while the tasting is open" {
   two_worlds.run(
     with_server,
     worlds => {
-      (ann, zoe) = (open_stall(tasting: with_design(`{"rounds":3}`)), sign_up("zoe"))
+      (ann, zoe) = (stall_in_rounds(3), sign_up("zoe"))
       ann.taste(right: 1, wrong: 1)
       expect ann.end_round().status() == 200
       plate = ann.serve("Zoe")
@@ -87,7 +87,7 @@ test "nor can they after many answers, on a full block, or through another tasti
     with_server,
     worlds => {
       (ann, zoe) = (open_stall(), sign_up("zoe"))
-      other = stall_of(ann.seller, with_design(`{"rounds":2}`))
+      other = stall_of(ann.seller, in_rounds(2))
       other.taste(right: 2, wrong: 1)
       for number in 1..=tasters {
         plate = ann.serve("taster {number}")

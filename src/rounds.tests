@@ -3,15 +3,11 @@ import json
 import tasks
 import server/scenarios { kill, power_loss, set_disk_fault, start, wait }
 import ./stall {
-  answer, chance_at, is_refused, log_in, open_stall, sign_up, Stall, stall_of, verdict_of,
-  with_design, with_server, wrong_code,
+  answer, chance_at, in_rounds, is_refused, log_in, open_stall, restart, restart_after_power_loss,
+  sign_up, Stall, stall_in_rounds, stall_of, verdict_of, with_design, with_server, wrong_code,
 }
 
 with scenarios
-
-fn stall_in_rounds(rounds: Int) -> Stall {
-  open_stall(tasting: with_design("\{\"rounds\":{rounds}}"))
-}
 
 fn progress(tasting: scenarios.Reply) -> (Int, Text, Int) {
   (
@@ -44,7 +40,7 @@ test "a round that has a verdict closes the tasting for good" {
 test "an undecided round leaves the tasting open, and looks the same whatever the score" {
   with_server(() => {
     low = stall_in_rounds(3)
-    high = stall_of(low.seller, with_design(`{"rounds":3}`))
+    high = stall_of(low.seller, in_rounds(3))
     replies = [(low, 8), (high, 13)].map(((ann, right)) => {
       ann.taste(right, wrong: 24 - right)
       expect ann.seller.get(ann.path).int_at("further_tasters") == 42
@@ -69,8 +65,7 @@ fn second_evening(right: Int) -> Stall {
   ann.taste(right: 10, wrong: 14)
   waiting = [ann.serve("Zoë"), ann.serve("Yann")]
   expect ann.end_round().json_at("undecided_rounds") == "[24]"
-  kill()
-  start([])
+  restart()
 
   for plate in waiting { expect answer(plate, wrong_code(plate)).status() == 204 }
   ann.taste(right: right - 10, wrong: 32 - right)
@@ -196,8 +191,7 @@ test "nor does one that comes days late" {
     expect ann.under_key("monday").end_round().body == first.body
     expect progress(ann.seller.get(ann.path)) == (26, "[24]", 47)
 
-    kill()
-    start([])
+    restart()
     wait(30 * 24h)
     ann.seller = log_in("ann")
     expect ann.under_key("monday").end_round().body == first.body
@@ -210,7 +204,7 @@ test "nor does one that comes days late" {
 test "a round's key belongs to one request, in one seller's tasting" {
   with_server(() => {
     ann = stall_in_rounds(3)
-    other = stall_of(ann.seller, with_design(`{"rounds":3}`))
+    other = stall_of(ann.seller, in_rounds(3))
     for each_stall in [ann, other] { each_stall.taste(right: 1, wrong: 1) }
     monday = ann.under_key("monday")
     first = monday.end_round()
@@ -252,10 +246,7 @@ test "whatever has happened since, a repeat gets its first reply and changes not
         :serves => _ = ann.serve("visitor {at}")
         :closes => _ = ann.close()
         :waits_a_day => wait(25h)
-        :restarts => {
-          kill()
-          start([])
-        }
+        :restarts => restart()
       }
 
       before = ann.seller.get(ann.path).body
@@ -270,8 +261,7 @@ test "whatever fails, twin requests and a late repeat end one round between them
     ann = stall_in_rounds(4)
     ann.taste(right: 1, wrong: 1)
     twins = simulate(() => tasks.map_index(2, _ => ann.under_key("monday").end_round()))
-    power_loss()
-    start([])
+    restart_after_power_loss()
     wait(25h)
 
     ann.taste(right: 1, wrong: 1)
@@ -311,8 +301,7 @@ test "whatever fails, a seller learns how a round ended only if that was saved" 
       tasks.all(() => ann.end_round(), () => ann.end_round(), () => ann.seller.get(ann.path))
     })
 
-    power_loss()
-    start([])
+    restart_after_power_loss()
     is_told = [first, second, look].any(reply => {
       reply.end is :status(_)
         and ["[4]", "no_new_answers", "verdict", `"closed"`].any(sign => reply.body.contains(sign))
@@ -332,7 +321,7 @@ test "whatever fails, a seller learns how a round ended only if that was saved" 
 test "a round that the disk can't save gets the same refusal, whatever its score" {
   with_server(() => {
     undecided = stall_in_rounds(3)
-    decided = stall_of(undecided.seller, with_design(`{"rounds":3}`))
+    decided = stall_of(undecided.seller, in_rounds(3))
     undecided.taste(right: 2, wrong: 2)
     decided.taste(right: 4, wrong: 0)
     set_disk_fault(:full)

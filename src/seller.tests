@@ -1,8 +1,8 @@
 import tasks
 import server/scenarios { anonymous, power_loss, start }
 import ./stall {
-  answer, odd_code, open_stall, sign_up, ticket_path, two_cheeses, with_design, with_server,
-  wrong_code,
+  answer, is_refused, odd_code, open_stall, restart_after_power_loss, sign_up, ticket_path,
+  two_cheeses, with_design, with_server, wrong_code,
 }
 
 with scenarios
@@ -49,7 +49,7 @@ test "a tasting needs a seller, two cheeses and risks in range" {
 test "a slip in typing doesn't make another cheese" {
   with_server(() => {
     refusal = sign_up("ann").post("/tastings", `{"cheese_a":"Farm Brie","cheese_b":"farm  brie"}`)
-    expect refusal.status() == 400 and refusal.text_at("error") == "same_cheese"
+    expect is_refused(refusal, "same_cheese", status: 400)
   })
 }
 
@@ -86,8 +86,7 @@ test "closing gives the verdict for the answers that came" {
     expect ann.seller.get("/tastings").text_at("items.0.verdict") == expected
     expect closed.int_at("plates") == 25 and closed.int_at("answers") == 24
 
-    power_loss()
-    start([])
+    restart_after_power_loss()
     expect ann.seller.get(ann.path).body == closed.body
   })
 }
@@ -117,7 +116,7 @@ test "only the seller closes a tasting, and then nothing more is taken" {
     closed = ann.close()
 
     for refused in [ann.serve("Yann"), answer(plate, odd_code(plate)), ann.close()] {
-      expect refused.status() == 409 and refused.text_at("error") == "closed"
+      expect is_refused(refused, "closed")
     }
 
     expect anonymous().get(ticket_path(plate)).json_at("is_closed") == "true"
@@ -142,8 +141,7 @@ test "whatever fails, a score is shown only if the closing was saved" {
     ann.taste(right: 2, wrong: 1)
     closed = simulate(() => ann.close())
 
-    power_loss()
-    start([])
+    restart_after_power_loss()
     is_shown = closed.end is :status(_) and closed.contains("correct")  // A crash sends no reply.
     if is_shown { expect ann.seller.get(ann.path).body == closed.body }
   })
@@ -170,7 +168,7 @@ test "the first answers and their descriptions are shown once the tasting has cl
     _ = answer(plates[2], wrong_code(plates[2]), "saltier")
     _ = answer(plates[2], odd_code(plates[2]), "no, this one")
     _ = answer(plates[0], odd_code(plates[0]), "nuttier")
-    expect ann.seller.get("{ann.path}/answers").text_at("error") == "still_open"
+    expect is_refused(ann.seller.get("{ann.path}/answers"), "still_open")
 
     expect ann.close().int_at("result.correct") == 1
     answers = ann.seller.get("{ann.path}/answers")

@@ -1,9 +1,20 @@
 // Steps that the scenes share. They run the real server on a simulated network, disk and clock.
 import json
-import server/scenarios { Reply, TestClient, anonymous, as_user }
+import server/scenarios { Reply, TestClient, anonymous, as_user, kill, power_loss, start }
 import ./main
 
 pub fn with_server(scene: fn()) { scenarios.run(main.main, scene) }
+
+pub fn restart() {
+  kill()
+  start([])
+}
+
+// This also loses whatever the server hadn't synced.
+pub fn restart_after_power_loss() {
+  power_loss()
+  start([])
+}
 
 pub fn sign_up(name: Str) -> TestClient {
   as_user(name).with_login(anonymous().post("/join", "name={name}&password={name}+password", :form))
@@ -20,6 +31,8 @@ pub fn with_design(design: Str) -> Text {
   `{"cheese_a":"Aged","cheese_b":"Young","design":` + design + "}"
 }
 
+pub fn in_rounds(rounds: Int) -> Text { with_design("\{\"rounds\":{rounds}}") }
+
 pub fn hire_helper(seller: TestClient, id: Str) -> TestClient {
   key = seller.post("/tastings/{id}/helper-key", "").text_at("key")
   as_user("{seller.name}'s helper").with_header("authorization", "Bearer {key}")
@@ -31,6 +44,8 @@ pub data Stall { seller: TestClient, helper: TestClient, id: Text, path: Text }
 pub fn open_stall(name: Str = "ann", tasting: Str = two_cheeses) -> Stall {
   stall_of(sign_up(name), tasting)
 }
+
+pub fn stall_in_rounds(rounds: Int) -> Stall { open_stall(tasting: in_rounds(rounds)) }
 
 pub fn stall_of(seller: TestClient, tasting: Str = two_cheeses) -> Stall {
   id = seller.post("/tastings", tasting).text_at("id")
@@ -104,8 +119,8 @@ pub fn Stall.close(self) -> Reply { @seller.post("{@path}/close", "") }
 
 pub fn Stall.end_round(self) -> Reply { @seller.post("{@path}/end-round", "") }
 
-pub fn is_refused(reply: Reply, code: Str) -> Bool {
-  reply.status() == 409 and reply.text_at("error") == code
+pub fn is_refused(reply: Reply, code: Str, status: Int = 409) -> Bool {
+  reply.status() == status and reply.text_at("error") == code
 }
 
 pub fn chance_at(reply: Reply, path: Str) -> Text {

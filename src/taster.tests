@@ -1,6 +1,9 @@
 import tasks
 import server/scenarios { anonymous, checkpoint, power_loss, start, stored_rows }
-import ./stall { answer, odd_code, open_stall, ticket_path, with_server, wrong_code }
+import ./stall {
+  answer, is_refused, odd_code, open_stall, restart_after_power_loss, ticket_path, with_server,
+  wrong_code,
+}
 
 with scenarios
 
@@ -34,7 +37,7 @@ test "a second answer is refused in the same words, whatever it picks" {
 
     first = stored_rows("answers")
     (same, other) = (answer(plate, wrong_code(plate)), answer(plate, odd_code(plate)))
-    expect same.text_at("error") == "already_answered" and same.body == other.body
+    expect is_refused(same, "already_answered") and same.body == other.body
     expect first.size == 1 and stored_rows("answers") == first
   })
 }
@@ -44,9 +47,9 @@ test "after a revocation, only a taster who hadn't answered is sent for a new pl
     ann = open_stall()
     (early, late) = (ann.serve("Zoë"), ann.serve("Yann"))
     expect answer(early, odd_code(early)).status() == 204
-    expect ann.seller.delete("{ann.path}/helper-key").status() == 204
-    expect answer(early, odd_code(early)).text_at("error") == "already_answered"
-    expect answer(late, odd_code(late)).text_at("error") == "ticket_canceled"
+    ann.revoke_key()
+    expect is_refused(answer(early, odd_code(early)), "already_answered")
+    expect is_refused(answer(late, odd_code(late)), "ticket_canceled")
   })
 }
 
@@ -64,7 +67,7 @@ test "an idempotency key can't be used to find out what was picked" {
 test "a mistyped code or too long a description doesn't use up the answer" {
   with_server(() => {
     plate = open_stall().serve("Zoë")
-    expect answer(plate, 42).text_at("error") == "unknown_code"
+    expect is_refused(answer(plate, 42), "unknown_code", status: 400)
     expect answer(plate, odd_code(plate), "é".repeat(501)).status() == 400
     expect answer(plate, odd_code(plate), "é".repeat(500)).status() == 204
   })
@@ -98,8 +101,7 @@ test "whatever fails, an accepted answer is kept, and a retry doesn't count twic
     retry = answer(plate, odd_code(plate))
     if first.end is :status(204) { expect retry.status() == 409 }
 
-    power_loss()
-    start([])
+    restart_after_power_loss()
     expect stored_rows("answers").size == 1
   })
 }
