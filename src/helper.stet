@@ -8,10 +8,9 @@ import server/store
 import server/verbs { Verbs }
 import ./access
 import ./judging
+import ./names { NewName }
 import ./paging { Page, Wanted }
-import ./state {
-  helper_prefix, max_plates, max_plates_per_seller, NewName, Plate, PlateKey, State, Tasting,
-}
+import ./state { helper_prefix, max_plates, max_plates_per_seller, Plate, PlateKey, State, Tasting }
 import ./triangle { block_size, Layout, Order, Position }
 
 pub fn add_routes(edit router: http.Router<Text>) {

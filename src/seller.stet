@@ -9,8 +9,9 @@ import server/verbs { Verbs }
 import ./access
 import ./design { Design, Risk, RoundSizes, Rounds }
 import ./judging
+import ./names { name_key, NewName }
 import ./paging { Page, Wanted }
-import ./state { database, name_key, NewName, RoundRequest, State, Tasting, Try }
+import ./state { database, RoundRequest, State, Tasting, Try }
 import ./triangle { Order, Position }
 import ./verdict { Ending, Outcome, Test, Verdict }
 

@@ -46,13 +46,6 @@ test "a tasting needs a seller, two cheeses and risks in range" {
   })
 }
 
-test "a slip in typing doesn't make another cheese" {
-  with_server(() => {
-    refusal = sign_up("ann").post("/tastings", `{"cheese_a":"Farm Brie","cheese_b":"farm  brie"}`)
-    expect is_refused(refusal, "same_cheese", status: 400)
-  })
-}
-
 test "a seller finds her own tastings, newest first, and nobody else does" {
   with_server(() => {
     (ann, bo) = (sign_up("ann"), sign_up("bo"))

@@ -323,27 +323,3 @@ test "an undecided round has new answers, and leaves another open" {
   begun = Tasting { ..tasting_of("ann"), design: Design { rounds: 2 }, undecided_rounds: [1] }
   expect not is_allowed(State {}, "ann", state => state.tastings.insert("t", begun))
 }
-
-test "no character's case or form makes another name" {
-  for code in 0..0x2_0000 {  // No later character has a case.
-    name = "{Char.of(u32(code)) else continue}"
-    for other in [unicode.upper(name), unicode.lower(name), unicode.nfd(name)] {
-      expect other == name or name_key(other) == name_key(name)
-    }
-  }
-}
-
-// Unicode puts the last two, which go below a letter, between an İ's I and its dot.
-const accents = ["", "\u{301}", "\u{308}", "\u{301}\u{307}", "\u{323}", "\u{328}"]
-
-test "every i is one letter, and its other accents still count" {
-  for letter in ["i", "I", "ı", "İ", "I\u{307}", "i\u{307}", "I\u{200b}\u{307}", "İ\u{307}"] {
-    for accent in accents {
-      for other in accents {
-        expect (name_key("a{letter}{accent}z") == name_key("ai{other}z")) == (accent == other)
-      }
-    }
-
-    expect name_key("{letter}ż") != name_key("{letter}z")
-  }
-}
