@@ -1,9 +1,20 @@
-// Scenes in which a key or a token ends while its request is still arriving.
+// Scenes of who may use which route, even if a key or a token ends while its request is arriving.
 import tasks
-import server/scenarios { Reply, TestClient, served_routes, wait }
+import server/scenarios { anonymous, Reply, served_routes, TestClient, wait }
 import ./stall { hire_helper, in_rounds, log_in, open_stall, two_cheeses, with_server }
 
 with scenarios
+
+test "a helper's key opens the helper's routes, and no others" {
+  with_server(() => {
+    ann = open_stall()
+    expect ann.helper.get("/helper/tasting").body == two_cheeses
+    expect ann.helper.get(ann.path).status() == 401
+    expect ann.helper.post("/tastings", two_cheeses).status() == 401
+    expect ann.seller.get("/helper/tasting").status() == 401
+    expect anonymous().get("/helper/tasting").status() == 401
+  })
+}
 
 // Sends the headers at once, and ends the body after `meanwhile` has run.
 fn held(

@@ -1,3 +1,4 @@
+// Scenes of signing up, with and without an invitation.
 import json
 import server/scenarios {
   Reply, anonymous, checkpoint, kill, run_command, start, stored_rows, wait,

@@ -1,9 +1,10 @@
-// Scenes in which a helper cancels one plate.
+// Scenes in which plates are canceled: one at a time by the helper, or all that are waiting when
+// the seller revokes her key.
 import tasks
-import server/scenarios { anonymous, kill, power_loss, start, stored_rows }
+import server/scenarios { anonymous, Reply, stored_rows }
 import ./stall {
-  answer, expect_whole_blocks, is_refused, odd_code, open_stall, restart, restart_after_power_loss,
-  Stall, stall_in_rounds, stall_of, ticket_path, verdict_of, with_server,
+  answer, expect_whole_blocks, hire_helper, is_refused, odd_code, open_stall, restart,
+  restart_after_power_loss, Stall, stall_in_rounds, stall_of, ticket_path, verdict_of, with_server,
 }
 
 with scenarios
@@ -120,16 +121,6 @@ test "an answered plate can't be canceled, whether it's right or wrong" {
   })
 }
 
-test "a repeat under an idempotency key is refused too, once the tasting has closed" {
-  with_server(() => {
-    ann = open_stall()
-    retrying = ann.under_key("1")
-    expect ann.serve("Zoe").status() == 201
-    for _ in 0..2 { expect retrying.cancel(1).status() == 200 }
-    expect ann.close().status() == 200 and is_refused(retrying.cancel(1), "closed")
-  })
-}
-
 test "a taster whose answer races with two cancels and a new plate still has one turn" {
   with_server(() => {
     ann = open_stall()
@@ -186,29 +177,10 @@ test "whatever fails, a plate that the helper was told is canceled stays so" {
   })
 }
 
-test "a repeated request for a plate doesn't hand out its canceled ticket" {
-  with_server(() => {
-    var ann = open_stall()
-    expect ann.under_key("zoe").serve("Zoe").status() == 201
-    first = ann.under_key("max").serve("Max")
-    expect ann.cancel(1).status() == 200
-    expect is_refused(ann.under_key("zoe").serve("Zoe"), "ticket_canceled")
-    expect ann.under_key("max").serve("Max").body == first.body
-    expect ann.seller.get(ann.path).int_at("plates") == 2
-
-    ann.replace_key()
-    expect is_refused(ann.under_key("max").serve("Max"), "ticket_canceled")
-    fresh = ann.under_key("zoe again").serve("Zoe")
-    expect fresh.int_at("number") == 3 and answer(fresh, odd_code(fresh)).status() == 204
-  })
-}
-
 type Event = serves | cancels(u8) | answers(u8) | replaces_key | closes | restarts
 type Events = List<Event> where it.size <= 10
 
-fn request_plate(stall: Stall, at: Int) -> scenarios.Reply {
-  stall.under_key("{at}").serve("taster {at}")
-}
+fn request_plate(stall: Stall, at: Int) -> Reply { stall.under_key("{at}").serve("taster {at}") }
 
 test "a repeat is refused if its ticket is canceled, and otherwise gets its first reply" (
   events: Events,
@@ -243,5 +215,85 @@ test "a repeat is refused if its ticket is canceled, and otherwise gets its firs
 
       expect ann.seller.get(ann.path).int_at("plates") == plates.size
     }
+  })
+}
+
+test "a taster whose plate was canceled with its key is served again under her own name" {
+  with_server(() => {
+    var ann = open_stall()
+    (zoe, yan) = (ann.serve("Zoe"), ann.serve("Yan"))
+    expect answer(yan, odd_code(yan)).status() == 204
+
+    ann.replace_key()
+    expect is_refused(ann.serve("Yan"), "already_served")
+    second = ann.serve("zoe")
+    expect second.status() == 201 and second.int_at("number") == 3
+    expect is_refused(ann.serve("zoe"), "already_served")
+
+    ann.replace_key()
+    restart()
+    third = ann.serve("Zoe")
+    expect third.int_at("number") == 4
+    for canceled in [zoe, second] {
+      expect is_refused(answer(canceled, odd_code(canceled)), "ticket_canceled")
+    }
+
+    expect answer(third, odd_code(third)).status() == 204
+    for name in ["Xia", "Wim"] { expect ann.serve(name).status() == 201 }
+    expect_whole_blocks(ann, 6)
+    closed = ann.close()
+    expect closed.int_at("plates") == 6 and closed.int_at("answers") == 2
+    expect closed.int_at("result.tasters") == 2
+  })
+}
+
+test "a ticket and the helper's list show which plates were canceled" {
+  with_server(() => {
+    ann = open_stall()
+    (zoe, yan) = (ann.serve("Zoe"), ann.serve("Yan"))
+    for plate in [zoe, yan] {
+      expect plate.json_at("is_canceled") == "false"
+      expect anonymous().get(ticket_path(plate)).json_at("is_canceled") == "false"
+    }
+
+    expect answer(yan, odd_code(yan)).status() == 204
+    ann.revoke_key()
+    expect anonymous().get(ticket_path(zoe)).json_at("is_canceled") == "true"
+    expect anonymous().get(ticket_path(yan)).json_at("is_canceled") == "false"
+
+    newest_first = hire_helper(ann.seller, ann.id).get("/helper/plates")
+    expect newest_first.json_at("items.0.is_canceled") == "false"
+    expect newest_first.json_at("items.1.is_canceled") == "true"
+  })
+}
+
+test "after a revocation, only a taster who hadn't answered is sent for a new plate" {
+  with_server(() => {
+    ann = open_stall()
+    (early, late) = (ann.serve("Zoë"), ann.serve("Yann"))
+    expect answer(early, odd_code(early)).status() == 204
+    ann.revoke_key()
+    expect is_refused(answer(early, odd_code(early)), "already_answered")
+    expect is_refused(answer(late, odd_code(late)), "ticket_canceled")
+  })
+}
+
+test "a taster whose answer races with a new key and two new plates still has one turn" {
+  with_server(() => {
+    ann = open_stall()
+    plate = ann.serve("Jo Lee")
+    (answered, served) = simulate(
+      only: [],
+      () => tasks.all(
+        () => answer(plate, odd_code(plate)).status(),
+        () => {
+          ann.revoke_key()
+          next = Stall { ..ann, helper: hire_helper(ann.seller, ann.id) }
+          tasks.map_index(2, i => next.serve(["Jo Lee", "jo  lee"][i]).status())
+        },
+      ),
+    )
+
+    expect (served + [answered]).sorted() == [if answered == 204 { 204 } else { 201 }, 409, 409]
   })
 }

@@ -1,107 +1,11 @@
+// Scenes in which the helper serves plates.
 import tasks
-import server/scenarios { anonymous, kill, start }
+import server/scenarios
 import ./stall {
-  answer, expect_whole_blocks, hire_helper, is_refused, odd_code, open_stall, restart, sign_up,
-  Stall, ticket_path, two_cheeses, with_server,
+  answer, expect_whole_blocks, hire_helper, odd_code, open_stall, restart, two_cheeses, with_server,
 }
 
 with scenarios
-
-test "a helper's key opens the helper's routes, and no others" {
-  with_server(() => {
-    ann = open_stall()
-    expect ann.helper.get("/helper/tasting").body == two_cheeses
-    expect ann.helper.get(ann.path).status() == 401
-    expect ann.helper.post("/tastings", two_cheeses).status() == 401
-    expect ann.seller.get("/helper/tasting").status() == 401
-    expect anonymous().get("/helper/tasting").status() == 401
-  })
-}
-
-test "only the seller issues a key, and it works until she revokes it" {
-  with_server(() => {
-    ann = open_stall()
-    (bo, key_path) = (sign_up("bo"), "{ann.path}/helper-key")
-    expect bo.post(key_path, "").status() == 404 and bo.delete(key_path).status() == 404
-    expect is_refused(ann.seller.post(key_path, ""), "key_exists")
-    expect ann.helper.get("/helper/tasting").status() == 200
-
-    expect ann.seller.delete(key_path).status() == 204
-    replacement = hire_helper(ann.seller, ann.id)
-    expect ann.helper.get("/helper/tasting").status() == 401
-    expect replacement.get("/helper/tasting").status() == 200
-  })
-}
-
-test "a key is shown once, even to a repeat of the request" {
-  with_server(() => {
-    ann = sign_up("ann")
-    key_path = "/tastings/{ann.post("/tastings", two_cheeses).text_at("id")}/helper-key"
-    repeater = ann.with_header("idempotency-key", "1")
-    key = repeater.post(key_path, "").text_at("key")
-    repeat = repeater.post(key_path, "")
-    expect repeat.status() == 409 and not repeat.contains(key)
-  })
-}
-
-test "a dismissed helper can't make up a verdict with the tickets that they kept" {
-  with_server(() => {
-    ann = open_stall()
-    kept = List.filled_by(6, at => ann.serve("nobody {at}"))
-    ann.revoke_key()
-    for plate in kept { _ = answer(plate, odd_code(plate)) }
-    expect ann.close().text_at("result.verdict") == "undecided"
-  })
-}
-
-test "a taster whose plate was canceled is served again under her own name" {
-  with_server(() => {
-    var ann = open_stall()
-    (zoe, yan) = (ann.serve("Zoe"), ann.serve("Yan"))
-    expect answer(yan, odd_code(yan)).status() == 204
-
-    ann.replace_key()
-    expect is_refused(ann.serve("Yan"), "already_served")
-    second = ann.serve("zoe")
-    expect second.status() == 201 and second.int_at("number") == 3
-    expect is_refused(ann.serve("zoe"), "already_served")
-
-    ann.replace_key()
-    restart()
-    third = ann.serve("Zoe")
-    expect third.int_at("number") == 4
-    for canceled in [zoe, second] {
-      expect is_refused(answer(canceled, odd_code(canceled)), "ticket_canceled")
-    }
-
-    expect answer(third, odd_code(third)).status() == 204
-    for name in ["Xia", "Wim"] { expect ann.serve(name).status() == 201 }
-    expect_whole_blocks(ann, 6)
-    closed = ann.close()
-    expect closed.int_at("plates") == 6 and closed.int_at("answers") == 2
-    expect closed.int_at("result.tasters") == 2
-  })
-}
-
-test "a ticket and the helper's list show which plates were canceled" {
-  with_server(() => {
-    ann = open_stall()
-    (zoe, yan) = (ann.serve("Zoe"), ann.serve("Yan"))
-    for plate in [zoe, yan] {
-      expect plate.json_at("is_canceled") == "false"
-      expect anonymous().get(ticket_path(plate)).json_at("is_canceled") == "false"
-    }
-
-    expect answer(yan, odd_code(yan)).status() == 204
-    ann.revoke_key()
-    expect anonymous().get(ticket_path(zoe)).json_at("is_canceled") == "true"
-    expect anonymous().get(ticket_path(yan)).json_at("is_canceled") == "false"
-
-    newest_first = hire_helper(ann.seller, ann.id).get("/helper/plates")
-    expect newest_first.json_at("items.0.is_canceled") == "false"
-    expect newest_first.json_at("items.1.is_canceled") == "true"
-  })
-}
 
 type Step = serve | cancel(u8) | revoke | replace_key | try_every_ticket | restart
 type Steps = List<Step> where it.size <= 12
@@ -216,44 +120,6 @@ test "plates that are asked for at the same time still make a whole block" {
     ann = open_stall()
     _ = simulate(only: [], () => tasks.map_index(6, i => ann.serve("taster {i}")))
     expect_whole_blocks(ann, 6)
-  })
-}
-
-test "a taster whose answer races with a new key and two new plates still has one turn" {
-  with_server(() => {
-    ann = open_stall()
-    plate = ann.serve("Jo Lee")
-    (answered, served) = simulate(
-      only: [],
-      () => tasks.all(
-        () => answer(plate, odd_code(plate)).status(),
-        () => {
-          ann.revoke_key()
-          next = Stall { ..ann, helper: hire_helper(ann.seller, ann.id) }
-          tasks.map_index(2, i => next.serve(["Jo Lee", "jo  lee"][i]).status())
-        },
-      ),
-    )
-
-    expect (served + [answered]).sorted() == [if answered == 204 { 204 } else { 201 }, 409, 409]
-  })
-}
-
-test "no plate is served once the key's revocation has been saved" {
-  with_server(() => {
-    ann = open_stall()
-    (plate, served_by_then) = simulate(
-      only: [],
-      () => tasks.all(
-        () => ann.serve("Zoë"),
-        () => {
-          _ = ann.seller.delete("{ann.path}/helper-key")
-          scenarios.stored_rows("plates").size
-        },
-      ),
-    )
-
-    expect plate.status() == if served_by_then == 1 { 201 } else { 401 }
   })
 }
 

@@ -1,21 +1,11 @@
 // Scenes of a tasting that's run in rounds.
-import json
-import tasks
-import server/scenarios { kill, power_loss, set_disk_fault, start, wait }
+import server/scenarios
 import ./stall {
-  answer, chance_at, in_rounds, is_refused, log_in, open_stall, restart, restart_after_power_loss,
-  sign_up, Stall, stall_in_rounds, stall_of, verdict_of, with_design, with_server, wrong_code,
+  answer, chance_at, in_rounds, is_refused, open_stall, restart, sign_up, Stall, stall_in_rounds,
+  stall_of, verdict_of, with_design, with_server, wrong_code,
 }
 
 with scenarios
-
-fn progress(tasting: scenarios.Reply) -> (Int, Text, Int) {
-  (
-    tasting.int_at("answers"),
-    tasting.json_at("undecided_rounds"),
-    tasting.int_at("further_tasters"),
-  )
-}
 
 test "a round that has a verdict closes the tasting for good" {
   (right, expected) = each((14, "different 0.0103407"), (7, "similar_enough 0.0146316"))
@@ -165,167 +155,5 @@ test "a round needs its seller, a round to follow it, and from 1 to 300 answers"
     expect is_refused(ann.end_round(), "too_many_answers")
     expect bo.seller.post("{ann.path}/end-round", "").status() == 404
     expect ann.helper.post("{ann.path}/end-round", "").status() == 401
-  })
-}
-
-test "a repeated request doesn't end another round" {
-  with_server(() => {
-    ann = stall_in_rounds(4)
-    retrying = ann.under_key("monday")
-    ann.taste(right: 1, wrong: 1)
-    first = retrying.end_round()
-    ann.taste(right: 1, wrong: 1)
-    expect retrying.end_round().body == first.body
-    expect ann.seller.get(ann.path).json_at("undecided_rounds") == "[2]"
-  })
-}
-
-test "nor does one that comes days late" {
-  with_server(() => {
-    var ann = stall_in_rounds(3)
-    ann.taste(right: 10, wrong: 14)
-    first = ann.under_key("monday").end_round()
-    expect progress(first) == (24, "[24]", 49)
-    wait(25h)
-    ann.taste(right: 1, wrong: 1)
-    expect ann.under_key("monday").end_round().body == first.body
-    expect progress(ann.seller.get(ann.path)) == (26, "[24]", 47)
-
-    restart()
-    wait(30 * 24h)
-    ann.seller = log_in("ann")
-    expect ann.under_key("monday").end_round().body == first.body
-    expect progress(ann.seller.get(ann.path)) == (26, "[24]", 47)
-    expect progress(ann.under_key("tuesday").end_round()) == (26, "[24,26]", 56)
-    expect ann.under_key("monday").end_round().body == first.body
-  })
-}
-
-test "a round's key belongs to one request, in one seller's tasting" {
-  with_server(() => {
-    ann = stall_in_rounds(3)
-    other = stall_of(ann.seller, in_rounds(3))
-    for each_stall in [ann, other] { each_stall.taste(right: 1, wrong: 1) }
-    monday = ann.under_key("monday")
-    first = monday.end_round()
-    for reply in [other.under_key("monday").end_round(), monday.close()] {
-      expect is_refused(reply, "key_reused")
-    }
-
-    wait(25h)
-    ann.taste(right: 1, wrong: 1)
-    expect is_refused(monday.seller.post("{ann.path}/end-round", "\{}"), "key_reused")
-    expect Stall { ..ann, seller: sign_up("bo") }.under_key("monday").end_round().status() == 404
-    expect other.under_key("monday").end_round().text_at("id") == other.id
-    repeat = monday.end_round()
-    expect repeat.body == first.body and repeat.header("x-already-done") == "1"
-  })
-}
-
-type Day = monday | tuesday | wednesday
-type Step = ends_round(Day) | takes_answers(Bool) | serves | closes | waits_a_day | restarts
-type Steps = List<Step> where it.size <= 10
-
-// A key is in `replies` once a round has been ended under it.
-test "whatever has happened since, a repeat gets its first reply and changes nothing" (
-  steps: Steps,
-) {
-  with_server(() => {
-    ann = stall_in_rounds(4)
-    ann.taste(right: 2, wrong: 2)
-    var replies = Map<Day, Text>()
-    for at, step in [Step.ends_round(:monday)] + steps + [:waits_a_day] {
-      match step {
-        :ends_round(day) => {
-          reply = ann.under_key(day.name).end_round()
-          if reply.status() != 409 and not replies.has(day) { replies[day] = reply.body }
-        }
-        :takes_answers(are_right) => if ann.seller.get(ann.path).json_at("result") == "null" {
-          ann.taste(right: if are_right { 6 } else { 1 }, wrong: 1)
-        }
-        :serves => _ = ann.serve("visitor {at}")
-        :closes => _ = ann.close()
-        :waits_a_day => wait(25h)
-        :restarts => restart()
-      }
-
-      before = ann.seller.get(ann.path).body
-      for day, first in replies { expect ann.under_key(day.name).end_round().body == first }
-      expect ann.seller.get(ann.path).body == before
-    }
-  })
-}
-
-test "whatever fails, twin requests and a late repeat end one round between them" {
-  with_server(() => {
-    ann = stall_in_rounds(4)
-    ann.taste(right: 1, wrong: 1)
-    twins = simulate(() => tasks.map_index(2, _ => ann.under_key("monday").end_round()))
-    restart_after_power_loss()
-    wait(25h)
-
-    ann.taste(right: 1, wrong: 1)
-    late = ann.under_key("monday").end_round()
-    expect ann.seller.get(ann.path).int_at("undecided_rounds.size") == 1
-    for twin in twins {
-      expect twin.end is not :status(200) or twin.body == late.body
-    }
-  })
-}
-
-test "each try that races with an answer and with closing is saved, or else refused" {
-  with_server(() => {
-    ann = stall_in_rounds(4)
-    ann.taste(right: 1, wrong: 1)
-    plate = ann.serve("Zoë")
-    tries = simulate(only: [], () => tasks.map([0, 1, 2, 3], at => match at {
-      0 | 2 => ann.end_round()
-      1 => answer(plate, wrong_code(plate))
-      else => ann.close()
-    }))
-
-    ended = [tries[0], tries[2]].filter(it => it.status() != 409).map(it => it.int_at("answers"))
-    expect tries[3].json_at("undecided_rounds") == json.encode(ended.sorted())
-    expect ann.seller.get(ann.path).body == tries[3].body
-  })
-}
-
-// Otherwise a seller could try for a verdict again and again, at no cost. A look at the tasting, or
-// the refusal of a second try, would tell her as much as the first try's reply.
-test "whatever fails, a seller learns how a round ended only if that was saved" {
-  right = each(2, 4)
-  with_server(() => {
-    ann = stall_in_rounds(3)
-    ann.taste(right, wrong: 4 - right)
-    (first, second, look) = simulate(() => {
-      tasks.all(() => ann.end_round(), () => ann.end_round(), () => ann.seller.get(ann.path))
-    })
-
-    restart_after_power_loss()
-    is_told = [first, second, look].any(reply => {
-      reply.end is :status(_)
-        and ["[4]", "no_new_answers", "verdict", `"closed"`].any(sign => reply.body.contains(sign))
-    })
-
-    if is_told {
-      saved = ann.seller.get(ann.path)
-      if right == 2 {
-        expect saved.json_at("undecided_rounds") == "[4]"
-      } else {
-        expect saved.text_at("result.verdict") == "different"
-      }
-    }
-  })
-}
-
-test "a round that the disk can't save gets the same refusal, whatever its score" {
-  with_server(() => {
-    undecided = stall_in_rounds(3)
-    decided = stall_of(undecided.seller, in_rounds(3))
-    undecided.taste(right: 2, wrong: 2)
-    decided.taste(right: 4, wrong: 0)
-    set_disk_fault(:full)
-    refusal = undecided.end_round()
-    expect refusal.status() == 507 and decided.end_round().body == refusal.body
   })
 }

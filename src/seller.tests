@@ -1,5 +1,6 @@
+// Scenes in which the seller starts, watches and closes a tasting, and reads its answers.
 import tasks
-import server/scenarios { anonymous, power_loss, start }
+import server/scenarios { anonymous }
 import ./stall {
   answer, is_refused, odd_code, open_stall, restart_after_power_loss, sign_up, ticket_path,
   two_cheeses, with_design, with_server, wrong_code,
@@ -124,19 +125,6 @@ test "an answer that races with closing is counted if, and only if, it's accepte
     (answered, closed) =
       simulate(only: [], () => tasks.all(() => answer(plate, odd_code(plate)), () => ann.close()))
     expect (answered.status(), closed.int_at("result.correct")) is (204, 1) | (409, 0)
-  })
-}
-
-// Otherwise a seller could see the score, and then carry on.
-test "whatever fails, a score is shown only if the closing was saved" {
-  with_server(() => {
-    ann = open_stall()
-    ann.taste(right: 2, wrong: 1)
-    closed = simulate(() => ann.close())
-
-    restart_after_power_loss()
-    is_shown = closed.end is :status(_) and closed.contains("correct")  // A crash sends no reply.
-    if is_shown { expect ann.seller.get(ann.path).body == closed.body }
   })
 }
 

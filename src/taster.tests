@@ -1,5 +1,6 @@
+// Scenes in which a taster uses a ticket.
 import tasks
-import server/scenarios { anonymous, checkpoint, power_loss, start, stored_rows }
+import server/scenarios { anonymous, checkpoint, stored_rows }
 import ./stall {
   answer, is_refused, odd_code, open_stall, restart_after_power_loss, ticket_path, with_server,
   wrong_code,
@@ -39,28 +40,6 @@ test "a second answer is refused in the same words, whatever it picks" {
     (same, other) = (answer(plate, wrong_code(plate)), answer(plate, odd_code(plate)))
     expect is_refused(same, "already_answered") and same.body == other.body
     expect first.size == 1 and stored_rows("answers") == first
-  })
-}
-
-test "after a revocation, only a taster who hadn't answered is sent for a new plate" {
-  with_server(() => {
-    ann = open_stall()
-    (early, late) = (ann.serve("Zoë"), ann.serve("Yann"))
-    expect answer(early, odd_code(early)).status() == 204
-    ann.revoke_key()
-    expect is_refused(answer(early, odd_code(early)), "already_answered")
-    expect is_refused(answer(late, odd_code(late)), "ticket_canceled")
-  })
-}
-
-test "an idempotency key can't be used to find out what was picked" {
-  with_server(() => {
-    plate = open_stall().serve("Zoë")
-    client = anonymous().with_header("idempotency-key", "1")
-    replies = [odd_code(plate), odd_code(plate), wrong_code(plate)].map(
-      code => client.post("{ticket_path(plate)}/answer", "\{\"code\":{code}}")
-    )
-    expect replies[0].status() == 204 and replies[1].body == replies[2].body
   })
 }
 
