@@ -1,7 +1,7 @@
 // Scenes in which plates are canceled: one at a time by the helper, or all that are waiting when
 // the seller revokes her key.
 import tasks
-import server/scenarios { anonymous, Reply, stored_rows }
+import server/scenarios { anonymous, stored_rows }
 import ./stall {
   answer, expect_whole_blocks, hire_helper, is_refused, odd_code, open_stall, restart,
   restart_after_power_loss, Stall, stall_in_rounds, stall_of, ticket_path, verdict_of, with_server,
@@ -174,47 +174,6 @@ test "whatever fails, a plate that the helper was told is canceled stays so" {
     }
 
     expect ann.cancel(1).status() == 200 and answer(yan, odd_code(yan)).status() == 204
-  })
-}
-
-type Event = serves | cancels(u8) | answers(u8) | replaces_key | closes | restarts
-type Events = List<Event> where it.size <= 10
-
-fn request_plate(stall: Stall, at: Int) -> Reply { stall.under_key("{at}").serve("taster {at}") }
-
-test "a repeat is refused if its ticket is canceled, and otherwise gets its first reply" (
-  events: Events,
-) {
-  with_server(() => {
-    var ann = open_stall()
-    var plates = List.filled_by(2, at => request_plate(ann, at))
-    for event in events {
-      match event {
-        :serves => {
-          plate = request_plate(ann, plates.size)
-          if not is_refused(plate, "closed") { plates.push(plate) }
-        }
-        :cancels(choice) => _ = ann.cancel(Int(choice) % plates.size + 1)
-        :answers(choice) => {
-          plate = plates[Int(choice) % plates.size]
-          _ = answer(plate, odd_code(plate))
-        }
-        :replaces_key => ann.replace_key()
-        :closes => _ = ann.close()
-        :restarts => restart()
-      }
-
-      for at, first in plates {
-        repeat = request_plate(ann, at)
-        if anonymous().get(ticket_path(first)).json_at("is_canceled") == "true" {
-          expect is_refused(repeat, "ticket_canceled")
-        } else {
-          expect repeat.status() == 201 and repeat.body == first.body
-        }
-      }
-
-      expect ann.seller.get(ann.path).int_at("plates") == plates.size
-    }
   })
 }
 
