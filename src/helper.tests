@@ -1,7 +1,7 @@
 // Scenes in which the helper serves plates.
 import tasks
 import server/scenarios
-import ./stall { expect_whole_blocks, open_stall, restart, two_cheeses, with_server }
+import ./stall { expect_whole_blocks, is_refused, open_stall, restart, two_cheeses, with_server }
 
 with scenarios
 
@@ -51,5 +51,20 @@ test "the helper is shown the same cheeses whether 31 tasters are all right or a
     bo.taste(right: 0, wrong: 31)
     expect ann.helper.get("/helper/tasting").body == two_cheeses
     expect bo.helper.get("/helper/tasting").body == two_cheeses
+  })
+}
+
+test "a page has 50 plates, unless the helper asks for 1 to 200" {
+  with_server(() => {
+    ann = open_stall()
+    for number in 1..=51 { expect ann.serve("taster {number}").status() == 201 }
+    usual = ann.helper.get("/helper/plates")
+    expect usual.int_at("items.size") == 50 and usual.json_at("next") != "null"
+    longest = ann.helper.get("/helper/plates?limit=200")
+    expect longest.int_at("items.size") == 51 and longest.json_at("next") == "null"
+
+    for query in ["limit=0", "limit=201", "limit=x", "from=%FF"] {
+      expect is_refused(ann.helper.get("/helper/plates?{query}"), "bad_request", status: 400)
+    }
   })
 }

@@ -36,6 +36,29 @@ test "a repeated request for a plate doesn't hand out its canceled ticket" {
   })
 }
 
+test "a key that served a plate or closed a tasting lapses after a day" {
+  with_server(() => {
+    ann = open_stall()
+    (for_zoe, for_max, done) = (ann.under_key("zoe"), ann.under_key("max"), ann.under_key("done"))
+    first = for_zoe.serve("Zoe")
+    expect for_max.serve("Max").int_at("number") == 2 and ann.cancel(2).status() == 200
+
+    wait(23h)
+    repeat = for_zoe.serve("Zoe")
+    expect repeat.status() == 201 and repeat.body == first.body
+    expect is_refused(for_max.serve("Max"), "ticket_canceled")
+
+    wait(2h)
+    expect is_refused(for_zoe.serve("Zoe"), "already_served")
+    expect for_max.serve("Max").int_at("number") == 3
+
+    (closed, again) = (done.close(), done.close())
+    expect closed.status() == 200 and again.status() == 200 and again.body == closed.body
+    wait(25h)
+    expect is_refused(done.close(), "closed")
+  })
+}
+
 test "a repeated request to cancel a plate is refused once the tasting has closed" {
   with_server(() => {
     ann = open_stall()
@@ -95,6 +118,31 @@ test "a request that's repeated days later doesn't end another round" {
     expect progress(ann.seller.get(ann.path)) == (26, "[24]", 47)
     expect progress(ann.under_key("tuesday").end_round()) == (26, "[24,26]", 56)
     expect ann.under_key("monday").end_round().body == first.body
+  })
+}
+
+test "an idempotency key isn't used up by a round that's refused" {
+  with_server(() => {
+    ann = stall_in_rounds(3)
+    monday = ann.under_key("monday")
+    expect is_refused(monday.end_round(), "no_new_answers")
+
+    ann.taste(right: 10, wrong: 14)
+    first = monday.end_round()
+    expect first.status() == 200 and progress(first) == (24, "[24]", 49)
+    expect is_refused(monday.seller.post("{ann.path}/end-round?x=1", ""), "key_reused")
+    repeat = monday.end_round()
+    expect repeat.status() == 200 and repeat.body == first.body
+  })
+}
+
+test "a reused idempotency key is refused before the tasting is looked for" {
+  with_server(() => {
+    (ann, bo) = (stall_in_rounds(3), open_stall("bo").under_key("monday"))
+    expect bo.close().status() == 200
+    for path in [ann.path, "/tastings/none"] {
+      expect is_refused(bo.seller.post("{path}/end-round", ""), "key_reused")
+    }
   })
 }
 

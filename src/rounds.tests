@@ -157,3 +157,21 @@ test "a round needs its seller, a round to follow it, and from 1 to 300 answers"
     expect ann.helper.post("{ann.path}/end-round", "").status() == 401
   })
 }
+
+test "a round can end with exactly 300 answers" {
+  with_server(() => {
+    ann = stall_in_rounds(3)
+    ann.taste(right: 100, wrong: 200)
+    ended = ann.end_round()
+    expect ended.status() == 200 and ended.text_at("result.verdict") == "similar_enough"
+  })
+}
+
+test "a round with too many answers is refused first for being the last, or closed" {
+  with_server(() => {
+    ann = open_stall()
+    ann.taste(right: 100, wrong: 201)
+    expect is_refused(ann.end_round(), "last_round")
+    expect ann.close().status() == 200 and is_refused(ann.end_round(), "closed")
+  })
+}

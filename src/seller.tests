@@ -1,12 +1,22 @@
 // Scenes in which the seller starts, watches and closes a tasting, and reads its answers.
 import tasks
-import server/scenarios { anonymous }
+import server/scenarios { anonymous, TestClient }
 import ./stall {
   answer, is_refused, odd_code, open_stall, restart_after_power_loss, sign_up, ticket_path,
   two_cheeses, with_design, with_server, wrong_code,
 }
 
 with scenarios
+
+fn pages_of(client: TestClient, path_and_query: Str) -> List<scenarios.Reply> {
+  var pages = List<scenarios.Reply>(), from = ""
+  loop {
+    page = client.get("{path_and_query}&from={from}")
+    pages.push(page)
+    if page.json_at("next") == "null" { return pages }
+    from = page.text_at("next")
+  }
+}
 
 test "a tasting has the usual risks unless the seller chooses others" {
   with_server(() => {
@@ -60,6 +70,26 @@ test "a seller finds her own tastings, newest first, and nobody else does" {
 
     expect bo.get("/tastings").int_at("items.size") == 0
     expect bo.get("/tastings/{ids[0]}").status() == 404
+  })
+}
+
+test "a seller has at most 1,000 tastings, even if one has closed" {
+  with_server(() => {
+    ann = sign_up("ann")
+    ids = List.filled_by(1_000, _ => ann.post("/tastings", two_cheeses).text_at("id"))
+    refusal = ann.post("/tastings", two_cheeses)
+    expect is_refused(refusal, "conflict")
+    expect refusal.text_at("message") == "You have too many tastings."
+
+    expect ann.post("/tastings/{ids[0]}/close", "").status() == 200
+    again = ann.post("/tastings", two_cheeses)
+    expect again.status() == 409 and again.body == refusal.body
+    listed = pages_of(ann, "/tastings?limit=200").flat_map(page => {
+      List.filled_by(page.int_at("items.size"), at => page.text_at("items.{at}.id"))
+    })
+
+    expect listed == ids.reversed()
+    expect sign_up("bo").post("/tastings", two_cheeses).status() == 201
   })
 }
 
@@ -187,13 +217,10 @@ test "pages of answers leave out just the plates that got none" {
     }
 
     expect ann.close().status() == 200
-    var listed = List<Int>(), from = ""
-    loop {
-      page = ann.seller.get("{ann.path}/answers?limit={limit}&from={from}")
+    var listed = List<Int>()
+    for page in pages_of(ann.seller, "{ann.path}/answers?limit={limit}") {
       expect page.int_at("items.size") == limit
       for at in 0..limit { listed.push(page.int_at("items.{at}.plate")) }
-      if page.json_at("next") == "null" { break }
-      from = page.text_at("next")
     }
 
     expect listed == answered

@@ -52,6 +52,23 @@ test "a mistyped code or too long a description doesn't use up the answer" {
   })
 }
 
+test "an answer's refusals come in order: closed, canceled, unknown code, already answered" {
+  with_server(() => {
+    ann = open_stall()
+    (answered, canceled, waiting) = (ann.serve("Zoe"), ann.serve("Max"), ann.serve("Ida"))
+    expect answer(answered, odd_code(answered)).status() == 204 and ann.cancel(2).status() == 200
+    expect is_refused(answer(answered, 42), "unknown_code", status: 400)
+    expect is_refused(answer(canceled, 42), "ticket_canceled")
+
+    expect ann.close().status() == 200
+    for plate in [answered, canceled, waiting] {
+      for code in [42, odd_code(plate)] { expect is_refused(answer(plate, code), "closed") }
+    }
+
+    expect is_refused(ann.serve("Zoe"), "closed")
+  })
+}
+
 test "a stranger at the same address can't lock the tasters out" {
   set_time_limit(120s)
   with_server(() => {
