@@ -189,4 +189,4 @@ All the proofs have these limits:
 - That `similar_enough` is no more frequent than `beta` when more than `noticing_share` can tell, and that a full tasting always has a verdict.
 - That an accepted answer or cancellation survives a crash, a power loss or a failing disk, and that races count nothing twice.
 
-test/full_tasting.py runs the largest tasting through the built server, and compares its result with Python's exact fractions. test/long_rounds.py does so after three undecided rounds, and checks that the seller's replies take under two seconds. test/greedy_seller.py checks that one seller's largest plates and answers don't fill a server with 256 MB, and test/full_server.py that a seller can still revoke a key and get her verdict on a server whose memory is full. test/spent_reserve.py and test/full_disk.py check that the score doesn't decide whether a try counts, as memory or the disk runs out. test/canceled_plates.py fills a tasting with one taster's canceled plates, and test/old_tastings.py opens data from an earlier release, whose names now match or would be refused. test/before_rounds.py opens data from before there were rounds, test/before_canceling.py from before a helper could cancel, and test/before_turkish.py from before Turkish names matched.
+test/full_tasting.py runs the largest tasting through the built server, and compares its result with Python's exact fractions. test/long_rounds.py does so after three undecided rounds, and checks that the seller's replies take under two seconds. test/greedy_seller.py checks that one seller's largest plates and answers don't fill a server with 256 MB, and test/full_server.py that a seller can still revoke a key and get her verdict on a server whose memory is full. test/spent_reserve.py and test/full_disk.py check that the score doesn't decide whether a try counts, as memory or the disk runs out. test/canceled_plates.py fills a tasting with one taster's canceled plates, and test/before_typing_slips.py opens data from an earlier release, whose names now match or would be refused. test/before_rounds.py opens data from before there were rounds, test/before_canceling.py from before a helper could cancel, and test/before_turkish.py from before Turkish names matched.

@@ -5,15 +5,10 @@ before_rounds.tar.gz has a data folder that was written under the sixth layout i
 replies.json, what that program showed of it: a tasting that closed with 3 right of 3, and an open
 one with 2 right of 2.
 """
-import json
-import tarfile
-from pathlib import Path
+from served import call, running, unpack_old_data
+from stall import log_in, pick
 
-from served import call, pick, start
-
-with tarfile.open(Path(__file__).with_name("before_rounds.tar.gz")) as archive:
-    archive.extractall()
-replies = json.loads(Path("replies.json").read_text())
+replies = unpack_old_data(__file__)
 
 RESULT = {
     "verdict": "different",
@@ -23,9 +18,8 @@ RESULT = {
     "similarity_test": {"p_value": 1, "allowed": 0.05, "passed": False},
 }
 
-server = start()
-try:
-    ann = call("POST", "/login", body={"name": "ann", "password": "a long password"})["token"]
+with running():
+    ann = log_in("ann")
     for saved, result in [(replies["closed"], RESULT), (replies["open"], None)]:
         design = {**saved["tasting"]["design"], "rounds": 1}
         expected = {**saved["tasting"], "design": design, "undecided_rounds": [], "result": result}
@@ -34,5 +28,3 @@ try:
     path, helper = replies["open"]["path"], replies["open"]["helper_key"]
     pick(helper, "Kim", is_right=True)
     assert call("POST", f"{path}/close", ann)["result"] == RESULT
-finally:
-    server.kill()

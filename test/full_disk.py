@@ -1,26 +1,18 @@
 #!/usr/bin/env python3
 """Limits how far the server's files may grow. The score mustn't decide whether a try at a verdict
 counts. Each try is made on a server of its own, with a copy of the same data."""
-import resource
 import shutil
 from bisect import bisect_left
-from contextlib import contextmanager
-from pathlib import Path
 
-from served import call, send, sign_up, stall_with_score, start
+from served import call, leave_room, running, send
+from stall import sign_up, stall_with_score
 
+# Of 24 answers, 8 to 13 right leave the first round undecided.
 SCORES = [7, 8, 10, 13, 14, 24]
 
-
-@contextmanager
-def running():
-    server = start()
-    try:
-        yield server
-    finally:
-        server.kill()
-        server.wait()
-        Path("server.log").unlink()  # The limit applies to this file too.
+# These are where the score did decide, when a try and its ending were saved in one change.
+ROOM_TO_END_ROUND = 150  # A verdict fitted, and an undecided round didn't.
+ROOM_TO_CLOSE = 850  # With its stored reply, 24 right took about 845 bytes, and 10 about 860.
 
 
 def counts(path, route, key, room):
@@ -28,9 +20,7 @@ def counts(path, route, key, room):
     shutil.copytree("prepared", "data")
     with running() as server:
         before = call("GET", path, ann)
-        journals = Path("data").glob("state.[01]")
-        limit = max(len(journal.read_bytes().rstrip(b"\0")) for journal in journals) + room
-        resource.prlimit(server.pid, resource.RLIMIT_FSIZE, (limit, limit))
+        leave_room(server, room)
         send("POST", f"{path}/{route}", ann, idempotency_key=key)
     with running():
         return call("GET", path, ann) != before
@@ -38,10 +28,10 @@ def counts(path, route, key, room):
 
 with running():
     ann = sign_up("ann")
-    paths = [stall_with_score(ann, right) for right in SCORES]
+    paths = [stall_with_score(ann, right)[0] for right in SCORES]
 shutil.copytree("data", "prepared")
 
-for attempt in [("end-round", None, 150), ("close", "monday", 850)]:
+for attempt in [("end-round", None, ROOM_TO_END_ROUND), ("close", "monday", ROOM_TO_CLOSE)]:
     counted = {right: counts(path, *attempt) for right, path in zip(SCORES, paths)}
     assert len(set(counted.values())) == 1, (attempt, counted)
 

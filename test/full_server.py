@@ -1,26 +1,21 @@
 #!/usr/bin/env python3
 """Fills a tiny server's memory. A seller still has to be able to dismiss her helper, and to get the
 verdict for the answers that were saved. A round has to count, or be refused and left unchanged."""
-import os
+from served import call, running, send
+from stall import ending_of, fill_server, open_stall, sign_up, store_largest_answers, taste
 
-from served import call, ending_of, open_stall, pick, send, sign_up, start, taste
-
-os.environ["STET_MEMORY"] = "64M"
-server = start()
-try:
+with running(memory="64M"):
     ann, bo = sign_up("ann"), sign_up("bo")
     path, helper = open_stall(ann)
-    assert taste(helper, 66) == 66
+    assert store_largest_answers(helper, 66) == 66
 
     in_rounds = []
     for right in [2, 4]:
         rounds_path, key = open_stall(ann, {"rounds": 3})
-        for taster in range(4):
-            pick(key, taster, taster < right)
+        taste(key, range(4), right)
         in_rounds.append(rounds_path)
 
-    keys = [open_stall(bo)[1] for _ in range(6)]
-    assert sum(taste(key, 3000) for key in keys) < 18_000, "the server isn't full"
+    fill_server(bo)
 
     # Memory wavers around the limit here. spent_reserve.py ends rounds well past it.
     for each, ending in zip(in_rounds, [(None, [4]), ("different", [])]):
@@ -35,5 +30,3 @@ try:
     call("DELETE", f"{path}/helper-key", ann, status=204)
     assert call("POST", f"{path}/close", ann)["result"]["tasters"] == 66
     assert len(call("GET", f"{path}/answers?limit=200", ann)["items"]) == 66
-finally:
-    server.kill()

@@ -1,24 +1,15 @@
 #!/usr/bin/env python3
 """Runs the largest tasting through the built server, with the strictest design and the longest
 texts, kills the server, and checks the verdict against Python's exact fractions."""
-import time
-from concurrent.futures import ThreadPoolExecutor
 from fractions import Fraction
 from math import comb
 
-from served import call, start
+from served import call, running, timed_call
+from stall import LONGEST_DESCRIPTION, open_stall, serve, sign_up, taste
 
 PLATES, RIGHT = 3000, 1090
 DESIGN = {"alpha": 0.001, "beta": 0.001, "noticing_share": 0.1}
 ORDERS = ["aab", "aba", "abb", "baa", "bab", "bba"]
-DESCRIPTION = "🧀" * 500
-
-
-def timed(label, *args, **options):
-    began = time.monotonic()
-    reply = call(*args, **options)
-    print(f"{label}: {(time.monotonic() - began) * 1000:.0f} ms")
-    return reply
 
 
 def all_pages(path, token):
@@ -36,40 +27,22 @@ def chance_of(scores, right):
     return Fraction(ways, right.denominator**PLATES)
 
 
-def taste(helper, number):
-    plate = call("POST", "/helper/plates", helper, {"taster": f"{number:é>100}"}, 201)
-    cheeses = [sample["cheese"] for sample in plate["samples"]]
-    copies = 1 if number < RIGHT else 2
-    code = next(s["code"] for s in plate["samples"] if cheeses.count(s["cheese"]) == copies)
-    answer = {"code": code, "description": DESCRIPTION}
-    call("POST", f"/tickets/{plate['ticket']}/answer", body=answer, status=204)
+with running():
+    seller = sign_up("ann")
+    path, helper = open_stall(seller, DESIGN)
+    tasters = [f"{number:é>100}" for number in range(PLATES)]
+    taste(helper, tasters, RIGHT, at_once=8, description=LONGEST_DESCRIPTION)
+    assert serve(helper, "late", status=409)["error"] == "tasting_full"
 
-
-server = start()
-try:
-    seller = call("POST", "/join", body={"name": "ann", "password": "a long password"})["token"]
-    new = {"cheese_a": "🐄" * 100, "cheese_b": "🐐" * 100, "design": DESIGN}
-    tasting = timed("create", "POST", "/tastings", seller, new, 201)
-    path = f"/tastings/{tasting['id']}"
-    helper = call("POST", f"{path}/helper-key", seller, status=201)["key"]
-
-    with ThreadPoolExecutor(8) as pool:
-        list(pool.map(lambda number: taste(helper, number), range(PLATES)))
-    one_more = call("POST", "/helper/plates", helper, {"taster": "late"}, 409)
-    assert one_more["error"] == "tasting_full"
-
-    server.kill()
-    server.wait()
-    server = start()
-
+with running() as server:
     orders = [plate["order"] for plate in all_pages("/helper/plates", helper)]
     assert len(orders) == PLATES
     assert all(sorted(orders[first : first + 6]) == ORDERS for first in range(0, PLATES, 6))
-    assert timed("show", "GET", path, seller)["further_tasters"] == 0
+    assert timed_call("GET", path, seller)["further_tasters"] == 0
 
     by_guessing = chance_of(range(RIGHT, PLATES + 1), Fraction(1, 3))
     by_noticing = chance_of(range(RIGHT + 1), Fraction(1, 10) + Fraction(9, 10) / 3)
-    assert timed("close", "POST", f"{path}/close", seller)["result"] == {
+    assert timed_call("POST", f"{path}/close", seller)["result"] == {
         "verdict": "different",
         "tasters": PLATES,
         "correct": RIGHT,
@@ -78,10 +51,8 @@ try:
     }
 
     answers = all_pages(f"{path}/answers", seller)
-    assert [answer["description"] for answer in answers] == [DESCRIPTION] * PLATES
-    assert sum(answer["is_correct"] for answer in answers) == RIGHT
+    assert [item["description"] for item in answers] == [LONGEST_DESCRIPTION] * PLATES
+    assert sum(item["is_correct"] for item in answers) == RIGHT
 
     server.terminate()
     assert server.wait(20) == 0, "the server didn't stop cleanly"
-finally:
-    server.kill()

@@ -1,12 +1,11 @@
 #!/usr/bin/env python3
 """Runs the strictest design through its longest rounds and on to a full tasting. Each reply has to
 come within two seconds, and the result has to match Python's exact fractions."""
-import time
-from concurrent.futures import ThreadPoolExecutor
 from fractions import Fraction
 from math import comb
 
-from served import call, open_stall, pick, sign_up, start
+from served import running, timed_call
+from stall import open_stall, sign_up, taste
 
 DESIGN = {"alpha": 0.001, "beta": 0.001, "noticing_share": 0.1, "rounds": 4}
 ROUNDS, PLATES, RIGHT = [100, 200, 300], 3000, 1000
@@ -36,30 +35,19 @@ def p_value(right, wrong, is_as_extreme):
 
 
 def timed(method, route):
-    began = time.monotonic()
-    reply = call(method, path + route, ann)
-    seconds = time.monotonic() - began
-    print(f"{method} {route} with {reply['answers']} answers: {seconds * 1000:.0f} ms")
-    assert seconds < 2
-    return reply
+    return timed_call(method, path + route, ann, max_seconds=2)
 
 
-def taste(numbers, right):
-    with ThreadPoolExecutor(8) as pool:
-        list(pool.map(lambda number: pick(helper, number, number < numbers[0] + right), numbers))
-
-
-server = start()
-try:
+with running():
     ann = sign_up("ann")
     path, helper = open_stall(ann, DESIGN)
     for tasters in ROUNDS:
-        taste(range(tasters - 100, tasters), 35)
+        taste(helper, range(tasters - 100, tasters), right=35, at_once=8)
         tasting = timed("POST", "/end-round")
         assert tasting["result"] is None and timed("GET", "") == tasting
     assert (tasting["undecided_rounds"], tasting["further_tasters"]) == (ROUNDS, 2068)
 
-    taste(range(300, PLATES), RIGHT - 105)
+    taste(helper, range(300, PLATES), right=RIGHT - 105, at_once=8)
     assert timed("GET", "")["further_tasters"] == 0
 
     by_guessing = p_value(1, 2, lambda score, seen: score >= seen)
@@ -72,5 +60,3 @@ try:
         "difference_test": {"p_value": by_guessing, "allowed": 0.001, "passed": False},
         "similarity_test": {"p_value": by_noticing, "allowed": 0.001, "passed": True},
     }
-finally:
-    server.kill()

@@ -1,18 +1,46 @@
-"""Starts the built server and calls it, for the scripts beside this file."""
+"""Runs the built server and calls it, for the scripts beside this file."""
 import json
 import os
+import resource
 import subprocess
+import tarfile
+import time
 import urllib.error
 import urllib.request
+from contextlib import contextmanager
+from math import inf
+from pathlib import Path
 
 opener = urllib.request.build_opener(urllib.request.ProxyHandler({}))
 
 
-def start():
-    with open("server.log", "a") as log:
-        server = subprocess.Popen([os.environ["PROGRAM"]], stdout=subprocess.PIPE, stderr=log)
-    assert server.stdout.readline(), "the server didn't start"
-    return server
+@contextmanager
+def running(memory=None):
+    """Starts the server on the folder data/, and kills it afterward without warning."""
+    settings = {**os.environ, "STET_MEMORY": memory} if memory else os.environ
+    with open("server.log", "w") as log:  # It starts empty, since `leave_room` limits it too.
+        program = [os.environ["PROGRAM"]]
+        server = subprocess.Popen(program, env=settings, stdout=subprocess.PIPE, stderr=log)
+    with server:
+        try:
+            assert server.stdout.readline(), "the server didn't start"
+            yield server
+        finally:
+            server.kill()
+
+
+def leave_room(server, room):
+    """Lets the server's journal grow by only this many bytes, as if the disk were nearly full."""
+    journals = Path("data").glob("state.[01]")
+    limit = max(len(journal.read_bytes().rstrip(b"\0")) for journal in journals) + room
+    resource.prlimit(server.pid, resource.RLIMIT_FSIZE, (limit, limit))
+
+
+def unpack_old_data(script):
+    """Unpacks data/ from the archive that's named after a script, and returns its replies.json."""
+    with tarfile.open(Path(script).with_suffix(".tar.gz")) as archive:
+        archive.extractall()
+    return json.loads(Path("replies.json").read_text())
 
 
 def send(method, path, token=None, body=None, idempotency_key=None):
@@ -38,46 +66,10 @@ def call(method, path, token=None, body=None, status=200):
     return reply
 
 
-def open_stall(seller, design={}):
-    new = {"cheese_a": "🐄" * 100, "cheese_b": "🐐" * 100, "design": design}
-    path = "/tastings/" + call("POST", "/tastings", seller, new, 201)["id"]
-    return path, call("POST", f"{path}/helper-key", seller, status=201)["key"]
-
-
-def pick(helper, taster, is_right):
-    plate = call("POST", "/helper/plates", helper, {"taster": str(taster)}, 201)
-    cheeses = [sample["cheese"] for sample in plate["samples"]]
-    copies = 1 if is_right else 2
-    code = next(s["code"] for s in plate["samples"] if cheeses.count(s["cheese"]) == copies)
-    call("POST", f"/tickets/{plate['ticket']}/answer", body={"code": code}, status=204)
-
-
-def stall_with_score(seller, right):
-    """Returns the path of a tasting in three rounds that has 24 answers."""
-    new = {"cheese_a": "12 months", "cheese_b": "8 months", "design": {"rounds": 3}}
-    path = "/tastings/" + call("POST", "/tastings", seller, new, 201)["id"]
-    helper = call("POST", f"{path}/helper-key", seller, status=201)["key"]
-    for taster in range(24):
-        pick(helper, taster, taster < right)
-    return path
-
-
-def ending_of(tasting):
-    return (tasting["result"] or {}).get("verdict"), tasting["undecided_rounds"]
-
-
-def taste(helper, plates):
-    """Returns how many plates were served and answered before one was refused."""
-    for number in range(plates):
-        new = {"taster": f"{number:🧀>100}"}
-        status, plate = send("POST", "/helper/plates", helper, new, idempotency_key=str(number))
-        if status != 201:
-            return number
-        answer = {"code": plate["samples"][0]["code"], "description": "🧀" * 500}
-        if send("POST", f"/tickets/{plate['ticket']}/answer", body=answer)[0] != 204:
-            return number
-    return plates
-
-
-def sign_up(name):
-    return call("POST", "/join", body={"name": name, "password": "a long password"})["token"]
+def timed_call(method, path, token, max_seconds=inf):
+    began = time.monotonic()
+    tasting = call(method, path, token)
+    seconds = time.monotonic() - began
+    print(f"{method} {path} with {tasting['answers']} answers: {seconds * 1000:.0f} ms")
+    assert seconds < max_seconds
+    return tasting

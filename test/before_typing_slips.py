@@ -1,25 +1,20 @@
 #!/usr/bin/env python3
-"""Opens tastings whose names now match or would be refused.
+"""Opens tastings that were saved before slips in typing were ignored, so their names now match or
+would be refused.
 
-old_tastings.tar.gz has a data folder that was written under the third layout in saved/, and in
-replies.json, what that program showed of it:
+before_typing_slips.tar.gz has a data folder that was written under the third layout in saved/, and
+in replies.json, what that program showed of it:
 - An open tasting of "Farm Brie" and "Farm  Brie", with plates for "Jo Lee", who has answered, for
   "Jo  Lee" and for U+200B.
 - A closed one of "Cheddar" and U+2060, where O'Neill answered once with each kind of apostrophe.
 """
-import json
-import tarfile
-from pathlib import Path
+from served import call, running, unpack_old_data
+from stall import answer, log_in, serve
 
-from served import call, start
+replies = unpack_old_data(__file__)
 
-with tarfile.open(Path(__file__).with_name("old_tastings.tar.gz")) as archive:
-    archive.extractall()
-replies = json.loads(Path("replies.json").read_text())
-
-server = start()
-try:
-    ann = call("POST", "/login", body={"name": "ann", "password": "a long password"})["token"]
+with running():
+    ann = log_in("ann")
 
     closed = replies["closed"]
     closed["tasting"]["design"]["rounds"] = 1
@@ -34,17 +29,13 @@ try:
     assert newest_first == [{**plate, "is_canceled": False} for plate in replies["open"]["plates"]]
     assert [plate["taster"] for plate in newest_first] == ["\u200b", "Jo  Lee", "Jo Lee"]
     for plate, status in zip(newest_first, [204, 204, 409]):
-        answer = {"code": plate["samples"][0]["code"]}
-        call("POST", f"/tickets/{plate['ticket']}/answer", body=answer, status=status)
+        answer(plate, status=status)
 
-    refusal = call("POST", "/helper/plates", helper, {"taster": "jo lee"}, 409)
-    assert refusal["error"] == "already_served"
-    assert call("POST", "/helper/plates", helper, {"taster": "Kim"}, 201)["number"] == 4
+    assert serve(helper, "jo lee", status=409)["error"] == "already_served"
+    assert serve(helper, "Kim")["number"] == 4
 
     # This saves the tasting again, with its matching cheeses.
     call("DELETE", f"{path}/helper-key", ann, status=204)
     tasting = call("POST", f"{path}/close", ann)
     assert (tasting["cheese_a"], tasting["cheese_b"]) == ("Farm Brie", "Farm  Brie")
     assert tasting["result"]["tasters"] == 3
-finally:
-    server.kill()
