@@ -13,12 +13,14 @@ import ./access
 import ./accounts
 import ./answer
 import ./helper
+import ./helper_key
 import ./invitation { Invitation }
 import ./judging
 import ./scoring
 import ./sealed
 import ./secrecy
 import ./seller
+import ./seller_lists
 import ./state { database }
 import ./taster
 
@@ -43,7 +45,7 @@ claim never uses taster.save_answer except [taster.take_answer]
 // Routes reach the answers only through the functions that src/secrecy.stet covers.
 claim never uses state.State.answer_count except [
   seller.start_tasting,
-  seller.tasting_view,
+  seller.look_at_tasting,
   seller.add_try,
   seller.view_after,
 ]
@@ -59,11 +61,11 @@ claim never uses state.State.is_answered except [
   taster.ticket_view,
 ]
 
-claim never uses state.State.unsealed_answer except [seller.answers_page]
+claim never uses state.State.unsealed_answer except [seller_lists.answers_page]
 
 // Only judging, and the pages of a closed tasting, look inside an answer.
-claim never uses answer.Answer.reveal_pick except [state.State.judge, seller.answers_page]
-claim never uses answer.Answer.reveal_description except [seller.answers_page]
+claim never uses answer.Answer.reveal_pick except [state.State.judge, seller_lists.answers_page]
+claim never uses answer.Answer.reveal_description except [seller_lists.answers_page]
 
 // Only a try that's saved is judged, so no route can learn the score from a try that it puts in a
 // copy of the State, or in a write that's given up.
@@ -73,8 +75,8 @@ claim never uses state.State.judge except [state.State.judge_try]
 claim never uses state.State.judge_try except [judging.save_judgment, state.State.as_judged]
 
 claim never uses state.State.as_judged except [
-  seller.list,
-  seller.list_answers,
+  seller_lists.list_tastings,
+  seller_lists.list_answers,
   seller.reply_to_try,
   seller.show,
   taster.show,
@@ -98,6 +100,8 @@ claim before members.sign_up_by_name(_, _) inside accounts.join { Invitation.adm
 fn add_routes(edit router: http.Router<Text>) {
   accounts.add_routes(edit router)
   seller.add_routes(edit router)
+  seller_lists.add_routes(edit router)
+  helper_key.add_routes(edit router)
   helper.add_routes(edit router)
   taster.add_routes(edit router)
   router.health("/healthz", () => true)

@@ -4,6 +4,7 @@ import ./answer { Description }
 import ./helper { PlateView }
 import ./seller
 import ./state { helper_prefix, PlateKey, State }
+import ./tasting_view { TastingView }
 import ./taster { NewAnswer }
 import ./verdict { Ending }
 
@@ -55,12 +56,7 @@ pub fn no_taster_scores_twice(
 }
 
 // Every try ends either as one more undecided round or as the outcome, and its reply shows which.
-pub fn every_try_counts(
-  edit state: State,
-  user: Str,
-  id: Str,
-  ending: Ending,
-) -> seller.TastingView {
+pub fn every_try_counts(edit state: State, user: Str, id: Str, ending: Ending) -> TastingView {
   claim if succeeds { result.is_as_saved(state, id) }
   claim if succeeds and (old state).tastings.row(id) is some(was) {
     if ending is :round and (old state).is_round_undecided(id) {

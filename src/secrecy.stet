@@ -8,6 +8,7 @@ import error
 import ./helper
 import ./paging { Wanted }
 import ./seller { NewTasting }
+import ./seller_lists
 import ./state { Plate, PlateKey, State, Try }
 import ./taster { NewAnswer }
 import ./verdict { Ending }
@@ -52,7 +53,7 @@ pub fn listing_tastings_tells_nothing(
   proved require a.differs_only_under_seal(b)
   claim result
 
-  are_alike(edit a, edit b, (edit state) => seller.tastings_page(state, user, wanted))
+  are_alike(edit a, edit b, (edit state) => seller_lists.tastings_page(state, user, wanted))
 }
 
 pub fn showing_a_tasting_tells_nothing(
@@ -64,7 +65,7 @@ pub fn showing_a_tasting_tells_nothing(
   proved require a.differs_only_under_seal(b)
   claim result
 
-  are_alike(edit a, edit b, (edit state) => seller.tasting_view(state, user, id))
+  are_alike(edit a, edit b, (edit state) => seller.look_at_tasting(state, user, id))
 }
 
 // The store may refuse a write for its size. So the write that makes a try count has to save the
@@ -147,7 +148,7 @@ pub fn listing_answers_tells_nothing(
   proved require not (a.is_closed(id) and a.is_seller_of(user, id))
   claim result
 
-  are_alike(edit a, edit b, (edit state) => seller.answers_page(state, user, id, wanted))
+  are_alike(edit a, edit b, (edit state) => seller_lists.answers_page(state, user, id, wanted))
 }
 
 pub fn asking_for_a_plate_tells_nothing(
