@@ -10,7 +10,7 @@ import ./access
 import ./judging
 import ./names { NewName }
 import ./paging { Page, Wanted }
-import ./state { helper_prefix, max_plates, max_plates_per_seller, Plate, PlateKey, State, Tasting }
+import ./state { max_plates, max_plates_per_seller, Plate, PlateKey, State, Tasting }
 import ./triangle { block_size, Layout, Order, Position }
 
 pub fn add_routes(edit router: http.Router<Text>) {
@@ -96,7 +96,8 @@ data NewPlate is Json { taster: NewName }
 
 fn serve(caller: SignedIn<Text>, request: Request, new: NewPlate) -> Response {
   reply = judging.write(request, rules.caller(caller), helped_id, (state, tx) => {
-    layout = triangle.deal(block_to_join(state, tx.user_id, new.taster))
+    check_may_serve(state, tx.user_id, new.taster)
+    layout = triangle.deal(unfinished_block(state, helped_id(state, tx.user_id)))
     plate = Plate { taster: new.taster, layout, ticket: codec.hex(Random.bytes(16)) }
     Created(add_plate(edit state, tx.user_id, plate)).respond()
   })
@@ -120,31 +121,47 @@ pub fn check_not_canceled(state: State, helper: Str, number: Int) {
   }
 }
 
-// The plates so far in the block that this taster's will be in. Someone who has had their turn is
-// refused here, before any cheese is cut or a serving order is used up.
-pub fn block_to_join(state: State, helper: Str, taster: Str) -> List<Layout> {
+// Someone who has had their turn is refused here, before any cheese is cut or a serving order is
+// used up.
+pub fn check_may_serve(state: State, helper: Str, taster: Str) {
   (id, tasting) = access.helped_tasting(state, helper)
   access.check_open(state, id)
   if state.has_served(id, taster) {
     fail error.conflict("A taster of that name has had a plate.", code: "already_served")
   }
 
-  served = state.plates.count_under(id)
-  if served >= max_plates {
+  if state.plates.count_under(id) >= max_plates {
     fail error.conflict("A tasting has at most {max_plates} plates.", code: "tasting_full")
   }
 
   if state.plate_count_of(tasting.seller) >= max_plates_per_seller {
     fail error.conflict("A seller has at most {max_plates_per_seller} plates.", code: "seller_full")
   }
+}
 
-  unfinished_block(state, id, served)
+// The plates so far in the block that the tasting's next plate will be in.
+pub fn unfinished_block(state: State, id: Str) -> List<Layout> {
+  spec count = state.plates.count_in(:under(id))
+  spec first = count + 1 - count % block_size
+  claim result.size == count % block_size
+  claim every number in first..count + 1 {
+    state.plates.row((id, number)) is some(plate) and plate.layout == result[number - first]
+  }
+
+  served = state.plates.count_under(id)
+  var block = List<Layout>()
+  for number in served + 1 - served % block_size..served + 1 {
+    plate = state.plates.get((id, number)) else panic("plates are numbered without gaps")
+    block.push(plate.layout)
+  }
+
+  block
 }
 
 // Saves the plate as the next of the helper's tasting.
 pub fn add_plate(edit state: State, helper: Str, plate: Plate) -> PlateView {
   claim if succeeds {
-    helper.strip_prefix(helper_prefix) is some(id)
+    access.tasting_helped_by(helper) is some(id)
       and (old state).plates.row((id, result.number)) is none
       and state.plates.row((id, result.number)) == some(plate)
       and result.is_as_saved(state, id)
@@ -156,22 +173,6 @@ pub fn add_plate(edit state: State, helper: Str, plate: Plate) -> PlateView {
   view_of(state, tasting, key, plate)
 }
 
-fn unfinished_block(state: State, id: Str, served: Size) -> List<Layout> {
-  spec first = served + 1 - served % block_size
-  claim result.size == served % block_size
-  claim every number in first..served + 1 {
-    state.plates.row((id, number)) is some(plate) and plate.layout == result[number - first]
-  }
-
-  var block = List<Layout>()
-  for number in served + 1 - served % block_size..served + 1 {
-    plate = state.plates.get((id, number)) else panic("plates are numbered without gaps")
-    block.push(plate.layout)
-  }
-
-  block
-}
-
 fn cancel(caller: SignedIn<Text>, request: Request, number: Int) -> Response {
   // A repeat is harmless, and a stored reply would hide that the tasting has closed.
   judging.write(request, rules.caller(caller).ignore_idempotency_key(), helped_id, (state, tx) => {
@@ -181,13 +182,13 @@ fn cancel(caller: SignedIn<Text>, request: Request, number: Int) -> Response {
 
 pub fn cancel_plate(edit state: State, helper: Str, number: Int) -> PlateView {
   claim succeeds
-    == (helper.strip_prefix(helper_prefix) is some(id)
+    == (access.tasting_helped_by(helper) is some(id)
       and (old state).tastings.row(id) is not none
       and (old state).plates.row((id, number)) is not none
       and not (old state).is_closed(id)
       and (old state).saved_answer((id, number)) is none)
   claim if succeeds {
-    helper.strip_prefix(helper_prefix) is some(id)
+    access.tasting_helped_by(helper) is some(id)
       and result.is_as_saved(state, id)
       and result.number == number
       and result.is_canceled
@@ -195,7 +196,7 @@ pub fn cancel_plate(edit state: State, helper: Str, number: Int) -> PlateView {
 
   // The helper's key, the plates and the answers stay as they were, and no other plate is canceled.
   claim state.differs_only_in_spoiled(old state)
-  claim if helper.strip_prefix(helper_prefix) is some(id) {
+  claim if access.tasting_helped_by(helper) is some(id) {
     every other: PlateKey {
       other == (id, number) or state.is_canceled(other) == (old state).is_canceled(other)
     }
@@ -203,15 +204,12 @@ pub fn cancel_plate(edit state: State, helper: Str, number: Int) -> PlateView {
 
   // A refusal or a repeat changes nothing.
   claim if fails
-      or (helper.strip_prefix(helper_prefix) is some(id)
-        and (old state).is_canceled((id, number))) {
+      or (access.tasting_helped_by(helper) is some(id) and (old state).is_canceled((id, number))) {
     identical(state, old state)
   }
 
-  (id, tasting) = access.helped_tasting(state, helper)
-  key = (id, number)
-  plate = error.found(state.plates.get(key))
-  access.check_open(state, id)
+  (tasting, key, plate) = access.helped_plate(state, helper, number)
+  access.check_open(state, key.0)
   if state.is_answered(key) {
     fail error.conflict("This plate has an answer, which has to count.", code: "already_answered")
   }
@@ -226,7 +224,7 @@ fn list_plates(caller: SignedIn<Text>, request: Request, wanted: Wanted) -> Page
 
 pub fn plates_page(state: State, helper: Str, wanted: Wanted) -> Page<PlateView> {
   claim if succeeds {
-    helper.strip_prefix(helper_prefix) is some(id)
+    access.tasting_helped_by(helper) is some(id)
       and every view in result.items { view.is_as_saved(state, id) }
   }
 

@@ -52,8 +52,8 @@ claim never uses state.State.answer_count except [
 
 claim never uses state.State.is_answered except [
   helper.add_plate,
-  helper.block_to_join,
   helper.cancel_plate,
+  helper.check_may_serve,
   helper.check_not_canceled,
   helper.plates_page,
   state.State.rules,

@@ -1,9 +1,10 @@
 // Ties the score to real cheese, from what the helper is shown to what closing counts. Nothing
 // calls this code, and `stet prove` proves it.
+import ./access
 import ./answer { Description }
 import ./helper { PlateView }
 import ./seller
-import ./state { helper_prefix, PlateKey, State }
+import ./state { PlateKey, State }
 import ./tasting_view { TastingView }
 import ./taster { NewAnswer }
 import ./verdict { Ending }
@@ -46,11 +47,11 @@ pub fn no_taster_scores_twice(
   key: PlateKey,
   sent: NewAnswer,
 ) -> ProofOnly<Bool> fails nothing {
-  proved require user.strip_prefix(helper_prefix) is some(id) and id == key.0
+  proved require access.tasting_helped_by(user) is some(id) and id == key.0
   claim result
 
   plate = state.plates.get(key) else return proof_only(true)
-  _ = helper.block_to_join(state, user, plate.taster) catch _ { return proof_only(true) }
+  helper.check_may_serve(state, user, plate.taster) catch _ { return proof_only(true) }
   taster.save_answer(edit state, plate.ticket, sent) catch _ {}
   proof_only(state.saved_answer(key) is none)
 }

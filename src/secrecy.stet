@@ -5,6 +5,7 @@
 // differ only under the seal. Judging a try is a step of its own, with its own proofs.
 // src/main.stet keeps the other routes away from the answers.
 import error
+import ./access
 import ./helper
 import ./paging { Wanted }
 import ./seller { NewTasting }
@@ -160,7 +161,10 @@ pub fn asking_for_a_plate_tells_nothing(
   proved require a.differs_only_under_seal(b)
   claim result
 
-  are_alike(edit a, edit b, (edit state) => helper.block_to_join(state, user, name))
+  are_alike(edit a, edit b, (edit state) => {
+    helper.check_may_serve(state, user, name)
+    helper.unfinished_block(state, access.helped_tasting(state, user).0)
+  })
 }
 
 pub fn serving_tells_nothing(

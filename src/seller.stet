@@ -91,7 +91,7 @@ fn end_round(caller: SignedIn<Text>, request: Request, id: Str, body: http.Body)
 }
 
 fn earlier_try(state: State, seller: Str, id: Str, sent: Fingerprint) -> Try? {
-  if state.tastings.get(id)?.seller != seller { return none }
+  if not access.is_own_tasting(state, seller, id) { return none }
   earlier = try state.round_requests.get((id, sent.key))
   if earlier.hash != sent.request {
     fail error.conflict("this key was already used for a different request", code: "key_reused")

@@ -20,7 +20,7 @@ pub TastingSummary is Json { writes_null = true }
 
 fn list_tastings(caller: SignedIn<Text>, request: Request, wanted: Wanted) -> Page<TastingSummary> {
   access.read_as(request, caller, state => {
-    ids = state.unjudged.all().keys().filter(id => state.tastings.get(id)?.seller == caller.id)
+    ids = state.unjudged.all().keys().filter(id => access.is_own_tasting(state, caller.id, id))
     tastings_page(state.as_judged(ids), caller.id, wanted)
   })
 }

@@ -1,10 +1,10 @@
 // The stored data, and the rules that every change to it has to pass.
 part proofs/seal
 
-import error
 import json { Json }
 import server/saved_state { Tx }
 import server/store
+import ./access
 import ./answer { Answer }
 import ./design { Design, Rounds, RoundSizes }
 import ./names { Name, name_key }
@@ -252,9 +252,6 @@ pub fn State.as_judged(self, ids: [Text]) -> State {
   judged
 }
 
-// A helper is signed in as this prefix and the id of their tasting.
-pub const helper_prefix = "helper:"
-
 const max_tastings = 1_000
 
 // This many answers always give a verdict, even with the strictest design.
@@ -270,13 +267,7 @@ pub fn State.plate_count_of(self, seller: Str) -> Int {
 pub State is saved_state.Stored {
   keeps_members = true
 
-  // A helper's key may have been revoked since their request began.
-  fn check_caller(self, user: saved_state.AppUser, _now: Moment) {
-    id = user.id.strip_prefix(helper_prefix) else return
-    if not (@tastings.get(id) is some(tasting) and tasting.helper_key_hash == user.key_hash) {
-      fail error.new(401, code: "key_revoked")
-    }
-  }
+  fn check_caller(self, user: saved_state.AppUser, _now: Moment) { access.check_writer(self, user) }
 
   fn rules(before: State, after: State, edit tx: Tx) {
     // A new table won't compile until it's listed here.
@@ -321,7 +312,7 @@ pub State is saved_state.Stored {
     proved require kept_plates_are_fixed
 
     served_by_helper = plates.all_changes(before.plates, ((id, _), old_row, _) => {
-      old_row is not none or (tastings.has(id) and tx.user_id == "{helper_prefix}{id}")
+      old_row is not none or (tastings.has(id) and tx.user_id == access.helper_of(id))
     })
 
     kept_served_by_helper =
@@ -395,7 +386,7 @@ pub State is saved_state.Stored {
     proved require kept_stays_spoiled
 
     canceled_by_helper = spoiled.all_changes(before.spoiled, (key, _, _) => {
-      before.plates.has(key) and tx.user_id == "{helper_prefix}{key.0}"
+      before.plates.has(key) and tx.user_id == access.helper_of(key.0)
     })
 
     kept_canceled_by_helper =
