@@ -44,10 +44,10 @@ claim never uses taster.save_answer except [taster.take_answer]
 
 // Routes reach the answers only through the functions that src/secrecy.stet covers.
 claim never uses state.State.answer_count except [
-  seller.start_tasting,
+  judging.add_try,
+  judging.view_after,
   seller.look_at_tasting,
-  seller.add_try,
-  seller.view_after,
+  seller.start_tasting,
 ]
 
 claim never uses state.State.is_answered except [
@@ -69,26 +69,26 @@ claim never uses answer.Answer.reveal_description except [seller_lists.answers_p
 
 // Only a try that's saved is judged, so no route can learn the score from a try that it puts in a
 // copy of the State, or in a write that's given up.
-claim never uses state.State.record_try except [seller.add_try]
-claim never uses seller.add_try except [seller.try_for_verdict]
+claim never uses state.State.record_try except [judging.add_try]
+claim never uses judging.add_try except [judging.save_closing_try, judging.save_round_try]
 claim never uses state.State.judge except [state.State.judge_try]
-claim never uses state.State.judge_try except [judging.save_judgment, state.State.as_judged]
+claim never uses state.State.judge_try except [judging.save_ending, state.State.as_judged]
 
 claim never uses state.State.as_judged except [
-  seller_lists.list_tastings,
-  seller_lists.list_answers,
-  seller.reply_to_try,
+  judging.finish,
   seller.show,
+  seller_lists.list_answers,
+  seller_lists.list_tastings,
   taster.show,
 ]
 
 // A caller is checked again before she's shown the State, unless it's to say how her try ended.
-claim never uses saved_state.Database.read except [seller.reply_to_try, taster.show]
+claim never uses saved_state.Database.read except [judging.finish, taster.show]
 
 claim never uses saved_state.Database.state except [
   access.read_as,
   access.sign_in,
-  judging.save_judgment,
+  judging.save_ending,
   judging.write,
   saved_state.Database.read,
 ]
@@ -102,6 +102,7 @@ fn add_routes(edit router: http.Router<Text>) {
   seller.add_routes(edit router)
   seller_lists.add_routes(edit router)
   helper_key.add_routes(edit router)
+  judging.add_routes(edit router)
   helper.add_routes(edit router)
   taster.add_routes(edit router)
   router.health("/healthz", () => true)

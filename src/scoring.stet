@@ -3,7 +3,7 @@
 import ./access
 import ./answer { Description }
 import ./helper { PlateView }
-import ./seller
+import ./judging
 import ./state { PlateKey, State }
 import ./tasting_view { TastingView }
 import ./taster { NewAnswer }
@@ -67,7 +67,7 @@ pub fn every_try_counts(edit state: State, user: Str, id: Str, ending: Ending) -
     }
   }
 
-  tried = seller.add_try(edit state, user, id, ending)
+  tried = judging.add_try(edit state, user, id, ending)
   state.judge_try(id)
-  seller.view_after(state, user, id, tried)
+  judging.view_after(state, user, id, tried)
 }

@@ -7,6 +7,7 @@
 import error
 import ./access
 import ./helper
+import ./judging
 import ./paging { Wanted }
 import ./seller { NewTasting }
 import ./seller_lists
@@ -81,7 +82,7 @@ pub fn trying_tells_nothing(
   proved require a.differs_only_under_seal(b)
   claim result
 
-  are_alike(edit a, edit b, (edit state) => seller.add_try(edit state, user, id, ending))
+  are_alike(edit a, edit b, (edit state) => judging.add_try(edit state, user, id, ending))
 }
 
 // Without a try nothing is judged, and an undecided round is the same for every score that leaves
@@ -133,7 +134,7 @@ pub fn replying_to_a_try_tells_nothing(
   proved require a.differs_only_under_seal(b)
   claim result
 
-  are_alike(edit a, edit b, (edit state) => seller.view_after(state, user, id, tried))
+  are_alike(edit a, edit b, (edit state) => judging.view_after(state, user, id, tried))
 }
 
 // This leaves out a closed tasting's own seller. `answers_page` claims that she's shown only that
