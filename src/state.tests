@@ -1,5 +1,5 @@
-// These tests break each rule in `State.rules` on purpose. The routes never do, so nothing else
-// would notice if a rule were weakened or removed.
+// These tests break each rule in src/state/rules.stet on purpose. The routes never do, so nothing
+// else would notice if a rule were weakened or removed.
 
 fn tasting_of(seller: Str) -> Tasting {
   Tasting { seller, cheese_a: "Aged", cheese_b: "Young", design: Design {}, helper_key_hash: "key" }
