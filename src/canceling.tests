@@ -9,6 +9,9 @@ import ./stall {
 
 with scenarios
 
+// The table `canceled_by_helper` has this name on disk.
+fn saved_cancellations() -> Int { stored_rows("spoiled").size }
+
 test "a helper cancels one plate, and serves its taster again with the same key" {
   with_server(() => {
     ann = open_stall()
@@ -90,7 +93,7 @@ test "a helper can only cancel a plate of her own tasting" {
       }
     }
 
-    expect stored_rows("spoiled").is_empty()
+    expect saved_cancellations() == 0
     expect answer(plates[3], odd_code(plates[3])).status() == 204
   })
 }
@@ -104,7 +107,7 @@ test "canceling a revoked key's plate takes the new key, and changes nothing" {
     expect dismissed.cancel(1).status() == 401
     canceled = ann.cancel(1)
     expect canceled.status() == 200 and canceled.json_at("is_canceled") == "true"
-    expect stored_rows("spoiled").is_empty()
+    expect saved_cancellations() == 0
   })
 }
 
@@ -151,7 +154,7 @@ test "no plate is canceled once a revocation or a closing has been saved" {
         () => ann.cancel(1),
         () => {
           if is_closing { expect ann.close().status() == 200 } else { ann.revoke_key() }
-          stored_rows("spoiled").size
+          saved_cancellations()
         },
       ),
     )

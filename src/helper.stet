@@ -195,7 +195,7 @@ pub fn cancel_plate(edit state: State, helper: Str, number: Int) -> PlateView {
   }
 
   // The helper's key, the plates and the answers stay as they were, and no other plate is canceled.
-  claim state.differs_only_in_spoiled(old state)
+  claim state.differs_only_in_canceling(old state)
   claim if access.tasting_helped_by(helper) is some(id) {
     every other: PlateKey {
       other == (id, number) or state.is_canceled(other) == (old state).is_canceled(other)
@@ -214,7 +214,7 @@ pub fn cancel_plate(edit state: State, helper: Str, number: Int) -> PlateView {
     fail error.conflict("This plate has an answer, which has to count.", code: "already_answered")
   }
 
-  if not state.is_canceled(key) { state.spoiled.insert(key, ()) }
+  if not state.is_canceled(key) { state.canceled_by_helper.insert(key, ()) }
   view_of(state, tasting, key, plate)
 }
 

@@ -24,7 +24,7 @@ pub fn only_the_odd_cheese_scores(
   proved require state.tastings.row(id) is some(tasting)
     and tasting.cheese_a != tasting.cheese_b
     and tasting.is_ticket_in_force(shown.number)
-  proved require state.spoiled.row((id, shown.number)) is none
+  proved require state.canceled_by_helper.row((id, shown.number)) is none
   claim result
 
   sample = shown.samples[chosen]

@@ -72,8 +72,8 @@ pub type State {
   pub tastings: store.Table<Text, Tasting, store.InMemory, TastingIndexes> = store.Table(),
   pub plates: store.Table<PlateKey, Plate, store.InMemory, PlateIndexes> = store.Table(),
 
-  // The plates that a helper canceled. Revoking a key cancels plates without adding rows here.
-  pub spoiled: store.Table<PlateKey, ()> = store.Table(),
+  // Revoking a key cancels plates too, without adding rows here, so ask `is_canceled`.
+  pub canceled_by_helper: store.Table<PlateKey, ()> = store.Table(),
 
   // A tasting's latest try, until how it ended is saved. See src/judging.stet.
   pub readonly unjudged: store.Table<Text, Try> = store.Table(),
@@ -88,7 +88,10 @@ pub type State {
   outcomes: store.Table<Text, Outcome> = store.Table(),
 }
 
-pub State is store.Tables { answers as store.flat }
+pub State is store.Tables {
+  answers as store.flat
+  canceled_by_helper as "spoiled"  // That's its name on disk.
+}
 
 pub const database = saved_state.Database<State>.new()
 
@@ -103,8 +106,8 @@ pub spec fn State.saved_answer_count(self, id: Str) -> Int {
   @answers.unseal().count_in(:under(id))
 }
 
-pub spec fn State.differs_only_in_spoiled(self, other: State) -> Bool {
-  identical(self, State { ..other, spoiled: @spoiled })
+pub spec fn State.differs_only_in_canceling(self, other: State) -> Bool {
+  identical(self, State { ..other, canceled_by_helper: @canceled_by_helper })
 }
 
 pub fn State.is_closed(self, id: Str) -> Bool {
@@ -127,16 +130,16 @@ pub fn State.is_answered(self, key: PlateKey) -> Bool {
   @answers.unseal().has(key)
 }
 
-// A plate is canceled when it has no answer, and it's spoiled or the key that served it has been
-// revoked.
+// A plate that has no answer is canceled in either of two ways: the helper cancels it, or the
+// seller revokes the key that served it.
 pub fn State.is_canceled(self, key: PlateKey) -> Bool {
   claim result
     == (@saved_answer(key) is none
-      and (@spoiled.row(key) is not none
+      and (@canceled_by_helper.row(key) is not none
         or not (@tastings.row(key.0) is some(tasting) and tasting.is_ticket_in_force(key.1))))
 
   is_in_force = @tastings.get(key.0) is some(tasting) and tasting.is_ticket_in_force(key.1)
-  (not is_in_force or @spoiled.has(key)) and not @is_answered(key)
+  (not is_in_force or @canceled_by_helper.has(key)) and not @is_answered(key)
 }
 
 // Whether this taster has a plate in the tasting that isn't canceled.

@@ -186,30 +186,34 @@ test "a taster's earlier plates are all canceled" {
   expect is_served_again == (is_key_replaced and not is_answered)
 }
 
-fn spoil(edit state: State, number: Int) { state.spoiled.insert(("t", number), ()) }
+fn cancel(edit state: State, number: Int) { state.canceled_by_helper.insert(("t", number), ()) }
 
-fn spoiled_stall() -> State {
+fn stall_with_canceled_plate() -> State {
   var state = open_stall()
-  spoil(edit state, 1)
+  cancel(edit state, 1)
   state
 }
 
-test "a spoiled plate stays spoiled" {
+test "a plate that the helper canceled stays canceled" {
   for user_id in ["helper:t", "ann", ""] {
-    expect not is_allowed(spoiled_stall(), user_id, state => state.spoiled.remove(("t", 1)))
+    expect not is_allowed(
+      stall_with_canceled_plate(),
+      user_id,
+      state => state.canceled_by_helper.remove(("t", 1)),
+    )
   }
 }
 
 test "only its helper cancels a plate, once it's served" {
   (user_id, number) = (each("helper:t", "helper:u", "ann", ""), each(0, 1, 2))
-  expect is_allowed(open_stall(), user_id, state => spoil(edit state, number))
+  expect is_allowed(open_stall(), user_id, state => cancel(edit state, number))
     == (user_id == "helper:t" and number == 1)
 }
 
-test "no plate is both spoiled and answered" {
-  expect not is_allowed(answered_stall(), "helper:t", state => spoil(edit state, 1))
+test "no plate is both canceled by the helper and answered" {
+  expect not is_allowed(answered_stall(), "helper:t", state => cancel(edit state, 1))
   expect not is_allowed(
-    spoiled_stall(),
+    stall_with_canceled_plate(),
     "",
     state => state.answers.change(it => it.put(("t", 1), first_answer)),
   )
@@ -255,7 +259,7 @@ test "a try stands until it's judged" {
 test "a tasting waits for its try to be judged" {
   before = with_try(open_stall(), each(Ending.all))
   expect not is_allowed(before, "helper:t", state => add_plate(edit state, 2, :bba))
-  expect not is_allowed(before, "helper:t", state => spoil(edit state, 1))
+  expect not is_allowed(before, "helper:t", state => cancel(edit state, 1))
   expect not is_allowed(before, "", state => { _ = state.record_answer(("t", 1), first_answer) })
 }
 
@@ -280,7 +284,7 @@ test "closing is final" {
     state => state.outcomes.put("t", other_outcome),
   )
   expect not is_allowed(closed_stall(), "helper:t", state => add_plate(edit state, 2, :bba))
-  expect not is_allowed(closed_stall(), "helper:t", state => spoil(edit state, 1))
+  expect not is_allowed(closed_stall(), "helper:t", state => cancel(edit state, 1))
   expect not is_allowed(
     closed_stall(),
     "",

@@ -85,14 +85,14 @@ fn take_answer(_: Anyone<NoLimit>, request: Request, ticket: Str, new: NewAnswer
 
 pub fn save_answer(edit state: State, ticket: Str, new: NewAnswer) {
   // In an open tasting, it takes the first answer for a ticket in force, with a code on its plate,
-  // unless that's spoiled.
+  // unless the helper has canceled that.
   claim succeeds == any key: PlateKey {
     (old state).plates.row(key) is some(plate)
       and plate.ticket == ticket
       and not (old state).is_closed(key.0)
       and (old state).tastings.row(key.0) is some(tasting)
       and tasting.is_ticket_in_force(key.1)
-      and (old state).spoiled.row(key) is none
+      and (old state).canceled_by_helper.row(key) is none
       and (old state).saved_answer(key) is none
       and plate.layout.codes.has(new.code)
   }

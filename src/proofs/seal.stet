@@ -5,10 +5,10 @@ part of state
 // other picks and descriptions. Everything else is the same.
 pub spec fn State.differs_only_under_seal(self, other: State) -> Bool {
   // A new table won't compile until it's listed here.
-  State { tastings, plates, spoiled, unjudged, round_requests, answers, outcomes } = self
+  State { tastings, plates, canceled_by_helper, unjudged, round_requests, answers, outcomes } = self
   identical(tastings, other.tastings)
     and identical(plates, other.plates)
-    and identical(spoiled, other.spoiled)
+    and identical(canceled_by_helper, other.canceled_by_helper)
     and identical(unjudged, other.unjudged)
     and identical(round_requests, other.round_requests)
     and identical(outcomes, other.outcomes)

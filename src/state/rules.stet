@@ -15,7 +15,7 @@ pub State is saved_state.Stored {
     State {
       tastings: _,
       plates: _,
-      spoiled: _,
+      canceled_by_helper: _,
       unjudged: _,
       round_requests: _,
       answers: _,
@@ -172,7 +172,7 @@ inline fn all_changed_keys(after: Answers, before: Answers, rule: fn(PlateKey) -
 
 // A plate is canceled for good, whether by the helper or with her key.
 inline fn canceling_rules(before: State, after: State, edit tx: Tx) {
-  State { tastings, spoiled, answers, .. } = after
+  State { tastings, canceled_by_helper, answers, .. } = after
 
   none_is_revived = tastings.all_changes(before.tastings, (id, old_row, new_row) => {
     (some(was), some(now)) = (old_row, new_row) else return true
@@ -184,25 +184,26 @@ inline fn canceling_rules(before: State, after: State, edit tx: Tx) {
   kept_none_is_revived = tx.keeps_rule("a key covers just the plates after it", none_is_revived)
   proved require kept_none_is_revived
 
-  stays_spoiled = spoiled.all_old_rows(before.spoiled, _ => false)
-  kept_stays_spoiled = tx.keeps_rule("a spoiled plate stays spoiled", stays_spoiled)
-  proved require kept_stays_spoiled
+  stays_canceled = canceled_by_helper.all_old_rows(before.canceled_by_helper, _ => false)
+  kept_stays_canceled =
+    tx.keeps_rule("a plate that the helper canceled stays canceled", stays_canceled)
+  proved require kept_stays_canceled
 
-  canceled_by_helper = spoiled.all_changes(before.spoiled, (key, _, _) => {
+  by_its_helper = canceled_by_helper.all_changes(before.canceled_by_helper, (key, _, _) => {
     before.plates.has(key) and tx.user_id == access.helper_of(key.0)
   })
 
-  kept_canceled_by_helper =
-    tx.keeps_rule("only its helper cancels a plate, once it's served", canceled_by_helper)
-  proved require kept_canceled_by_helper
+  kept_by_its_helper =
+    tx.keeps_rule("only its helper cancels a plate, once it's served", by_its_helper)
+  proved require kept_by_its_helper
 
-  spoiled_is_unanswered = spoiled.all_changes(
-    before.spoiled,
+  has_no_answer = canceled_by_helper.all_changes(
+    before.canceled_by_helper,
     (key, _, _) => not after.is_answered(key),
-  ) and all_changed_keys(answers, before.answers, key => not spoiled.has(key))
-  kept_spoiled_is_unanswered =
-    tx.keeps_rule("no plate is both spoiled and answered", spoiled_is_unanswered)
-  proved require kept_spoiled_is_unanswered
+  ) and all_changed_keys(answers, before.answers, key => not canceled_by_helper.has(key))
+  kept_has_no_answer =
+    tx.keeps_rule("no plate is both canceled by the helper and answered", has_no_answer)
+  proved require kept_has_no_answer
 
   if not tx.skips_proof {
     // However a plate was canceled, it stays so, and never gets an answer.
@@ -218,7 +219,8 @@ inline fn canceling_rules(before: State, after: State, edit tx: Tx) {
 
 // Every try at a verdict counts, and is judged on the answers that it was made with.
 inline fn try_rules(before: State, after: State, edit tx: Tx) {
-  State { tastings, plates, spoiled, unjudged, round_requests, answers, outcomes } = after
+  State { tastings, plates, canceled_by_helper, unjudged, round_requests, answers, outcomes } =
+    after
 
   tried_by_seller = unjudged.all_changes(before.unjudged, (id, _, new_row) => {
     new_row is none or (before.tastings.get(id) is some(tasting) and tasting.seller == tx.user_id)
@@ -249,7 +251,10 @@ inline fn try_rules(before: State, after: State, edit tx: Tx) {
 
   waiting = before.unjudged
   waits_for_judging = plates.all_changes(before.plates, ((id, _), _, _) => not waiting.has(id))
-    and spoiled.all_changes(before.spoiled, ((id, _), _, _) => not waiting.has(id))
+    and canceled_by_helper.all_changes(
+      before.canceled_by_helper,
+      ((id, _), _, _) => not waiting.has(id),
+    )
     and all_changed_keys(answers, before.answers, ((id, _)) => not waiting.has(id))
   kept_waits_for_judging =
     tx.keeps_rule("a tasting waits for its try to be judged", waits_for_judging)
@@ -262,7 +267,7 @@ inline fn try_rules(before: State, after: State, edit tx: Tx) {
 
 // A try ends as an undecided round or as the outcome. Either is what the answers give, and stands.
 inline fn ending_rules(before: State, after: State, edit tx: Tx) {
-  State { tastings, plates, spoiled, answers, outcomes, .. } = after
+  State { tastings, plates, canceled_by_helper, answers, outcomes, .. } = after
 
   rounds_stand = tastings.all_changes(before.tastings, (_, old_row, new_row) => {
     (some(was), some(now)) = (old_row, new_row) else return true
@@ -289,7 +294,10 @@ inline fn ending_rules(before: State, after: State, edit tx: Tx) {
 
   closing_is_final = outcomes.all_old_rows(before.outcomes, _ => false)
     and plates.all_changes(before.plates, ((id, _), _, _) => not outcomes.has(id))
-    and spoiled.all_changes(before.spoiled, ((id, _), _, _) => not outcomes.has(id))
+    and canceled_by_helper.all_changes(
+      before.canceled_by_helper,
+      ((id, _), _, _) => not outcomes.has(id),
+    )
     and all_changed_keys(answers, before.answers, ((id, _)) => not outcomes.has(id))
   kept_closing_is_final = tx.keeps_rule("closing is final", closing_is_final)
   proved require kept_closing_is_final
