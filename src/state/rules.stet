@@ -1,8 +1,5 @@
 // The rules that every change to the tables has to pass, in groups. Each `keeps_rule` is tested on
 // every write, and the `proved require` after it has `stet prove` show that no route can break it.
-//
-// What's under `not tx.skips_proof` is only proved, since testing it would visit every plate, or
-// work a verdict out a second time.
 part of state
 
 pub State is saved_state.Stored {
@@ -28,6 +25,38 @@ pub State is saved_state.Stored {
     canceling_rules(before, after, edit tx)
     try_rules(before, after, edit tx)
     ending_rules(before, after, edit tx)
+
+    // These are only proved, since testing them would visit every plate, or work the verdict out a
+    // second time. At least one has to stay in this function, or the prover would ask it, and not
+    // each route, to meet the rules above.
+    if not tx.skips_proof {
+      // However a plate was canceled, it stays so, and never gets an answer.
+      proved require every key: PlateKey {
+        if before.tastings.row(key.0) is not none
+            and key.1 <= before.plates.count_in(:under(key.0))
+            and before.is_canceled(key) {
+          after.is_canceled(key) and after.saved_answer(key) is none
+        }
+      }
+
+      // A new outcome is what the answers give.
+      proved require every id: Text {
+        if after.is_closed(id) and not before.is_closed(id) {
+          after.is_fairly_judged(id, :closing) or after.is_fairly_judged(id, :round)
+        }
+      }
+
+      // So is a new undecided round.
+      proved require every id: Text {
+        if before.tastings.row(id) is some(was)
+            and after.tastings.row(id) is some(now)
+            and now.undecided_rounds != was.undecided_rounds {
+          before.is_round_undecided(id)
+            and now.undecided_rounds.last() is some(size)
+            and size == before.saved_answer_count(id)
+        }
+      }
+    }
   }
 }
 
@@ -204,17 +233,6 @@ inline fn canceling_rules(before: State, after: State, edit tx: Tx) {
   kept_has_no_answer =
     tx.keeps_rule("no plate is both canceled by the helper and answered", has_no_answer)
   proved require kept_has_no_answer
-
-  if not tx.skips_proof {
-    // However a plate was canceled, it stays so, and never gets an answer.
-    proved require every key: PlateKey {
-      if before.tastings.row(key.0) is not none
-          and key.1 <= before.plates.count_in(:under(key.0))
-          and before.is_canceled(key) {
-        after.is_canceled(key) and after.saved_answer(key) is none
-      }
-    }
-  }
 }
 
 // Every try at a verdict counts, and is judged on the answers that it was made with.
@@ -265,7 +283,7 @@ inline fn try_rules(before: State, after: State, edit tx: Tx) {
   proved require kept_requests_stand
 }
 
-// A try ends as an undecided round or as the outcome. Either is what the answers give, and stands.
+// A try ends as an undecided round or as the outcome, and either one stands.
 inline fn ending_rules(before: State, after: State, edit tx: Tx) {
   State { tastings, plates, canceled_by_helper, answers, outcomes, .. } = after
 
@@ -301,22 +319,4 @@ inline fn ending_rules(before: State, after: State, edit tx: Tx) {
     and all_changed_keys(answers, before.answers, ((id, _)) => not outcomes.has(id))
   kept_closing_is_final = tx.keeps_rule("closing is final", closing_is_final)
   proved require kept_closing_is_final
-
-  if not tx.skips_proof {
-    proved require every id: Text {
-      if after.is_closed(id) and not before.is_closed(id) {
-        after.is_fairly_judged(id, :closing) or after.is_fairly_judged(id, :round)
-      }
-    }
-
-    proved require every id: Text {
-      if before.tastings.row(id) is some(was)
-          and tastings.row(id) is some(now)
-          and now.undecided_rounds != was.undecided_rounds {
-        before.is_round_undecided(id)
-          and now.undecided_rounds.last() is some(size)
-          and size == before.saved_answer_count(id)
-      }
-    }
-  }
 }
