@@ -1,6 +1,6 @@
 // Odd Cheese Out runs three-sample blind tastings, and decides whether customers can tell two
-// cheeses apart. NOTES.md lists the rules that must always hold, and README.md says what checks
-// each.
+// cheeses apart. NOTES.md lists the rules that must always hold, and README.md says what's proved
+// and what's only tested.
 
 import cores
 import settings

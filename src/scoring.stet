@@ -1,5 +1,5 @@
-// Ties the score to real cheese, from what the helper is shown to what closing counts. Nothing
-// calls this code, and `stet prove` proves it.
+// Proves what takes several steps: that only the odd cheese scores, that no taster scores twice,
+// and that every try at a verdict counts. Nothing calls this code, and `stet prove` proves it.
 import ./access
 import ./answer { Description }
 import ./helper { PlateView }
@@ -57,6 +57,7 @@ pub fn no_taster_scores_twice(
 }
 
 // Every try ends either as one more undecided round or as the outcome, and its reply shows which.
+// This runs the three steps of src/judging.stet in order. That its routes do so is only tested.
 pub fn every_try_counts(edit state: State, user: Str, id: Str, ending: Ending) -> TastingView {
   claim if succeeds { result.is_as_saved(state, id) }
   claim if succeeds and (old state).tastings.row(id) is some(was) {

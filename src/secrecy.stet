@@ -1,9 +1,8 @@
 // Proves that no reply gives away a pick, a description or a score of a tasting that's open,
 // except that a round was undecided. Nothing calls this code, and `stet prove` proves it.
 //
-// Each function makes one route's call, with any arguments and as any user, on two States that
-// differ only under the seal. Judging a try is a step of its own, with its own proofs.
-// src/main.stet keeps the other routes away from the answers.
+// Each function runs one step of a route, with any arguments and as any user, on two States that
+// differ only under the seal. src/main.stet keeps all other code away from the answers.
 import error
 import ./access
 import ./helper
