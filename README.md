@@ -1,8 +1,10 @@
 # Odd Cheese Out
 
-An HTTP service that runs three-sample blind tastings at a market stall, and decides whether customers can really tell two cheeses apart. Each taster gets two samples alike and one different, and picks the odd one. At closing, the verdict is `different`, `similar_enough` or `undecided`.
+This HTTP service tells a cheese seller whether her customers notice a change, such as a cheaper milk or a shorter aging time. It runs a blind tasting at her market stall. Her helper gives each taster a plate of three coded samples, two alike and one different, and the taster privately picks the odd one. Nobody sees a score until the tasting closes. The verdict is then `different`, `similar_enough` or `undecided`.
 
 ## Running it
+
+Build the server, and start it.
 
     stet build
     tmp/main
@@ -17,42 +19,64 @@ It listens on http://127.0.0.1:8080, and keeps its data in data/. `HOST`, `PORT`
 
 ## A tasting
 
-The seller signs up, starts a tasting and gets a key for her helper. The words in capitals come from earlier replies.
+With a new server running, paste this into a shell that has `curl` and `jq`. It plays all three parts, and its tasters always find the odd sample.
 
-    curl 127.0.0.1:8080/join --json '{"name": "ann", "password": "a long password"}'
-    curl 127.0.0.1:8080/tastings -H 'Authorization: Bearer TOKEN' --json '{"cheese_a": "12 months", "cheese_b": "8 months"}'
-    curl 127.0.0.1:8080/tastings/ID/helper-key -H 'Authorization: Bearer TOKEN' -X POST
+```sh
+url=http://127.0.0.1:8080
 
-The helper asks for a plate for each taster. The reply says which cheese goes under which code, so keep it out of sight. The taster gets the plate and its ticket, and answers in private.
+# The seller signs up, starts a tasting and gets a key for her helper.
+token=$(curl -s $url/join --json '{"name": "ann", "password": "a long password"}' | jq -r .token)
+seller="Authorization: Bearer $token"
+cheeses='{"cheese_a": "12 months", "cheese_b": "8 months"}'
+tasting=$url/tastings/$(curl -s $url/tastings -H "$seller" --json "$cheeses" | jq -r .id)
+helper="Authorization: Bearer $(curl -s $tasting/helper-key -H "$seller" -X POST | jq -r .key)"
 
-    curl 127.0.0.1:8080/helper/plates -H 'Authorization: Bearer KEY' --json '{"taster": "Zoe"}'
-    curl 127.0.0.1:8080/tickets/TICKET
-    curl 127.0.0.1:8080/tickets/TICKET/answer --json '{"code": CODE, "description": "nuttier"}'
+for name in Zoe Max Ida; do
+  # The helper is told which cheese goes under each code, and hands over the plate and its ticket.
+  plate=$(curl -s $url/helper/plates -H "$helper" --json "{\"taster\": \"$name\"}")
+  ticket=$(echo "$plate" | jq -r .ticket)
 
-The seller sees how many have answered, but no score. It's best to close when `further_tasters` is 0.
+  # The taster answers with the code of the odd sample.
+  code=$(echo "$plate" | jq '.samples | group_by(.cheese) | min_by(length) | .[0].code')
+  curl -s $url/tickets/$ticket/answer --json "{\"code\": $code, \"description\": \"nuttier\"}"
+done
 
-    curl 127.0.0.1:8080/tastings/ID -H 'Authorization: Bearer TOKEN'
-    curl 127.0.0.1:8080/tastings/ID/close -H 'Authorization: Bearer TOKEN' -X POST
-    curl 127.0.0.1:8080/tastings/ID/answers -H 'Authorization: Bearer TOKEN'
+# The seller looks at the tasting, and closes it.
+curl -s $tasting -H "$seller" | jq -c '{answers, further_tasters, result}'
+curl -s $tasting/close -H "$seller" -X POST | jq -c '.result | {verdict, tasters, correct}'
+```
 
-| Who | Other routes |
-|-|-|
-| Seller | `POST /login`, `POST /logout`, `GET /tastings`, and `DELETE /tastings/ID/helper-key` to revoke the key and its unanswered tickets |
-| Helper | `GET /helper/tasting` for the cheeses, and `GET /helper/plates` for the plates so far |
-| Anyone | `GET /healthz` |
+It prints these two lines.
 
-A list has `items` and `next`, and takes `?limit=` (up to 200) and `?from=` the last `next`. A refusal has an `error` code and a `message`.
+```json
+{"answers":3,"further_tasters":63,"result":null}
+{"verdict":"different","tasters":3,"correct":3}
+```
 
-## A spoiled plate
+The first shows the open tasting, which has no score yet, and needs 63 more tasters to be sure of a verdict. The second shows the verdict, since three guesses are all right only one time in 27. At a real stall, it's best to close when `further_tasters` is 0, and the helper has to keep her replies out of the tasters' sight.
 
-If Max's plate, number 2, is dropped or has its cheese under the wrong codes, the helper cancels it and serves him again.
+| Who | Route | What it does |
+|-|-|-|
+| Seller | `POST /join`, `/login` and `/logout` | Signs her up, in and out |
+| | `POST /tastings` | Starts a tasting |
+| | `GET /tastings` and `/tastings/:id` | Lists her tastings, or shows one |
+| | `POST` and `DELETE /tastings/:id/helper-key` | Issues or revokes the helper's key |
+| | `POST /tastings/:id/end-round` and `/tastings/:id/close` | Tries for a verdict |
+| | `GET /tastings/:id/answers` | Lists the picks and descriptions, after closing |
+| Helper | `GET /helper/tasting` | Names the cheeses |
+| | `POST` and `GET /helper/plates` | Serves a plate, or lists those so far |
+| | `POST /helper/plates/:number/cancel` | Cancels a plate |
+| Taster | `GET /tickets/:ticket` | Shows the plate's codes |
+| | `POST /tickets/:ticket/answer` | Takes the answer |
+| Anyone | `GET /healthz` | Says that the server is up |
 
-    curl 127.0.0.1:8080/helper/plates/2/cancel -H 'Authorization: Bearer KEY' -X POST
-    curl 127.0.0.1:8080/helper/plates -H 'Authorization: Bearer KEY' --json '{"taster": "Max"}'
+A list has `items` and `next`. It has 50 items unless `?limit=` asks for 1 to 200, and passing `next` as `?from=` gets the next page. A refusal has an `error` code and a `message`. NOTES.md has the finer rules and limits.
 
-Canceling replies with the plate, and is safe to send twice. It gets 404 for a number that the tasting hasn't served, and otherwise 409 `closed` after closing. **Cancel a plate before its taster answers.** An accepted answer always counts, so after that the helper gets 409 `already_answered`.
+## Canceling a plate
 
-Revoking the helper's key cancels each plate that it served and that has no answer. Either way, a plate is canceled for good. Its ticket and the helper's list show `is_canceled`, and an answer to it gets 409 `ticket_canceled`. A taster whose plates are all canceled can be served again under her own name, and gets the tasting's next plate, with a new ticket. Anyone else who has had a plate gets 409 `already_served`.
+If a plate is dropped, or has its cheese under the wrong codes, the helper cancels it by its number and serves that taster again. Canceling replies with the plate, and is safe to send twice. It gets 404 for a number that the tasting hasn't served, and otherwise 409 `closed` after closing. **Cancel a plate before its taster answers.** An accepted answer always counts, so after that the helper gets 409 `already_answered`.
+
+Revoking the helper's key cancels each plate that it served and that has no answer, unless the key was replaced while the server ran its first release. However a plate is canceled, that's for good. Its ticket and the helper's list show `is_canceled`, and an answer to it gets 409 `ticket_canceled`. A taster whose plates are all canceled can be served again under her own name, and gets the tasting's next plate, with a new ticket. Anyone else who has had a plate gets 409 `already_served`.
 
 ## Names
 
@@ -86,10 +110,7 @@ The result shows each test's chance as `p_value`, and the most that it could be 
 
 ## A tasting in rounds
 
-A stall that gets 24 tasters a day can plan three rounds, and ask for a verdict each evening.
-
-    curl 127.0.0.1:8080/tastings -H 'Authorization: Bearer TOKEN' --json '{"cheese_a": "12 months", "cheese_b": "8 months", "design": {"rounds": 3}}'
-    curl 127.0.0.1:8080/tastings/ID/end-round -H 'Authorization: Bearer TOKEN' -X POST
+A stall that gets 24 tasters a day can start its tasting with `"design": {"rounds": 3}`, and try for a verdict each evening by ending a round.
 
 Ending a round judges all the answers so far. `different` or `similar_enough` closes the tasting for good. Otherwise it stays open, with `result` null and its answers sealed, and their number is added to `undecided_rounds`. The helper's key, waiting tickets, plate numbers, blocks and who has been served all carry on. Only closing ends the last round, and the seller may close in any round.
 
@@ -122,71 +143,30 @@ To retry a seller's or helper's request safely, send it with an `Idempotency-Key
 
 **A key that ended a round lasts for good. Any other lapses after a day,** and its repeat then runs as a new request. So does the key of a round that was ended by a release from before this rule.
 
-## What's proved, and what isn't
+## What's proved, and what's only tested
 
-All the proofs have these limits:
-- They trust Stet's store, and don't rule out a request that crashes or never finishes. A server that's overloaded or full, or whose disk is failing, can also refuse a request.
-- They cover how a reply is worked out from the saved data. Signing in, issuing and revoking a key, reading a request and sending the reply are only tested.
-- Which `error` a refusal has is only tested.
+`stet prove` checks the proofs, and `stet test --scripts` runs the tests.
 
-**Proved of the verdict:**
-- Every verdict that's given or saved is the one described above, by exact binomial probabilities, for that tasting's design, undecided rounds and answers. So `similar_enough` is never given unless the similarity test passes.
-- A tasting without answers is `undecided`, a perfect score is never `similar_enough`, and a score of zero is never `different`.
-- A seller who starts, looks at or closes a tasting, or ends a round, is shown its saved cheeses, design, counts, undecided rounds and result. Her `further_tasters` is the fewest more answers after which closing leaves no score undecided, or 0 after either of the other verdicts. She can always look at her own tasting, and close it if it's open.
+The proofs cover how a reply or a change is worked out from the saved data. They trust Stet's store, and don't rule out a request that crashes, never finishes, or is refused by a server that's overloaded, full or failing.
 
-**Proved of rounds:**
-- Over all the rounds and closing together, guessing gives `different` with a chance of at most `alpha`. If exactly `noticing_share` can tell, the chance of `similar_enough` is at most `beta` (src/proofs/risk.stet).
-- Those chances suppose a fair stall: each taster answers alone, the seller knows no more of the score than the server tells her, and the helper doesn't choose which plates to cancel by their order or by a taster's likely pick.
-- A seller can end a round of her own tasting if, and only if, none of the five refusals applies, and a refusal changes nothing.
-- Ending a round saves the verdict if either test passes, and otherwise adds the number of answers to `undecided_rounds`.
-- A try at a verdict is saved in a change of its own, before how it ended (src/judging.stet). It stands until it's judged, and meanwhile the tasting gets no plate or answer, and no helper cancels a plate.
-- An undecided round is never removed or changed. One is only added while the tasting is open, if it has a new answer, passes neither test and leaves a round for closing. The parts that don't depend on the score are proved when its try is saved, and checked again when that's judged.
+**These are proved:**
+- **Every verdict is the one described above,** by exact binomial probabilities. The seller is shown the saved counts and verdict, and the right `further_tasters`.
+- **All the tries together keep to the risks.** Guessing gives `different` with a chance of at most `alpha`, and if exactly `noticing_share` can tell, `similar_enough` has a chance of at most `beta`. This supposes that each taster answers alone, that the seller knows only what the server tells her, and that the helper cancels plates fairly.
+- **A try is saved before how it ended,** and stands until it's judged. A seller can close her open tasting, and can end a round unless one of the five refusals applies. `every_try_counts` proves that saving, judging and showing a try, in that order, give one more undecided round or the verdict. The route's joining of those steps is only tested.
+- **No block of six plates has a serving order twice.** A taster is counted as right if, and only if, she sends the code of the cheese that the helper was told to put on the plate once.
+- **Only a ticket's first answer counts.** A well-formed one is accepted if the tasting is open, the code is on the plate and the plate isn't canceled. A taster who has an answer or a live ticket gets no other plate.
+- **A canceled plate stays canceled,** and never gets an answer. When the helper cancels one, nothing else changes.
+- **An open tasting keeps its secrets.** No reply depends on its picks or descriptions, except to say that a round was undecided. That doesn't cover the log, the store's own refusals, how long a reply takes, or which of a closed tasting's answers are on a page. Anyone who can read the data folder can read the picks.
+- **Nothing that counts is lost.** No tasting is removed, and its cheeses, design, plates, answers, undecided rounds and verdict stand once they're saved. After closing, it gets no plate or answer.
+- **Each person keeps to her part.** Only its seller changes a tasting or makes a try, though anyone's request may save how her try ended. No other seller is shown it, and only its helper serves its plates. Where an invitation is set, nobody gets an account without it.
 
-**Proved of plates and picks:**
-- Every serving order has just one right pick, which is the sample unlike the other two. No block of six plates has an order twice, so a full one has all six, and each is filled before the next begins. That each order is laid out as its name says, so that the six really differ, is only tested.
-- The helper is shown the saved cheese under each code, both on serving a plate and in the list. A ticket shows its own plate's codes, whether it's answered or canceled and whether the tasting has closed, and nothing else.
-- An unanswered plate is shown as canceled, to its taster and to the helper, once a helper has canceled it or the key that served it has been revoked. An answered plate never is. That no other plate is canceled, such as one that was just served, is only tested.
-- No route adds a plate for a taster who has an answer in that tasting, or a ticket that can still give one.
-- A well-formed answer is accepted if, and only if, it's the first for its ticket, the tasting is open, the code is on the plate, and the plate isn't canceled. The saved pick is the position of that code, and no other plate's answer changes.
-- So a taster is counted as right if, and only if, they send the code of the cheese that the helper was told to put on the plate once (src/scoring.stet). Nothing can check that the helper did so.
+**These are checked on every write:** no two plates have one ticket, a plate's three codes differ, and a seller has at most 1,000 tastings.
 
-**Proved of canceling:**
-- A helper can cancel a plate if, and only if, it's one of her tasting's, it has no answer and the tasting is open. The reply is that plate as her list shows it, with `is_canceled` true.
-- That changes no other plate or ticket, and no answer, tasting or key. A refusal changes nothing, and nor does canceling a plate that's already canceled.
-- A canceled plate stays canceled and never gets an answer, whether the helper canceled it or her key was revoked.
-
-**Proved of secrecy** (src/secrecy.stet):
-- While a tasting is open, no reply to anyone depends on its picks or descriptions, except to say that a round was undecided. Every score that leaves a round undecided gives the same replies, until the tasting closes.
-- The write that makes a try at a verdict count saves the same rows and the same stored reply for every score. That the store then takes or refuses them alike is only tested.
-- A taster gets the same reply for a right pick as for a wrong one.
-- Each route that can reach the answers has its own proof, and the compiler keeps all other code from them (src/main.stet and src/sealed.stet).
-- One route is only partly covered. A seller's list of a closed tasting's answers holds only that tasting's. That picks in other tastings don't affect which of them are on a page is only tested.
-- Secrecy isn't proved of the log, a request that crashes, the store's own refusals or how long a reply takes. Judging takes longer for some scores than for others, but only begins once the try counts. Anyone who can read the data folder can read the picks.
-
-**Proved of who may do what:**
-- A saved tasting, plate, answer or verdict is never removed. Plates, answers and verdicts never change, and nor do a tasting's seller, design and cheeses. A new tasting's cheeses have different names. After closing, no plate or answer is added, and no helper cancels a plate.
-- Only its seller changes or closes a tasting, or ends a round, and only its helper serves plates or cancels a single one. Only the taster's route saves an answer.
-- No route takes an answer for a plate that was served under a revoked key, even after a new key is issued. The exception is a key that was replaced while the server ran its first release. That key's tickets still work.
-- Where an invitation is set, nobody gets an account without giving exactly that text. Reading the setting is only tested.
-- No plate is added for a seller who has 20,000. Counting them is only tested.
-- The seller's routes show a tasting and its answers to no other seller, and a helper's list has only that tasting's plates. Each item in a list is as it was saved.
-
-**Checked on every write:** no two plates have one ticket, a plate's three codes differ, and a seller has at most 1,000 tastings.
-
-**Only tested:**
-- That the running server's replies before closing are the same whether 1, 6 or 13 tasters are all right or all wrong, even after an undecided round, and that a closing which isn't saved shows no score.
-- That no reply says how a round ended unless that try was saved, through races, crashes and a failing disk.
-- That a try whose ending couldn't be saved is judged for each read, and before the tasting's next write. The proofs about replies take that as given.
-- That every route gives 401 to a key or a token that ended while its request was arriving. The compiler keeps the seller's and helper's reads from skipping that check (src/main.stet).
-- That a repeated request to end a round gets its first reply and spends no other round, however late it comes. A round's reply is only proved right if the tasting hasn't changed since it ended.
-- That a repeated request for a plate is refused once that plate is canceled.
-- That `GET /helper/tasting` is the same whether 31 tasters are all right or all wrong.
-- That the log has no name, ticket or description of a taster's, and that neither the log nor a reply has the invitation.
-- That a list leaves nothing out, that a taster is served if she's new or her plates are all canceled, and the names in `GET /helper/tasting`.
-- That names are compared as described above. The proofs about one taster, or two different cheeses, take that comparison as given.
-- That the numbers shown as `p_value` and `allowed` are right. The verdict is worked out from exact fractions, and not from these.
-- That orders and codes are random, so that a taster can't tell the odd sample from them, that a block repeats no code, and that tickets can't be guessed.
-- That `similar_enough` is no more frequent than `beta` when more than `noticing_share` can tell, and that a full tasting always has a verdict.
-- That an accepted answer or cancellation survives a crash, a power loss or a failing disk, and that races count nothing twice.
-
-test/full_tasting.py runs the largest tasting through the built server, and compares its result with Python's exact fractions. test/long_rounds.py does so after three undecided rounds, and checks that the seller's replies take under two seconds. test/greedy_seller.py checks that one seller's largest plates and answers don't fill a server with 256 MB, and test/full_server.py that a seller can still revoke a key and get her verdict on a server whose memory is full. test/spent_reserve.py and test/full_disk.py check that the score doesn't decide whether a try counts, as memory or the disk runs out. test/canceled_plates.py fills a tasting with one taster's canceled plates, and test/before_typing_slips.py opens data from an earlier release, whose names now match or would be refused. test/before_rounds.py opens data from before there were rounds, test/before_canceling.py from before a helper could cancel, and test/before_turkish.py from before Turkish names matched.
+**Take anything else on this page as only tested.** That includes:
+- signing in, issuing and revoking keys, reading settings and requests, and which `error` a refusal has
+- repeated requests, and showing how a try ended before that's saved
+- comparing names, which the proofs take as given, and that a list leaves nothing out
+- that each serving order is laid out as its name says, that a block repeats no code, and that orders, codes and tickets are random
+- the numbers shown as `p_value` and `allowed`, the risk when more than `noticing_share` can tell, and that 3,000 answers always give a verdict
+- that the log has no taster's name, ticket or description, and that neither the log nor a reply has the invitation
+- races, crashes, a failing disk, a full server, the largest tastings and data from earlier releases
